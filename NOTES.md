@@ -1,0 +1,25 @@
+# Notes
+
+## Open questions about the spec
+- **How near is "nearby"?** A base goes to the nearest free ground, however far that is, since a
+  long move costs less progress than a lost base. The preview shows every move. Only a base that
+  fits nowhere is dismantled.
+- **What if a base wins one contest and loses another?** Say A overlaps B, B overlaps C, and A's
+  clan is the most recently active and C's the least. B has to move for A, so it no longer contests
+  anything, and C stays. The same goes for a base that has to move because it's off the new map.
+- **Who keeps a duplicate name, and which characters are shelved?** The spec only says who keeps
+  ground. The same order decides all three, so a player in the world that stays open can be renamed
+  or shelved too.
+- **When was a clan last active?** When any of its present members last was, shelved or not.
+
+## What must always hold
+1. No other base overlaps mine, and mine is on the map.
+2. My base never has to give way to a less recently active clan's.
+3. None of my items is lost or duplicated. Each is in one chest, one inventory or my own storage.
+4. I respawn at my bed, wherever it has moved to, or else my respawn point is cleared.
+5. Nobody in my world has my character's name or my clan's. I have no more characters in play there
+   than its limit, and none is shelved while there's room for it.
+6. A merger does exactly what its preview showed, once, or it does nothing.
+7. No other player can see or claim what's mine, and only my clan can see where its bases are.
+
+## Other rules
