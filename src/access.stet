@@ -1,0 +1,67 @@
+// Who is calling, and which rows they may reach. A statement takes each table from one of these
+// functions, and the library adds the owner's condition, so a handler can't forget it.
+
+import json { Json }
+import keys
+import sql { Row }
+import server/auth
+import server/http { MaybeStaff, SignedIn, Staff }
+import server/tables
+
+// ## Callers
+
+// The studio's staff, and the game servers that report what's in a world.
+pub type Operator = Staff<Text>
+
+// In order of rank, since the library knows a role by its number.
+pub type Role = player | operator
+pub Role is Json
+pub Role is Row
+
+// The first migration adds this account, which is an operator.
+const admin_id: Str = "1"
+
+data TokenOwner is Row { id: Int, role: Role }
+
+// The admin's token is a setting. Every other is stored, as its hash.
+pub fn sign_in(request: http.SignInRequest, admin_token: keys.Key) -> auth.SignIn<Text> {
+  proof = auth.verify_key("ADMIN_TOKEN", request.bearer(), admin_token) catch e {
+    return auth.key_unavailable(e)
+  }
+
+  if proof is not none {
+    return auth.by_proof_lookup(proof, _ => :found(copy admin_id, Int(Role.operator)))
+  }
+
+  auth.by_hash(request.bearer(), hash => {
+    owner = Accounts.whole().find_by_token<TokenOwner>("token_hash", hash) else return :unknown
+    :found("{owner.id}", Int(owner.role))
+  })
+}
+
+// ## Tables
+
+type All<T> = sql.Writable<T, sql.Everyone>
+
+pub type Accounts {}
+
+Accounts is tables.OfMember {
+  name = "account"
+  member_column = "id"
+}
+
+pub type Worlds {}
+
+Worlds is tables.Shared {
+  name = "world"
+  fixed = ["width", "height", "character_limit"]
+}
+
+// ## What operators reach
+
+pub fn accounts(operator: Operator) -> All<Accounts> { Accounts.whole().for_staff(operator) }
+pub fn worlds(_: Operator) -> All<Worlds> { Worlds.rows() }
+
+// ## What players reach
+
+pub fn visible_worlds() -> sql.Rows<Worlds> { Worlds.rows().read_only() }

@@ -1,0 +1,47 @@
+// Worlds. One is open until it's merged into another.
+import json { Json }
+import sql { Row }
+import server/db { Page, Tx }
+import server/http { Created, SignedIn }
+import server/row
+import server/verbs { Verbs }
+import ./access { Operator }
+import ./api { Added, Name, Paging }
+import ./grid { MapSide }
+
+pub fn add_routes(edit router: http.Router<Text>) {
+  router.read("GET /worlds", list_worlds)
+  router.change("POST /worlds", create_world)
+}
+
+// How many characters one account may have in play in a world.
+pub type CharacterLimit = Int where it >= 1
+
+pub data World is Row {
+  id: Int,
+  name: Text,
+  width: MapSide,
+  height: MapSide,
+  character_limit: CharacterLimit,
+  merged_into: Int?,
+}
+
+World is Json { writes_null = true }
+
+fn list_worlds(_: SignedIn<Text>, paging: Paging) -> Page<World> {
+  db.page<World>(access.visible_worlds(), "id", paging.page())
+}
+
+data NewWorld is Json {
+  name: Name,
+  width: MapSide,
+  height: MapSide,
+  character_limit: CharacterLimit,
+}
+
+fn create_world(operator: Operator, edit tx: Tx, new: NewWorld) -> Created<Added> {
+  Created(row.required(tx.execute_one<Added>("""
+    insert into {access.worlds(operator)} (name, width, height, character_limit)
+    values ({new.name}, {new.width}, {new.height}, {new.character_limit}) returning id
+    """)))
+}
