@@ -13,6 +13,9 @@ import server/tables
 // The studio's staff, and the game servers that report what's in a world.
 pub type Operator = Staff<Text>
 
+// An operator, who sees everything, or a player, who sees what's theirs.
+pub type Viewer = MaybeStaff<Text>
+
 // In order of rank, since the library knows a role by its number.
 pub type Role = player | operator
 pub Role is Json
@@ -57,11 +60,29 @@ Worlds is tables.Shared {
   fixed = ["width", "height", "character_limit"]
 }
 
+pub type Clans {}
+Clans is tables.Shared { name = "clan" }
+
+pub type Characters {}
+
+Characters is tables.OfMember {
+  name = "game_character"
+  member_column = "account_id"
+}
+
 // ## What operators reach
 
 pub fn accounts(operator: Operator) -> All<Accounts> { Accounts.whole().for_staff(operator) }
 pub fn worlds(_: Operator) -> All<Worlds> { Worlds.rows() }
+pub fn clans(_: Operator) -> All<Clans> { Clans.rows() }
+pub fn characters(operator: Operator) -> All<Characters> { Characters.whole().for_staff(operator) }
 
 // ## What players reach
 
 pub fn visible_worlds() -> sql.Rows<Worlds> { Worlds.rows().read_only() }
+pub fn visible_clans() -> sql.Rows<Clans> { Clans.rows().read_only() }
+
+pub fn visible_characters(viewer: Viewer) -> sql.Rows<Characters> {
+  if viewer.staff is some(operator) { return characters(operator).read_only() }
+  Characters.readable(viewer.caller.owner())
+}

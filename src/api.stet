@@ -1,7 +1,9 @@
 // The inputs and replies that several routes share.
+import error
 import json { Json }
 import sql { Row }
 import unicode
+import server/http
 import server/owned
 
 pub type Name = Text
@@ -13,7 +15,12 @@ fn is_name(text: Str) -> Bool {
     and not text.char_list().any(char => char.is_unsafe_to_print())
 }
 
+pub fn name_taken() -> error.Error {
+  error.conflict("That name is taken in this world.", code: "name_taken")
+}
+
 // Reads a list's `after` and `limit` from the query string.
 pub type Paging = owned.Wanted<1000>
 
+pub data InWorld is http.Query { world_id: Int? = none }
 pub data Added is Json, Row { id: Int }

@@ -1,5 +1,6 @@
 // The tables. `stet test` checks every statement in the program against them.
 import server/db
+import server/db_rules
 import server/idempotency_sql
 
 pub type Migrations {}
@@ -35,6 +36,51 @@ pub Migrations is db.Schema {
           character_limit bigint not null check (character_limit > 0),
           merged_into bigint references world check (merged_into <> id))
         """,
+    ),
+    db.step(
+      "create_clan",
+      """
+        create table clan (
+          id bigserial primary key,
+          world_id bigint not null references world,
+          name text not null,
+          name_key text not null,
+          unique (world_id, id),
+          constraint clan_names_differ unique (world_id, name_key))
+        """,
+    ),
+    // A key that ties a row to its clan's world is deferred, since a merger moves one table at a
+    // time.
+    db.step(
+      "create_character",
+      """
+        create table game_character (
+          id bigserial primary key,
+          account_id bigint not null references account,
+          world_id bigint not null references world,
+          clan_id bigint,
+          name text not null,
+          name_key text not null,
+          last_active_at timestamptz not null,
+          is_shelved boolean not null default false,
+          unique (account_id, id),
+          constraint character_names_differ unique (world_id, name_key),
+          foreign key (world_id, clan_id) references clan (world_id, id)
+            deferrable initially deferred);
+        create index character_by_world on game_character (world_id, account_id);
+        create index character_by_clan on game_character (clan_id, world_id)
+        """,
+    ),
+    db_rules.always(
+      "character_limit",
+      "game_character",
+      """
+        (select count(*) from game_character other
+          where other.account_id = game_character.account_id
+            and other.world_id = game_character.world_id and not other.is_shelved)
+        <= (select character_limit from world where world.id = game_character.world_id)
+        """,
+      message: "That account has as many characters in play as this world allows.",
     ),
   ]
 }

@@ -11,12 +11,16 @@ import server/db { Db, Tx }
 import server/http
 import ./access { Role }
 import ./accounts
+import ./characters
+import ./clans
 import ./database
 import ./worlds
 
 fn add_routes(edit router: http.Router<Text>) {
   accounts.add_routes(edit router)
   worlds.add_routes(edit router)
+  clans.add_routes(edit router)
+  characters.add_routes(edit router)
   router.health("/healthz", () => true)
 }
 

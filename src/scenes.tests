@@ -44,3 +44,46 @@ pub fn post_world(name: Str, width: Int, height: Int, limit: Int) -> Reply {
 pub fn add_world(width: Int = 20, height: Int = 20, limit: Int = 2) -> Int {
   created_id(post_world("Tundra", width, height, limit))
 }
+
+pub fn post_clan(world: Int, name: Str) -> Reply {
+  admin().post("/clans", json.object().put("world_id", world).put("name", name).finish())
+}
+
+pub fn add_clan(world: Int, name: Str) -> Int { created_id(post_clan(world, name)) }
+
+// The character was last active on the given day of February 2027.
+pub fn post_character(
+  player: Player,
+  world: Int,
+  name: Str,
+  clan: Int? = none,
+  day: Int = 1,
+) -> Reply {
+  body = json.object().put("account_id", player.id).put("world_id", world).put("clan_id", clan)
+  last_active_at = "2027-02-{day.zero_pad(2)}T00:00:00Z"
+  admin().post("/characters", body.put("name", name).put("last_active_at", last_active_at).finish())
+}
+
+pub fn add_character(
+  player: Player,
+  world: Int,
+  name: Str,
+  clan: Int? = none,
+  day: Int = 1,
+) -> Int {
+  created_id(post_character(player, world, name, clan, day))
+}
+
+pub fn put_activity(character: Int, time: Str) -> Reply {
+  admin()
+    .put("/characters/{character}/activity", json.object().put("last_active_at", time).finish())
+}
+
+pub fn put_clan(character: Int, clan: Int?) -> Reply {
+  admin().put("/characters/{character}/clan", json.object().put("clan_id", clan).finish())
+}
+
+pub fn conflict_code(reply: Reply) -> Text {
+  expect reply.status() == 409
+  reply.text_at("code")
+}

@@ -1,4 +1,5 @@
 // Worlds. One is open until it's merged into another.
+import error
 import json { Json }
 import sql { Row }
 import server/db { Page, Tx }
@@ -27,6 +28,15 @@ pub data World is Row {
 }
 
 World is Json { writes_null = true }
+
+pub fn find_open(edit tx: Tx, id: Int) -> World {
+  world = error.found(tx.find<World>(access.visible_worlds(), id))
+  if world.merged_into is not none {
+    fail error.conflict("That world has been merged into another.", code: "world_closed")
+  }
+
+  world
+}
 
 fn list_worlds(_: SignedIn<Text>, paging: Paging) -> Page<World> {
   db.page<World>(access.visible_worlds(), "id", paging.page())
