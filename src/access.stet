@@ -70,12 +70,28 @@ Characters is tables.OfMember {
   member_column = "account_id"
 }
 
+pub type Bases {}
+
+Bases is tables.Shared {
+  name = "base"
+  fixed = ["clan_id", "width", "height"]
+}
+
+pub type Chests {}
+Chests is tables.Shared { name = "chest" }
+
+pub type Beds {}
+Beds is tables.Shared { name = "bed" }
+
 // ## What operators reach
 
 pub fn accounts(operator: Operator) -> All<Accounts> { Accounts.whole().for_staff(operator) }
 pub fn worlds(_: Operator) -> All<Worlds> { Worlds.rows() }
 pub fn clans(_: Operator) -> All<Clans> { Clans.rows() }
 pub fn characters(operator: Operator) -> All<Characters> { Characters.whole().for_staff(operator) }
+pub fn bases(_: Operator) -> All<Bases> { Bases.rows() }
+pub fn chests(_: Operator) -> All<Chests> { Chests.rows() }
+pub fn beds(_: Operator) -> All<Beds> { Beds.rows() }
 
 // ## What players reach
 
@@ -85,4 +101,19 @@ pub fn visible_clans() -> sql.Rows<Clans> { Clans.rows().read_only() }
 pub fn visible_characters(viewer: Viewer) -> sql.Rows<Characters> {
   if viewer.staff is some(operator) { return characters(operator).read_only() }
   Characters.readable(viewer.caller.owner())
+}
+
+// A base can be raided by whoever finds it, so a player only sees their own clans'.
+pub fn visible_bases(viewer: Viewer) -> sql.Rows<Bases> {
+  if viewer.staff is some(operator) { return bases(operator).read_only() }
+  own = visible_characters(viewer)
+  Bases.rows().read_only().where("clan_id in (select member.clan_id from {own} member)")
+}
+
+pub fn visible_chests(viewer: Viewer) -> sql.Rows<Chests> {
+  Chests.rows().read_only().where("base_id in (select base.id from {visible_bases(viewer)})")
+}
+
+pub fn visible_beds(viewer: Viewer) -> sql.Rows<Beds> {
+  Beds.rows().read_only().where("base_id in (select base.id from {visible_bases(viewer)})")
 }

@@ -82,5 +82,39 @@ pub Migrations is db.Schema {
         """,
       message: "That account has as many characters in play as this world allows.",
     ),
+    // The world is compared as a range, which needs no extension. Overlaps are checked at the end
+    // of a statement, so that one update can move a base onto ground that another leaves.
+    db.step(
+      "create_base",
+      """
+        create table base (
+          id bigserial primary key,
+          world_id bigint not null references world,
+          clan_id bigint not null,
+          x bigint not null check (x >= 0),
+          y bigint not null check (y >= 0),
+          width bigint not null check (width > 0),
+          height bigint not null check (height > 0),
+          foreign key (world_id, clan_id) references clan (world_id, id)
+            deferrable initially deferred,
+          constraint bases_never_overlap exclude using gist (
+            int8range(world_id, world_id + 1) with &&,
+            box(point(x, y), point(x + width - 1, y + height - 1)) with &&) deferrable);
+        create index base_by_world on base (world_id, id);
+        create index base_by_clan on base (clan_id, world_id);
+        create table chest (
+          id bigserial primary key,
+          base_id bigint not null references base on delete cascade,
+          offset_x bigint not null,
+          offset_y bigint not null);
+        create index chest_by_base on chest (base_id);
+        create table bed (
+          id bigserial primary key,
+          base_id bigint not null references base on delete cascade,
+          offset_x bigint not null,
+          offset_y bigint not null);
+        create index bed_by_base on bed (base_id)
+        """,
+    ),
   ]
 }

@@ -11,6 +11,7 @@ import server/db { Db, Tx }
 import server/http
 import ./access { Role }
 import ./accounts
+import ./bases
 import ./characters
 import ./clans
 import ./database
@@ -21,6 +22,7 @@ fn add_routes(edit router: http.Router<Text>) {
   worlds.add_routes(edit router)
   clans.add_routes(edit router)
   characters.add_routes(edit router)
+  bases.add_routes(edit router)
   router.health("/healthz", () => true)
 }
 

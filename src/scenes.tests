@@ -6,6 +6,7 @@ import server/db { Schema }
 import server/scenarios { Reply, TestClient, as_user }
 import server/test_db
 import ./database
+import ./grid { BaseSide, Coordinate, Plot }
 import ./main
 
 const admin_token: Str = "the admin's token for tests"
@@ -86,4 +87,24 @@ pub fn put_clan(character: Int, clan: Int?) -> Reply {
 pub fn conflict_code(reply: Reply) -> Text {
   expect reply.status() == 409
   reply.text_at("code")
+}
+
+pub fn square(x: Coordinate, y: Coordinate, side: BaseSide) -> Plot {
+  Plot { x, y, width: side, height: side }
+}
+
+pub fn post_base(clan: Int, plot: Plot) -> Reply {
+  admin().post("/bases", json.object().put("clan_id", clan).put("plot", plot).finish())
+}
+
+pub fn add_base(clan: Int, plot: Plot) -> Int { created_id(post_base(clan, plot)) }
+
+// Chests are in their base's north-west cell.
+pub fn add_chest(base: Int) -> Int {
+  created_id(admin().post("/bases/{base}/chests", `{"offset_x":0,"offset_y":0}`))
+}
+
+// Beds are one cell east and two cells south of that.
+pub fn add_bed(base: Int) -> Int {
+  created_id(admin().post("/bases/{base}/beds", `{"offset_x":1,"offset_y":2}`))
 }

@@ -8,7 +8,7 @@ import server/row
 import server/verbs { Verbs }
 import ./access { Operator }
 import ./api { Added, Name, Paging }
-import ./grid { MapSide }
+import ./grid { MapSide, MapSize }
 
 pub fn add_routes(edit router: http.Router<Text>) {
   router.read("GET /worlds", list_worlds)
@@ -28,6 +28,8 @@ pub data World is Row {
 }
 
 World is Json { writes_null = true }
+
+pub fn World.map(self) -> MapSize { MapSize { width: @width, height: @height } }
 
 pub fn find_open(edit tx: Tx, id: Int) -> World {
   world = error.found(tx.find<World>(access.visible_worlds(), id))

@@ -1,0 +1,97 @@
+// Bases, and the chests and beds in them.
+import error
+import json { Json }
+import sql { Row }
+import server/db { Page, Tx }
+import server/http { Created }
+import server/row
+import server/verbs { Verbs }
+import ./access { Operator, Viewer }
+import ./api { Added, InWorld, Paging }
+import ./clans
+import ./grid { Plot }
+import ./worlds
+
+pub fn add_routes(edit router: http.Router<Text>) {
+  router.read("GET /bases", list_bases)
+  router.query("GET /bases/:id", show_base)
+  router.change("POST /bases", create_base)
+  router.change("POST /bases/:id/chests", create_chest)
+  router.change("POST /bases/:id/beds", create_bed)
+}
+
+data Base is Json, Row { id: Int, world_id: Int, clan_id: Int, plot: Plot }
+
+fn list_bases(viewer: Viewer, filter: InWorld, paging: Paging) -> Page<Base> {
+  var rows = access.visible_bases(viewer)
+  if filter.world_id is some(world_id) { rows = rows.where("world_id = {world_id}") }
+  db.page<Base>(rows, "id", paging.page())
+}
+
+// A chest or a bed, and its cell on the map.
+data Fixture is Json, Row { id: Int, x: Int, y: Int }
+data FurnishedBase is Json { base: Base, chests: List<Fixture>, beds: List<Fixture> }
+
+fn show_base(viewer: Viewer, edit tx: Tx, id: Int) -> FurnishedBase {
+  base = error.found(tx.find<Base>(access.visible_bases(viewer), id))
+  chests = tx.all<Fixture>("""
+    select id, offset_x + {base.plot.x} as x, offset_y + {base.plot.y} as y
+    from {access.visible_chests(viewer)} where base_id = {id} order by id
+    """)
+  beds = tx.all<Fixture>("""
+    select id, offset_x + {base.plot.x} as x, offset_y + {base.plot.y} as y
+    from {access.visible_beds(viewer)} where base_id = {id} order by id
+    """)
+  FurnishedBase { base, chests, beds }
+}
+
+data NewBase is Json { clan_id: Int, plot: Plot }
+
+fn create_base(operator: Operator, edit tx: Tx, new: NewBase) -> Created<Added> {
+  NewBase { clan_id, plot } = new
+  world = worlds.find_open(edit tx, clans.find(edit tx, clan_id).world_id)
+  if not plot.is_on(world.map()) {
+    fail error.conflict("That plot is off the map.", code: "off_map")
+  }
+
+  bases = access.bases(operator)
+  in_the_way = tx.one<Int>("""
+    select id from {bases} where world_id = {world.id}
+      and x < {plot.end_x()} and {plot.x} < x + width and y < {plot.end_y()} and {plot.y} < y + height
+    limit 1
+    """)
+  if in_the_way is not none {
+    fail error.conflict("Another base is there.", code: "ground_taken")
+  }
+
+  Created(row.required(tx.execute_one<Added>("""
+    insert into {bases} (world_id, clan_id, x, y, width, height)
+    values ({world.id}, {clan_id}, {plot.x}, {plot.y}, {plot.width}, {plot.height}) returning id
+    """)))
+}
+
+// A fixture is stored by its distance from its base's north-west cell, so it moves with the base.
+data Offset is Json { offset_x: Size, offset_y: Size }
+
+fn create_chest(operator: Operator, edit tx: Tx, id: Int, offset: Offset) -> Created<Added> {
+  check_inside_base(operator, edit tx, id, offset)
+  Created(row.required(tx.execute_one<Added>("""
+    insert into {access.chests(operator)} (base_id, offset_x, offset_y)
+    values ({id}, {offset.offset_x}, {offset.offset_y}) returning id
+    """)))
+}
+
+fn create_bed(operator: Operator, edit tx: Tx, id: Int, offset: Offset) -> Created<Added> {
+  check_inside_base(operator, edit tx, id, offset)
+  Created(row.required(tx.execute_one<Added>("""
+    insert into {access.beds(operator)} (base_id, offset_x, offset_y)
+    values ({id}, {offset.offset_x}, {offset.offset_y}) returning id
+    """)))
+}
+
+fn check_inside_base(operator: Operator, edit tx: Tx, base_id: Int, offset: Offset) {
+  plot = error.found(tx.find<Base>(access.bases(operator), base_id)).plot
+  if offset.offset_x >= plot.width or offset.offset_y >= plot.height {
+    fail error.conflict("That cell is outside the base.", code: "outside_base")
+  }
+}
