@@ -26,9 +26,22 @@ pub data Character is Row {
   name: Text,
   last_active_at: Moment,
   is_shelved: Bool,
+  bed_id: Int?,
 }
 
 Character is Json { writes_null = true }
+
+pub fn Character.check_in_play(self) {
+  if @is_shelved {
+    fail error.conflict("That character is shelved.", code: "shelved")
+  }
+}
+
+pub fn Character.check_member_of(self, clan_id: Int) {
+  if @clan_id != clan_id {
+    fail error.conflict("That's in another clan's base.", code: "other_clan")
+  }
+}
 
 pub fn find(operator: Operator, edit tx: Tx, id: Int) -> Character {
   error.found(tx.find<Character>(access.characters(operator), id))
@@ -93,7 +106,10 @@ fn set_clan(operator: Operator, edit tx: Tx, id: Int, membership: Membership) {
   clan_id = error.check_field("clan_id", membership.clan_id, "is needed, but may be null")
   character = find(operator, edit tx, id)
   check_clan(edit tx, clan_id, character.world_id)
-  tx.save(access.characters(operator), character, Character { ..character, clan_id })
+
+  // Whoever leaves a clan loses their bed in its base.
+  bed_id = if clan_id == character.clan_id { character.bed_id } else { none }
+  tx.save(access.characters(operator), character, Character { ..character, clan_id, bed_id })
 }
 
 fn check_clan(edit tx: Tx, clan_id: Int?, world_id: Int) {

@@ -116,5 +116,14 @@ pub Migrations is db.Schema {
         create index bed_by_base on bed (base_id)
         """,
     ),
+    db.step(
+      "add_respawn_bed",
+      """
+        alter table game_character
+          add column bed_id bigint references bed on delete set null,
+          add constraint shelved_has_no_bed check (not is_shelved or bed_id is null);
+        create index character_by_bed on game_character (bed_id)
+        """,
+    ),
   ]
 }

@@ -15,6 +15,7 @@ import ./bases
 import ./characters
 import ./clans
 import ./database
+import ./respawns
 import ./worlds
 
 fn add_routes(edit router: http.Router<Text>) {
@@ -23,6 +24,7 @@ fn add_routes(edit router: http.Router<Text>) {
   clans.add_routes(edit router)
   characters.add_routes(edit router)
   bases.add_routes(edit router)
+  respawns.add_routes(edit router)
   router.health("/healthz", () => true)
 }
 

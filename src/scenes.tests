@@ -108,3 +108,15 @@ pub fn add_chest(base: Int) -> Int {
 pub fn add_bed(base: Int) -> Int {
   created_id(admin().post("/bases/{base}/beds", `{"offset_x":1,"offset_y":2}`))
 }
+
+pub fn put_respawn(character: Int, bed: Int?) -> Reply {
+  admin().put("/characters/{character}/respawn", json.object().put("bed_id", bed).finish())
+}
+
+pub fn sleep_in(character: Int, bed: Int) { expect put_respawn(character, bed).status() == 204 }
+
+pub fn respawn_point(player: Player, character: Int) -> (Int, Int)? {
+  reply = player.client.get("/characters/{character}/respawn")
+  if reply.json_at("point") == "null" { return none }
+  (reply.int_at("point.x"), reply.int_at("point.y"))
+}
