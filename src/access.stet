@@ -83,6 +83,14 @@ Chests is tables.Shared { name = "chest" }
 pub type Beds {}
 Beds is tables.Shared { name = "bed" }
 
+pub type Items {}
+
+Items is tables.OfMember {
+  name = "item"
+  member_column = "account_id"
+  fixed = ["account_id", "kind", "quantity"]
+}
+
 // ## What operators reach
 
 pub fn accounts(operator: Operator) -> All<Accounts> { Accounts.whole().for_staff(operator) }
@@ -92,6 +100,7 @@ pub fn characters(operator: Operator) -> All<Characters> { Characters.whole().fo
 pub fn bases(_: Operator) -> All<Bases> { Bases.rows() }
 pub fn chests(_: Operator) -> All<Chests> { Chests.rows() }
 pub fn beds(_: Operator) -> All<Beds> { Beds.rows() }
+pub fn items(operator: Operator) -> All<Items> { Items.whole().for_staff(operator) }
 
 // ## What players reach
 
@@ -116,4 +125,9 @@ pub fn visible_chests(viewer: Viewer) -> sql.Rows<Chests> {
 
 pub fn visible_beds(viewer: Viewer) -> sql.Rows<Beds> {
   Beds.rows().read_only().where("base_id in (select base.id from {visible_bases(viewer)})")
+}
+
+pub fn visible_items(viewer: Viewer) -> sql.Rows<Items> {
+  if viewer.staff is some(operator) { return items(operator).read_only() }
+  Items.readable(viewer.caller.owner())
 }

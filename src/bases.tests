@@ -1,10 +1,9 @@
 import keys { KeyChecks }
 import tasks
 import server/scenarios
-import server/test_db
 import ./scenes {
   add_base, add_bed, add_character, add_chest, add_clan, add_player, add_world, admin,
-  conflict_code, post_base, square, test_keys, with_server,
+  conflict_code, post_base, refusal_of, square, test_keys, with_server,
 }
 
 with scenarios
@@ -29,12 +28,8 @@ test "a base needs free ground on its own map" {
     expect post_base(add_clan(add_world(), "Bears"), square(0, 0, 4)).status() == 201
 
     // The database refuses an overlap too, whoever writes it.
-    with db.Pool = db.new_pool(), db.Db = test_db.of_scene() {
-      expect db.execute(db.unchecked("update base set x = 1 where id = {base}")) fails error.Error {
-        cause: :duplicate("bases_never_overlap"),
-        ..,
-      }
-    }
+    expect refusal_of("update base set x = 1 where id = {base}")
+      is :duplicate("bases_never_overlap")
   })
 }
 

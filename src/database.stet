@@ -125,5 +125,27 @@ pub Migrations is db.Schema {
         create index character_by_bed on game_character (bed_id)
         """,
     ),
+    // The key to a chest doesn't cascade, so a base can't be deleted until its chests are empty.
+    db.step(
+      "create_item",
+      """
+        create table item (
+          id bigserial primary key,
+          account_id bigint not null references account,
+          kind text not null,
+          quantity bigint not null check (quantity > 0),
+          chest_id bigint references chest,
+          character_id bigint,
+          storage_world_id bigint references world,
+          foreign key (account_id, character_id) references game_character (account_id, id),
+          constraint item_has_one_place
+            check (num_nonnulls(chest_id, character_id, storage_world_id) = 1));
+        create index item_by_account on item (account_id, id);
+        create index item_by_chest on item (chest_id);
+        create index item_by_character on item (character_id);
+        create index item_by_storage on item (storage_world_id)
+        """,
+    ),
+    db_rules.on_delete("item_is_never_deleted", "item", "false"),
   ]
 }

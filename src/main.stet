@@ -15,6 +15,7 @@ import ./bases
 import ./characters
 import ./clans
 import ./database
+import ./items
 import ./respawns
 import ./worlds
 
@@ -25,6 +26,7 @@ fn add_routes(edit router: http.Router<Text>) {
   characters.add_routes(edit router)
   bases.add_routes(edit router)
   respawns.add_routes(edit router)
+  items.add_routes(edit router)
   router.health("/healthz", () => true)
 }
 

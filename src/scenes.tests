@@ -1,7 +1,9 @@
 // Helpers for the tests that run the real server beside an empty database, on a simulated network
 // and clock. The clock starts on 2027-03-01.
+import error
 import json
 import keys { FakeKeys }
+import sql
 import server/db { Schema }
 import server/scenarios { Reply, TestClient, as_user }
 import server/test_db
@@ -119,4 +121,22 @@ pub fn respawn_point(player: Player, character: Int) -> (Int, Int)? {
   reply = player.client.get("/characters/{character}/respawn")
   if reply.json_at("point") == "null" { return none }
   (reply.int_at("point.x"), reply.int_at("point.y"))
+}
+
+pub fn post_item(character: Int, kind: Str, chest: Int? = none) -> Reply {
+  body = json.object().put("kind", kind).put("quantity", 3).put("chest_id", chest).finish()
+  admin().post("/characters/{character}/items", body)
+}
+
+pub fn add_item(character: Int, kind: Str, chest: Int? = none) -> Int {
+  created_id(post_item(character, kind, chest))
+}
+
+// Sends a write straight to the database, and returns why that refused it.
+pub fn refusal_of(statement: Sql) -> error.Cause {
+  with db.Pool = db.new_pool(), db.Db = test_db.of_scene() {
+    _ = db.execute(db.unchecked(statement)) catch e { return e.cause }
+  }
+
+  panic("the database accepted the write")
 }
