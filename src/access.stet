@@ -91,6 +91,16 @@ Items is tables.OfMember {
   fixed = ["account_id", "kind", "quantity"]
 }
 
+pub type Mergers {}
+Mergers is tables.Shared { name = "merger" }
+
+pub type MergerChanges {}
+
+MergerChanges is tables.Shared {
+  name = "merger_change"
+  fixed = ["change"]
+}
+
 // ## What operators reach
 
 pub fn accounts(operator: Operator) -> All<Accounts> { Accounts.whole().for_staff(operator) }
@@ -101,6 +111,8 @@ pub fn bases(_: Operator) -> All<Bases> { Bases.rows() }
 pub fn chests(_: Operator) -> All<Chests> { Chests.rows() }
 pub fn beds(_: Operator) -> All<Beds> { Beds.rows() }
 pub fn items(operator: Operator) -> All<Items> { Items.whole().for_staff(operator) }
+pub fn mergers(_: Operator) -> All<Mergers> { Mergers.rows() }
+pub fn merger_changes(_: Operator) -> All<MergerChanges> { MergerChanges.rows() }
 
 // ## What players reach
 

@@ -9,7 +9,7 @@ import server/verbs { Verbs }
 import ./access { Operator, Viewer }
 import ./api { Added, InWorld, Paging }
 import ./clans
-import ./grid { Plot }
+import ./grid { Offset, Plot }
 import ./worlds
 
 pub fn add_routes(edit router: http.Router<Text>) {
@@ -69,9 +69,6 @@ fn create_base(operator: Operator, edit tx: Tx, new: NewBase) -> Created<Added> 
     values ({world.id}, {clan_id}, {plot.x}, {plot.y}, {plot.width}, {plot.height}) returning id
     """)))
 }
-
-// A fixture is stored by its distance from its base's north-west cell, so it moves with the base.
-data Offset is Json { offset_x: Size, offset_y: Size }
 
 fn create_chest(operator: Operator, edit tx: Tx, id: Int, offset: Offset) -> Created<Added> {
   check_inside_base(operator, edit tx, id, offset)

@@ -147,5 +147,25 @@ pub Migrations is db.Schema {
         """,
     ),
     db_rules.on_delete("item_is_never_deleted", "item", "false"),
+    db.step(
+      "create_merger",
+      """
+        create table merger (
+          id bigserial primary key,
+          source_world_id bigint not null references world,
+          target_world_id bigint not null references world,
+          change_count bigint not null,
+          previewed_at timestamptz not null default now(),
+          applied_at timestamptz,
+          check (source_world_id <> target_world_id));
+        create unique index world_closes_once on merger (source_world_id)
+          where applied_at is not null;
+        create table merger_change (
+          merger_id bigint not null references merger,
+          position bigint not null,
+          change jsonb not null,
+          primary key (merger_id, position))
+        """,
+    ),
   ]
 }

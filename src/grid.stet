@@ -9,6 +9,7 @@ pub type MapSide = Int where 1 <= it <= max_map_side
 pub type BaseSide = Int where 1 <= it <= max_base_side
 pub type Coordinate = Int where 0 <= it < max_map_side
 
+pub data Cell is Json, Row { x: Int, y: Int }
 pub data MapSize { width: MapSide, height: MapSide }
 
 // The rectangle that a base covers. Its north-west cell is (x, y).
@@ -17,6 +18,14 @@ pub data Plot is Json, Row { x: Coordinate, y: Coordinate, width: BaseSide, heig
 // The first column and the first row that are past the plot.
 pub fn Plot.end_x(self) -> Int { @x + @width }
 pub fn Plot.end_y(self) -> Int { @y + @height }
+
+// A chest or a bed is stored by its distance from its base's north-west cell, so that it moves with
+// the base.
+pub data Offset is Json, Row { offset_x: Size, offset_y: Size }
+
+pub fn Plot.cell_at(self, offset: Offset) -> Cell {
+  Cell { x: @x + offset.offset_x, y: @y + offset.offset_y }
+}
 
 spec fn Plot.covers(self, x: Int, y: Int) -> Bool {
   @x <= x < @x + @width and @y <= y < @y + @height

@@ -16,6 +16,7 @@ import ./characters
 import ./clans
 import ./database
 import ./items
+import ./mergers
 import ./respawns
 import ./worlds
 
@@ -27,6 +28,7 @@ fn add_routes(edit router: http.Router<Text>) {
   bases.add_routes(edit router)
   respawns.add_routes(edit router)
   items.add_routes(edit router)
+  mergers.add_routes(edit router)
   router.health("/healthz", () => true)
 }
 
@@ -48,6 +50,7 @@ fn main() {
   // Transactions behave as if they ran one at a time, across all copies of the server. So what a
   // handler has checked is still true when it commits.
   var opened = db.open_from_settings(db.all_serializable())
+  opened.idle_transaction_timeout = 2 * mergers.max_planning_time
   opened.migrate<database.Migrations>()
 
   // Up to four cores serve requests. They share what's created above, and the database's

@@ -3,12 +3,12 @@
 // key.
 import error
 import json { Json }
-import sql { Row }
 import server/db { Tx }
 import server/http
 import server/verbs { Verbs }
 import ./access { Operator, Viewer }
 import ./characters { Character }
+import ./grid { Cell }
 
 pub fn add_routes(edit router: http.Router<Text>) {
   router.query("GET /characters/:id/respawn", show_respawn)
@@ -16,13 +16,12 @@ pub fn add_routes(edit router: http.Router<Text>) {
   router.change("DELETE /beds/:id", remove_bed)
 }
 
-data Point is Json, Row { x: Int, y: Int }
-data Respawn { world_id: Int, point: Point? }
+data Respawn { world_id: Int, point: Cell? }
 Respawn is Json { writes_null = true }
 
 fn show_respawn(viewer: Viewer, edit tx: Tx, id: Int) -> Respawn {
   character = error.found(tx.find<Character>(access.visible_characters(viewer), id))
-  point = tx.one<Point>("""
+  point = tx.one<Cell>("""
     select base.x + bed.offset_x as x, base.y + bed.offset_y as y
     from {access.visible_beds(viewer)} join {access.visible_bases(viewer)} on base.id = bed.base_id
     where bed.id = {character.bed_id}

@@ -140,3 +140,17 @@ pub fn refusal_of(statement: Sql) -> error.Cause {
 
   panic("the database accepted the write")
 }
+
+pub fn post_merger(source: Int, target: Int) -> Reply {
+  body = json.object().put("source_world_id", source).put("target_world_id", target).finish()
+  admin().post("/mergers", body)
+}
+
+pub fn add_merger(source: Int, target: Int) -> Int { created_id(post_merger(source, target)) }
+
+// Everything that an operator can list, apart from the mergers themselves.
+pub fn everything() -> List<Text> {
+  ["worlds", "clans", "characters", "bases", "items"].map(
+    list => admin().get("/{list}").json_at("items")
+  )
+}

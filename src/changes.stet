@@ -1,0 +1,50 @@
+// What a merger does, as its preview shows it to an operator and its notices do to players.
+import json { Json }
+import sql { Row }
+import ./grid { Cell, Plot }
+
+pub type Change =
+  | character_transferred(Affected)
+  | character_renamed(CharacterRename)
+  | character_shelved(Affected)
+  | clan_renamed(ClanRename)
+  | base_moved(BaseMove)
+  | base_dismantled(Dismantling)
+  | respawn_moved(RespawnMove)
+  | respawn_cleared(Affected)
+  | item_stored(StoredItem)
+
+pub Change is Json { tag = :member("type") }
+
+pub data Affected { account_id: Int, character_id: Int }
+pub data CharacterRename { account_id: Int, character_id: Int, from: Text, to: Text }
+pub data ClanRename { clan_id: Int, from: Text, to: Text }
+pub data BaseMove { clan_id: Int, base_id: Int, from: Plot, to: Plot }
+pub data Dismantling { clan_id: Int, base_id: Int, from: Plot }
+pub data RespawnMove { account_id: Int, character_id: Int, from: Cell, to: Cell }
+pub data StoredItem is Row { account_id: Int, item_id: Int, kind: Text, quantity: Int }
+
+// Each list is in order of id, so two plans that decide the same things are equal.
+pub data Plan {
+  transferred: List<Affected>,
+  renamed_characters: List<CharacterRename>,
+  shelved: List<Affected>,
+  renamed_clans: List<ClanRename>,
+  moved_bases: List<BaseMove>,
+  dismantled_bases: List<Dismantling>,
+  moved_respawns: List<RespawnMove>,
+  cleared_respawns: List<Affected>,
+  stored_items: List<StoredItem>,
+}
+
+pub fn Plan.changes(self) -> List<Change> {
+  @transferred.map(each => Change.character_transferred(each))
+    + @renamed_characters.map(each => Change.character_renamed(each))
+    + @shelved.map(each => Change.character_shelved(each))
+    + @renamed_clans.map(each => Change.clan_renamed(each))
+    + @moved_bases.map(each => Change.base_moved(each))
+    + @dismantled_bases.map(each => Change.base_dismantled(each))
+    + @moved_respawns.map(each => Change.respawn_moved(each))
+    + @cleared_respawns.map(each => Change.respawn_cleared(each))
+    + @stored_items.map(each => Change.item_stored(each))
+}

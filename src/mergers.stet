@@ -1,0 +1,84 @@
+// An operator previews a merger, reads what it would change, and then applies it.
+import error
+import json { Json }
+import sql { Row }
+import server/db { Page, Tx }
+import server/http { Created }
+import server/row
+import server/verbs { Verbs }
+import ./access { Operator }
+import ./api { Paging }
+import ./changes { Change }
+import ./planning { Pair }
+import ./worlds
+
+// How long planning may compute without a pause. Its transaction is idle meanwhile.
+pub const max_planning_time = 30s
+
+pub fn add_routes(edit router: http.Router<Text>) {
+  router.read("GET /mergers", list_mergers)
+  router.query("GET /mergers/:id", find)
+  router.query("GET /mergers/:id/changes", list_changes)
+
+  // These work through two whole worlds.
+  router.with(http.Options { time_limit: 5m, cpu: max_planning_time, memory: 1 << 30 }, group => {
+    group.change("POST /mergers", preview)
+  })
+}
+
+data Merger is Row {
+  id: Int,
+  source_world_id: Int,
+  target_world_id: Int,
+  change_count: Int,
+  previewed_at: Moment,
+  applied_at: Moment?,
+}
+
+Merger is Json { writes_null = true }
+
+data SavedChange is Row { merger_id: Int, position: Int, change: json.AsText<Change> }
+
+fn list_mergers(operator: Operator, paging: Paging) -> Page<Merger> {
+  db.page<Merger>(access.mergers(operator), "id", paging.page())
+}
+
+fn find(operator: Operator, edit tx: Tx, id: Int) -> Merger {
+  error.found(tx.find<Merger>(access.mergers(operator), id))
+}
+
+fn list_changes(operator: Operator, edit tx: Tx, id: Int, paging: Paging) -> Page<Change> {
+  merger = find(operator, edit tx, id)
+  rows = access.merger_changes(operator).where("merger_id = {merger.id}")
+  page = tx.page<SavedChange>(rows, "position", paging.page())
+  Page { items: page.items.map(saved => saved.change.value), next: page.next }
+}
+
+data NewMerger is Json { source_world_id: Int, target_world_id: Int }
+
+fn preview(operator: Operator, edit tx: Tx, new: NewMerger) -> Created<Merger> {
+  pair = open_pair(edit tx, new.source_world_id, new.target_world_id)
+  planned = planning.plan(operator, edit tx, pair).changes()
+  merger = row.required(tx.execute_one<Merger>("""
+    insert into {access.mergers(operator)} (source_world_id, target_world_id, change_count)
+    values ({pair.source.id}, {pair.target.id}, {planned.size}) returning *
+    """))
+
+  saved = List.filled_by(planned.size, position => {
+    SavedChange { merger_id: merger.id, position, change: json.AsText(planned[position]) }
+  })
+
+  _ = tx.insert_all(access.merger_changes(operator), saved)
+  Created(merger)
+}
+
+fn open_pair(edit tx: Tx, source_id: Int, target_id: Int) -> Pair {
+  if source_id == target_id {
+    fail error.bad_request("A world can't be merged into itself.")
+  }
+
+  Pair {
+    source: worlds.find_open(edit tx, source_id),
+    target: worlds.find_open(edit tx, target_id),
+  }
+}

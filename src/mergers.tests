@@ -1,0 +1,91 @@
+import keys { KeyChecks }
+import server/scenarios
+import ./changes {
+  Affected, BaseMove, CharacterRename, ClanRename, Dismantling, RespawnMove, StoredItem,
+}
+import ./clash { add_clash }
+import ./grid { Cell }
+import ./scenes {
+  add_base, add_character, add_clan, add_merger, add_player, add_world, admin, everything,
+  post_merger, square, test_keys, with_server,
+}
+
+with scenarios
+with Keys, KeyChecks = test_keys()
+
+fn changes_of(merger: Int) -> List<Change> {
+  json.decode<List<Change>>(admin().get("/mergers/{merger}/changes").json_at("items")) catch _ {
+    panic("the reply is a list of changes")
+  }
+}
+
+test "a preview lists every change, and makes none" {
+  with_server(() => {
+    game = add_clash()
+    (ann, cy, before) = (game.ann.id, game.cy.id, everything())
+    expect changes_of(add_merger(game.quiet, game.busy)) == [
+      :character_transferred(Affected { account_id: ann, character_id: game.ann_ash }),
+      :character_transferred(Affected { account_id: cy, character_id: game.cy_oak }),
+      :character_renamed(CharacterRename {
+        account_id: ann,
+        character_id: game.ann_ash,
+        from: "ASH",
+        to: "ASH#2",
+      }),
+      :character_shelved(Affected { account_id: ann, character_id: game.ann_elm }),
+      :clan_renamed(ClanRename { clan_id: game.ann_clan, from: "wolves", to: "wolves#2" }),
+      :base_moved(BaseMove {
+        clan_id: game.ann_clan,
+        base_id: game.ann_base,
+        from: square(1, 0, 4),
+        to: square(4, 0, 4),
+      }),
+      :base_dismantled(Dismantling {
+        clan_id: game.cy_clan,
+        base_id: game.cy_base,
+        from: square(10, 10, 4),
+      }),
+      :respawn_moved(RespawnMove {
+        account_id: ann,
+        character_id: game.ann_ash,
+        from: Cell { x: 2, y: 2 },
+        to: Cell { x: 5, y: 2 },
+      }),
+      :respawn_cleared(Affected { account_id: cy, character_id: game.cy_oak }),
+      :item_stored(StoredItem { account_id: ann, item_id: game.bow, kind: "bow", quantity: 3 }),
+      :item_stored(StoredItem { account_id: cy, item_id: game.gold, kind: "gold", quantity: 3 }),
+    ]
+    expect everything() == before
+    expect admin().get("/mergers").int_at("items.0.change_count") == 11
+  })
+}
+
+test "a clan is as active as its most recently active member" {
+  with_server(() => {
+    (ann, bo, quiet, busy) = (add_player("ann"), add_player("bo"), add_world(), add_world())
+    (wolves, bears) = (add_clan(quiet, "Wolves"), add_clan(busy, "Bears"))
+    _ = add_character(ann, quiet, "Ash", wolves, day: 1)
+    _ = add_character(ann, quiet, "Elm", wolves, day: 20)
+    _ = add_character(bo, busy, "Oak", bears, day: 19)
+    _ = add_base(wolves, square(0, 0, 4))
+    den = add_base(bears, square(3, 0, 4))
+    expect changes_of(add_merger(quiet, busy))[2..] == [
+      :base_moved(BaseMove {
+        clan_id: bears,
+        base_id: den,
+        from: square(3, 0, 4),
+        to: square(4, 0, 4),
+      }),
+    ]
+  })
+}
+
+test "a merger needs two worlds" {
+  with_server(() => {
+    world = add_world()
+    expect post_merger(world, world).status() == 400
+    expect post_merger(world, world + 1).status() == 404
+    expect admin().get("/mergers/1/changes").status() == 404
+    expect changes_of(add_merger(world, add_world())).is_empty()
+  })
+}
