@@ -82,8 +82,8 @@ pub Migrations is db.Schema {
         """,
       message: "That account has as many characters in play as this world allows.",
     ),
-    // The world is compared as a range, which needs no extension. Overlaps are checked at the end
-    // of a statement, so that one update can move a base onto ground that another leaves.
+    // The world is compared as a range, which needs no extension. The constraint is
+    // deferrable so that a merger can move one base at a time.
     db.step(
       "create_base",
       """

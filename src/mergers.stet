@@ -8,6 +8,7 @@ import server/row
 import server/verbs { Verbs }
 import ./access { Operator }
 import ./api { Paging }
+import ./applying
 import ./changes { Change }
 import ./planning { Pair }
 import ./worlds
@@ -23,6 +24,7 @@ pub fn add_routes(edit router: http.Router<Text>) {
   // These work through two whole worlds.
   router.with(http.Options { time_limit: 5m, cpu: max_planning_time, memory: 1 << 30 }, group => {
     group.change("POST /mergers", preview)
+    group.change("POST /mergers/:id/apply", apply)
   })
 }
 
@@ -70,6 +72,33 @@ fn preview(operator: Operator, edit tx: Tx, new: NewMerger) -> Created<Merger> {
 
   _ = tx.insert_all(access.merger_changes(operator), saved)
   Created(merger)
+}
+
+// Players go on playing after a preview, so the plan is made again from the worlds as they are now.
+// It's only carried out if it's the one that the operator saw.
+fn apply(operator: Operator, edit tx: Tx, id: Int) -> Merger {
+  merger = find(operator, edit tx, id)
+  if merger.applied_at is not none { return merger }
+
+  pair = open_pair(edit tx, merger.source_world_id, merger.target_world_id)
+  plan = planning.plan(operator, edit tx, pair)
+  if plan.changes() != previewed_changes(operator, edit tx, id) {
+    fail error.conflict("The worlds have changed. Preview the merger again.", code: "stale_preview")
+  }
+
+  applying.apply(operator, edit tx, pair, plan)
+  row.required(
+    tx.execute_one<Merger>(
+      "update {access.mergers(operator)} set applied_at = now() where id = {id} returning *"
+    )
+  )
+}
+
+fn previewed_changes(operator: Operator, edit tx: Tx, id: Int) -> List<Change> {
+  saved = tx.all<SavedChange>(
+    "select * from {access.merger_changes(operator)} where merger_id = {id} order by position"
+  )
+  saved.map(each => each.change.value)
 }
 
 fn open_pair(edit tx: Tx, source_id: Int, target_id: Int) -> Pair {

@@ -148,6 +148,21 @@ pub fn post_merger(source: Int, target: Int) -> Reply {
 
 pub fn add_merger(source: Int, target: Int) -> Int { created_id(post_merger(source, target)) }
 
+pub fn post_apply(merger: Int) -> Reply { admin().post("/mergers/{merger}/apply", "") }
+
+pub fn merge(source: Int, target: Int) {
+  expect post_apply(add_merger(source, target)).status() == 200
+}
+
+// One field of each record in a list, as JSON, with spaces between. A missing field is a dash.
+pub fn column(client: TestClient, path: Str, field: Str) -> Text {
+  records = json.decode<List<Map<Text, json.RawJson>>>(client.get(path).json_at("items")) catch _ {
+    panic("the reply is a list of records")
+  }
+
+  records.map(record => record.get(field).map(value => json.encode(value)) else "-").join(" ")
+}
+
 // Everything that an operator can list, apart from the mergers themselves.
 pub fn everything() -> List<Text> {
   ["worlds", "clans", "characters", "bases", "items"].map(
