@@ -101,6 +101,13 @@ MergerChanges is tables.Shared {
   fixed = ["change"]
 }
 
+pub type Notices {}
+
+Notices is tables.OfMember {
+  name = "notice"
+  member_column = "account_id"
+}
+
 // ## What operators reach
 
 pub fn accounts(operator: Operator) -> All<Accounts> { Accounts.whole().for_staff(operator) }
@@ -113,6 +120,7 @@ pub fn beds(_: Operator) -> All<Beds> { Beds.rows() }
 pub fn items(operator: Operator) -> All<Items> { Items.whole().for_staff(operator) }
 pub fn mergers(_: Operator) -> All<Mergers> { Mergers.rows() }
 pub fn merger_changes(_: Operator) -> All<MergerChanges> { MergerChanges.rows() }
+pub fn notices(operator: Operator) -> All<Notices> { Notices.whole().for_staff(operator) }
 
 // ## What players reach
 
@@ -142,4 +150,14 @@ pub fn visible_beds(viewer: Viewer) -> sql.Rows<Beds> {
 pub fn visible_items(viewer: Viewer) -> sql.Rows<Items> {
   if viewer.staff is some(operator) { return items(operator).read_only() }
   Items.readable(viewer.caller.owner())
+}
+
+pub fn own_notices(player: SignedIn<Text>) -> sql.Rows<Notices> { Notices.readable(player.owner()) }
+
+pub fn noticed_changes(player: SignedIn<Text>) -> sql.Rows<MergerChanges> {
+  MergerChanges.rows()
+    .read_only()
+    .where(
+      "(merger_id, position) in (select own.merger_id, own.position from {own_notices(player)} own)"
+    )
 }

@@ -24,6 +24,21 @@ pub data Dismantling { clan_id: Int, base_id: Int, from: Plot }
 pub data RespawnMove { account_id: Int, character_id: Int, from: Cell, to: Cell }
 pub data StoredItem is Row { account_id: Int, item_id: Int, kind: Text, quantity: Int }
 
+pub type Audience = account(Int) | clan(Int)
+
+pub fn Change.audience(self) -> Audience {
+  match self {
+    :character_transferred(who) | :character_shelved(who) | :respawn_cleared(who) =>
+      :account(who.account_id)
+    :character_renamed(rename) => :account(rename.account_id)
+    :respawn_moved(move) => :account(move.account_id)
+    :item_stored(item) => :account(item.account_id)
+    :clan_renamed(rename) => :clan(rename.clan_id)
+    :base_moved(move) => :clan(move.clan_id)
+    :base_dismantled(dismantling) => :clan(dismantling.clan_id)
+  }
+}
+
 // Each list is in order of id, so two plans that decide the same things are equal.
 pub data Plan {
   transferred: List<Affected>,

@@ -167,5 +167,18 @@ pub Migrations is db.Schema {
           primary key (merger_id, position))
         """,
     ),
+    db.step(
+      "create_notice",
+      """
+        create table notice (
+          id bigserial primary key,
+          account_id bigint not null references account,
+          merger_id bigint not null,
+          position bigint not null,
+          world_id bigint not null references world,
+          foreign key (merger_id, position) references merger_change,
+          unique (account_id, merger_id, position))
+        """,
+    ),
   ]
 }

@@ -17,6 +17,7 @@ import ./clans
 import ./database
 import ./items
 import ./mergers
+import ./notices
 import ./respawns
 import ./worlds
 
@@ -29,6 +30,7 @@ fn add_routes(edit router: http.Router<Text>) {
   respawns.add_routes(edit router)
   items.add_routes(edit router)
   mergers.add_routes(edit router)
+  notices.add_routes(edit router)
   router.health("/healthz", () => true)
 }
 

@@ -10,6 +10,7 @@ import ./access { Operator }
 import ./api { Paging }
 import ./applying
 import ./changes { Change }
+import ./notices
 import ./planning { Pair }
 import ./worlds
 
@@ -82,11 +83,13 @@ fn apply(operator: Operator, edit tx: Tx, id: Int) -> Merger {
 
   pair = open_pair(edit tx, merger.source_world_id, merger.target_world_id)
   plan = planning.plan(operator, edit tx, pair)
-  if plan.changes() != previewed_changes(operator, edit tx, id) {
+  planned = plan.changes()
+  if planned != previewed_changes(operator, edit tx, id) {
     fail error.conflict("The worlds have changed. Preview the merger again.", code: "stale_preview")
   }
 
   applying.apply(operator, edit tx, pair, plan)
+  notices.send(operator, edit tx, merger.id, pair.target.id, planned)
   row.required(
     tx.execute_one<Merger>(
       "update {access.mergers(operator)} set applied_at = now() where id = {id} returning *"
