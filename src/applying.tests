@@ -114,7 +114,7 @@ test "when two worlds are merged into each other at once, one stays open" {
 
 test "play during a merger is refused, or else stops the merger" {
   set_time_limit(5m)
-  head_start = 1ms * each(-4..5)  // The merger has this over the players.
+  head_start = 10ms * each(0..14)  // The merger has this over the players.
   with_server(() => {
     (game, di) = (add_clash(), add_player("di"))
     merger = add_merger(game.quiet, game.busy)
