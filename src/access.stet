@@ -152,6 +152,12 @@ pub fn visible_items(viewer: Viewer) -> sql.Rows<Items> {
   Items.readable(viewer.caller.owner())
 }
 
+pub fn own_characters(player: SignedIn<Text>) -> sql.Writable<Characters> {
+  Characters.writable(player.owner())
+}
+
+pub fn own_items(player: SignedIn<Text>) -> sql.Writable<Items> { Items.writable(player.owner()) }
+
 pub fn own_notices(player: SignedIn<Text>) -> sql.Rows<Notices> { Notices.readable(player.owner()) }
 
 pub fn noticed_changes(player: SignedIn<Text>) -> sql.Rows<MergerChanges> {

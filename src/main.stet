@@ -19,6 +19,7 @@ import ./items
 import ./mergers
 import ./notices
 import ./respawns
+import ./storage
 import ./worlds
 
 fn add_routes(edit router: http.Router<Text>) {
@@ -31,6 +32,7 @@ fn add_routes(edit router: http.Router<Text>) {
   items.add_routes(edit router)
   mergers.add_routes(edit router)
   notices.add_routes(edit router)
+  storage.add_routes(edit router)
   router.health("/healthz", () => true)
 }
 

@@ -169,3 +169,12 @@ pub fn everything() -> List<Text> {
     list => admin().get("/{list}").json_at("items")
   )
 }
+
+pub fn post_claim(player: Player, item: Int, character: Int) -> Reply {
+  player.client.post("/storage/{item}/claim", json.object().put("character_id", character).finish())
+}
+
+pub fn post_restore(player: Player, character: Int, in_place_of: Int? = none) -> Reply {
+  body = json.object().put("in_place_of", in_place_of).finish()
+  player.client.post("/characters/{character}/restore", body)
+}

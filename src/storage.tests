@@ -1,0 +1,82 @@
+import keys { KeyChecks }
+import tasks
+import server/scenarios { kill, start }
+import ./clash { Clash, add_clash }
+import ./scenes {
+  add_character, add_player, add_world, column, conflict_code, everything, merge, post_claim,
+  post_item, post_restore, respawn_point, test_keys, with_server,
+}
+
+with scenarios
+with Keys, KeyChecks = test_keys()
+
+fn after_merger(scene: fn(Clash)) {
+  with_server(() => {
+    game = add_clash()
+    merge(game.quiet, game.busy)
+    scene(game)
+  })
+}
+
+test "storage outlasts a crash, and an item is claimed once however many ask" {
+  after_merger(game => {
+    kill()
+    start([])
+    expect column(game.ann.client, "/storage", "kind") == `"bow"`
+
+    statuses = tasks.map_index(3, _ => post_claim(game.ann, game.bow, game.ann_ash).status())
+    expect statuses.sorted() == [204, 409, 409]
+    expect column(game.ann.client, "/storage", "kind") == ""
+    expect column(game.ann.client, "/items?character_id={game.ann_ash}", "kind") == `"axe" "bow"`
+  })
+}
+
+test "only its owner claims an item, for a character that's in play in that world" {
+  after_merger(game => {
+    abroad = add_character(game.ann, add_world(), "Fir")
+    before = everything()
+    expect post_claim(game.bo, game.bow, game.bo_ash).status() == 404
+    expect post_claim(game.ann, game.bow, game.bo_ash).status() == 404
+    expect conflict_code(post_claim(game.ann, game.bow, game.ann_elm)) == "shelved"
+    expect conflict_code(post_claim(game.ann, game.bow, abroad)) == "other_world"
+    expect conflict_code(post_claim(game.ann, game.ore, game.ann_ash)) == "not_in_storage"
+    expect everything() == before
+  })
+}
+
+test "a shelved character comes back in place of another" {
+  after_merger(game => {
+    expect post_restore(game.ann, game.ann_elm).status() == 409
+    expect post_restore(game.ann, game.ann_elm, game.bo_ash).status() == 404
+    expect conflict_code(post_restore(game.ann, game.ann_elm, game.ann_elm)) == "shelved"
+    expect conflict_code(post_restore(game.ann, game.ann_ash, game.ann_ash)) == "not_shelved"
+
+    expect post_restore(game.ann, game.ann_elm, game.ann_ash).status() == 204
+    expect column(game.ann.client, "/characters", "is_shelved") == "true false"
+    expect column(game.ann.client, "/storage", "kind") == `"axe" "bow"`
+    expect respawn_point(game.ann, game.ann_ash) is none
+    expect conflict_code(post_item(game.ann_ash, "gem")) == "shelved"
+  })
+}
+
+test "storage and the shelf follow their owner through a second merger" {
+  after_merger(game => {
+    roomy = add_world(limit: 2)
+    merge(game.busy, roomy)
+    expect column(game.ann.client, "/storage?world_id={roomy}", "kind") == `"bow"`
+    expect column(game.ann.client, "/characters", "is_shelved") == "false true"
+    expect post_restore(game.ann, game.ann_elm).status() == 204
+    expect post_claim(game.ann, game.bow, game.ann_elm).status() == 204
+  })
+}
+
+test "two characters that are restored at once can't share the last place" {
+  with_server(() => {
+    (ann, first) = (add_player("ann"), add_world(limit: 3))
+    (second, third) = (add_world(limit: 1), add_world(limit: 2))
+    ids = ["Ash", "Elm", "Oak"].map(name => add_character(ann, first, name))
+    merge(first, second)
+    merge(second, third)
+    expect tasks.map_index(2, i => post_restore(ann, ids[i + 1]).status()).sorted() == [204, 409]
+  })
+}
