@@ -1,0 +1,59 @@
+import keys { KeyChecks }
+import server/access_test { Customer }
+import server/request_search
+import server/scenarios
+import ./scenes {
+  add_base, add_bed, add_character, add_chest, add_clan, add_item, add_player, add_world, admin,
+  merge, post_claim, post_restore, sleep_in, square, test_keys, with_server,
+}
+
+with scenarios
+with Keys, KeyChecks = test_keys()
+
+// Each player has been through a merger that shelved two characters and stored their items.
+fn set_up_player(name: Str) -> Customer {
+  (player, quiet, busy) = (add_player(name), add_world(limit: 3), add_world(limit: 1))
+  clan = add_clan(quiet, name)
+  base = add_base(clan, square(0, 0, 3))
+  (chest, bed) = (add_chest(base), add_bed(base))
+  _ = add_base(clan, square(5, 5, 3))
+
+  members = [1, 2, 3].map(number => add_character(player, quiet, "{name} {number}", clan))
+  axes = members.map(member => add_item(member, "{name} axe"))
+  _ = (add_item(members[0], "{name} ore", chest), add_item(members[2], "{name} bow"))
+  merge(quiet, busy)
+
+  expect post_restore(player, members[1], members[0]).status() == 204
+  expect post_claim(player, axes[1], members[1]).status() == 204
+  sleep_in(members[1], bed)
+  for list in ["characters", "bases", "items", "storage", "notices"] {
+    _ = player.client.get("/{list}?after={player.client.get("/{list}?limit=1").text_at("next")}")
+  }
+
+  Customer {
+    people: [player.client],
+    staff: [admin()],
+    staff_only: [
+      "/accounts/*",
+      "/mergers/*",
+      "POST /worlds",
+      "POST /clans",
+      "POST /characters",
+      "PUT /characters/*",
+      "POST /characters/:id/items",
+      "POST /bases/*",
+      "/beds/*",
+    ],
+  }
+}
+
+// This finds each route by itself, and fails if one player can see or change what's another's.
+test "each route keeps players apart" {
+  set_time_limit(10m)
+  access_test.run(with_server, set_up_player, [:shared("GET /worlds"), :shared("GET /clans")])
+}
+
+test "no sequence of requests breaks a rule or gets a 500" (seed: request_search.Seed) {
+  set_time_limit(10m)
+  request_search.run(with_server, seed, set_up_player)
+}
