@@ -55,6 +55,9 @@ fn main() {
   // handler has checked is still true when it commits.
   var opened = db.open_from_settings(db.all_serializable())
   opened.idle_transaction_timeout = 2 * mergers.max_planning_time
+
+  // A merger of live worlds conflicts with their players' writes, so those have to wait for it.
+  opened.max_write_pause = 15s
   opened.migrate<database.Migrations>()
 
   // Up to four cores serve requests. They share what's created above, and the database's
