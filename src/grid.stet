@@ -27,6 +27,10 @@ pub fn Plot.cell_at(self, offset: Offset) -> Cell {
   Cell { x: @x + offset.offset_x, y: @y + offset.offset_y }
 }
 
+pub spec fn Plot.has_size_of(self, other: Plot) -> Bool {
+  @width == other.width and @height == other.height
+}
+
 spec fn Plot.covers(self, x: Int, y: Int) -> Bool {
   @x <= x < @x + @width and @y <= y < @y + @height
 }

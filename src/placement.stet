@@ -9,8 +9,53 @@ pub data Site { standing: Standing, clan_id: Int, home: Plot }
 // `plot` is none if the map has no room for the base.
 pub data Placement { site: Site, plot: Plot? }
 
+spec fn Placement.stays(self) -> Bool { @plot == some(@site.home) }
+
+spec fn Placement.is_apart_from(self, other: Placement) -> Bool {
+  not (@plot is some(ours) and other.plot is some(theirs) and ours.overlaps(theirs))
+}
+
+spec fn are_apart(placements: [Placement]) -> Bool {
+  every i in 0..placements.size {
+    every j in 0..i { placements[i].is_apart_from(placements[j]) }
+  }
+}
+
+spec fn Placement.is_whole_on(self, map: MapSize) -> Bool {
+  plot = @plot else return true
+  plot.is_on(map) and plot.has_size_of(@site.home)
+}
+
+spec fn Placement.keeps_ground_from(self, loser: Site) -> Bool {
+  @stays() and @site.home.overlaps(loser.home) and @site.standing.is_as_recent_as(loser.standing)
+}
+
+spec fn are_fair(placements: [Placement], map: MapSize) -> Bool {
+  every placed in placements {
+    placed.stays()
+      or not placed.site.home.is_on(map)
+      or any winner in placements { winner.keeps_ground_from(placed.site) }
+  }
+}
+
+spec fn stand_on(placements: [Placement], ground: Ground) -> Bool {
+  every placed in placements {
+    placed.is_whole_on(ground.map) and if placed.plot is some(plot) { ground.taken.has(plot) }
+  }
+}
+
 // Returns the placements in order of precedence.
 pub fn settle(map: MapSize, sites: [Site]) -> List<Placement> {
+  // Each base has one placement.
+  claim is_permutation(result.map(placed => placed.site), sites)
+
+  // No two overlap, and each is on the map at its full size.
+  claim are_apart(result)
+  claim every placed in result { placed.is_whole_on(map) }
+
+  // A base on the map only gives way to one that stays, and whose clan was active as recently.
+  claim are_fair(result, map)
+
   var ground = Ground(map)
 
   // Every base that can stay is placed before any is moved, so that a move never displaces anyone.
@@ -20,8 +65,23 @@ pub fn settle(map: MapSize, sites: [Site]) -> List<Placement> {
 }
 
 fn keep_homes(edit ground: Ground, ranked: [Site]) -> List<Placement> {
+  proved require ground.taken.is_empty()
+  proved require every i in 0..ranked.size {
+    every j in 0..i { ranked[j].standing.is_as_recent_as(ranked[i].standing) }
+  }
+
+  claim result.map(placed => placed.site) == ranked and ground.map == old ground.map
+  claim are_apart(result) and stand_on(result, ground) and are_fair(result, ground.map)
+
   var placements = List<Placement>()
-  for site in ranked {
+  for at, site in ranked {
+    invariant placements.map(placed => placed.site) == ranked[..at] and ground.map == old ground.map
+    invariant are_apart(placements) and stand_on(placements, ground)
+    invariant are_fair(placements, ground.map)
+    invariant every plot in ground.taken {
+      any placed in placements { placed.stays() and placed.site.home == plot }
+    }
+
     if ground.is_free(site.home) {
       ground.occupy(site.home)
       placements.push(Placement { site, plot: site.home })
@@ -33,8 +93,21 @@ fn keep_homes(edit ground: Ground, ranked: [Site]) -> List<Placement> {
   placements
 }
 
+spec fn only_fills_in(before: [Placement], after: [Placement]) -> Bool {
+  after.size == before.size and every i, placed in before {
+    after[i].site == placed.site and (placed.plot is none or after[i].plot == placed.plot)
+  }
+}
+
 fn move_displaced(edit ground: Ground, edit placements: [Placement]) {
+  proved require are_apart(placements) and stand_on(placements, ground)
+  claim are_apart(placements) and stand_on(placements, ground) and ground.map == old ground.map
+  claim only_fills_in(old placements, placements)
+
   for edit placement in placements {
+    invariant are_apart(placements) and stand_on(placements, ground)
+    invariant only_fills_in(old placements, placements) and ground.map == old ground.map
+
     if placement.plot is none and ground.nearest_free(placement.site.home) is some(plot) {
       ground.occupy(plot)
       placement.plot = plot

@@ -14,6 +14,12 @@ pub fn Standing.rank(self) -> (Bool, Int, Bool, Int) {
   (false, -time.micros(), not @is_resident, @id)
 }
 
+// A clan with no members counts as less recently active than any that has one.
+pub spec fn Standing.is_as_recent_as(self, other: Standing) -> Bool {
+  theirs = other.last_active_at else return true
+  @last_active_at is some(ours) and ours >= theirs
+}
+
 test "activity counts first, then residence, then age" {
   (earlier, later) = (Moment.epoch(), Moment.epoch() + 1us)
   in_order = [
