@@ -50,10 +50,11 @@ pub fn Plot.overlaps(self, other: Plot) -> Bool {
 }
 
 pub fn Plot.is_on(self, map: MapSize) -> Bool {
-  claim every x: Int, y: Int {
-    if result and @covers(x, y) { 0 <= x < map.width and 0 <= y < map.height }
+  claim result == every x: Int, y: Int {
+    if @covers(x, y) { 0 <= x < map.width and 0 <= y < map.height }
   }
 
+  prove @covers(@end_x() - 1, @end_y() - 1)
   @end_x() <= map.width and @end_y() <= map.height
 }
 
