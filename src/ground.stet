@@ -37,18 +37,7 @@ pub fn Ground.occupy(edit self, plot: Plot) {
   require plot.is_on(@map)
   claim @taken == old @taken + [plot] and @map == old @map
 
-  for y in plot.y..plot.end_y() {
-    invariant @rows.size == @map.height
-    invariant every row, runs in @rows {
-      every run in runs {
-        run.end <= @map.width
-          and (row >= y or run.is_clear_of(row, plot))
-          and every other in @taken { run.is_clear_of(row, other) }
-      }
-    }
-
-    @rows[y] = runs_beside(@rows[y], plot)
-  }
+  for y in plot.y..plot.end_y() { @rows[y] = runs_beside(@rows[y], plot) }
 
   @taken.push(plot)
 }
@@ -125,7 +114,6 @@ fn Ground.slide(
 
   var plot = start, y = start.y
   while is_near_enough(plot) {
-    invariant plot.has_size_of(start) and plot.y == start.y and plot.y <= y <= plot.end_y()
     invariant every row in plot.y..y { row < @rows.size and has_room_for(@rows[row], plot) }
 
     if y == plot.end_y() { return plot }

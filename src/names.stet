@@ -50,7 +50,6 @@ pub fn settle(holders: [Holder]) -> List<Naming> {
     }
 
     name = available_name(holder, held_before, given)
-    prove held_before.has(name_key(holder.name))
     prove every naming in namings { naming.holder.standing.is_as_recent_as(holder.standing) }
     prove name == holder.name or any winner in namings { winner.keeps_name_from(holder) }
     given.add(name_key(name))

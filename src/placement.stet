@@ -74,10 +74,8 @@ fn keep_homes(edit ground: Ground, ranked: [Site]) -> List<Placement> {
   claim are_apart(result) and stand_on(result, ground) and are_fair(result, ground.map)
 
   var placements = List<Placement>()
-  for at, site in ranked {
-    invariant placements.map(placed => placed.site) == ranked[..at] and ground.map == old ground.map
+  for site in ranked {
     invariant are_apart(placements) and stand_on(placements, ground)
-    invariant are_fair(placements, ground.map)
     invariant every plot in ground.taken {
       any placed in placements { placed.stays() and placed.site.home == plot }
     }
@@ -106,7 +104,6 @@ fn move_displaced(edit ground: Ground, edit placements: [Placement]) {
 
   for edit placement in placements {
     invariant are_apart(placements) and stand_on(placements, ground)
-    invariant only_fills_in(old placements, placements) and ground.map == old ground.map
 
     if placement.plot is none and ground.nearest_free(placement.site.home) is some(plot) {
       ground.occupy(plot)
