@@ -1,0 +1,90 @@
+import json
+import keys { KeyChecks }
+import server/scenarios
+import ./scenes {
+  Player, add_base, add_bed, add_character, add_chest, add_clan, add_item, add_player, add_world,
+  admin, merge, respawn_point, sleep_in, square, test_keys, with_server,
+}
+import ./small_maps { cells, fits }
+
+with scenarios
+with Keys, KeyChecks = test_keys()
+
+type Few = Int where 0 <= it <= 2
+
+// A character, who is alone in a clan with one base, sleeps there, and has an item in its chest and
+// another in their inventory.
+data Settler { is_resident: Bool, player: Few, name: Few, lot: Few, day: Few }
+
+data Settled { settler: Settler, character: Int, base: Int, chest: Int }
+
+fn add_settler(settler: Settler, player: Player, world: Int) -> Settled {
+  name = "Ash {settler.name}"
+  clan = add_clan(world, name)
+  character = add_character(player, world, name, clan, day: settler.day + 1)
+  base = add_base(clan, square(3 * settler.lot + if settler.is_resident { 0 } else { 1 }, 0, 3))
+  chest = add_chest(base)
+  sleep_in(character, add_bed(base))
+  _ = (add_item(character, "ore", chest), add_item(character, "axe"))
+  Settled { settler, character, base, chest }
+}
+
+fn plot_of(base: Int) -> Plot? {
+  reply = admin().get("/bases/{base}")
+  if reply.status() == 404 { return none }
+  json.decode<Plot>(reply.json_at("base.plot")) catch _ { panic("the reply has a plot") }
+}
+
+test "any merger keeps bases apart, items safe and respawn points at their beds" (
+  settlers: [Settler; 8],
+  spare_columns: Few,
+  spare_rows: Few,
+) {
+  set_time_limit(10m)
+  with_server(() => {
+    map = grid.MapSize { width: 9 + spare_columns, height: 3 + 2 * spare_rows }
+    (quiet, busy) = (add_world(limit: 3), add_world(map.width, map.height, limit: 1))
+    players = ["ann", "bo", "cy"].map(name => add_player(name))
+
+    var everyone = List<Settled>()
+    for new in settlers {
+      is_refused = everyone
+        .map(each => each.settler)
+        .any(
+          other => other.is_resident == new.is_resident
+            and (other.name == new.name
+              or other.lot == new.lot
+              or (new.is_resident and other.player == new.player))
+        )
+      if is_refused { continue }
+      everyone.push(
+        add_settler(new, players[new.player], if new.is_resident { busy } else { quiet })
+      )
+    }
+
+    merge(quiet, busy)
+
+    (residents, items) = (admin().get("/characters?world_id={busy}"), admin().get("/items"))
+    expect items.int_at("items.size") == 2 * everyone.size
+    var built_on = Set<(Int, Int)>()
+    for i, each in everyone {
+      (ore, axe) = ("items.{2 * i}", "items.{2 * i + 1}")
+      is_shelved = residents.json_at("items.{i}.is_shelved") == "true"
+      if is_shelved {
+        expect items.int_at("{axe}.storage_world_id") == busy
+      } else {
+        expect items.int_at("{axe}.character_id") == each.character
+      }
+
+      point = respawn_point(players[each.settler.player], each.character)
+      if plot_of(each.base) is some(plot) {
+        expect fits(map, built_on, plot)
+        built_on.extend(cells(plot))
+        expect items.int_at("{ore}.chest_id") == each.chest
+        expect if is_shelved { point is none } else { point == (plot.x + 1, plot.y + 2) }
+      } else {
+        expect items.int_at("{ore}.storage_world_id") == busy and point is none
+      }
+    }
+  })
+}
