@@ -1,6 +1,6 @@
 // A map's free ground, and the search for the nearest place that a base fits. Each row is kept as
 // its runs of free cells, so the cost goes with the number of bases and not with the map's area.
-import ./grid { BaseSide, MapSize, Plot, max_map_side }
+import ./grid { MapSize, Plot, max_map_side }
 
 type Edge = Int where 0 <= it <= max_map_side
 

@@ -144,7 +144,8 @@ data Sleeper is Row { account_id: Int, character_id: Int, base_id: Int, offset: 
 fn read_sleepers(operator: Operator, edit tx: Tx, pair: Pair) -> List<Sleeper> {
   tx.all<Sleeper>("""
     select sleeper.account_id, sleeper.id as character_id, bed.base_id, bed.offset_x, bed.offset_y
-    from {access.characters(operator)} sleeper join {access.beds(operator)} on bed.id = sleeper.bed_id
+    from {access.characters(operator)} sleeper
+      join {access.beds(operator)} on bed.id = sleeper.bed_id
     where sleeper.world_id = any({pair.ids()}) order by sleeper.id
     """)
 }
@@ -186,7 +187,8 @@ fn items_to_store(
     """)
   tx.all<StoredItem>("""
     select account_id, id as item_id, kind, quantity from {access.items(operator)}
-    where chest_id = any({chest_ids}) or character_id = any({shelved.map(each => each.character_id)})
+    where chest_id = any({chest_ids})
+      or character_id = any({shelved.map(each => each.character_id)})
     order by id
     """)
 }

@@ -61,7 +61,8 @@ fn shelve(player: SignedIn<Text>, edit tx: Tx, character: Character) {
   })
 
   tx.execute("""
-    update {access.own_items(player)} set character_id = null, storage_world_id = {character.world_id}
+    update {access.own_items(player)}
+    set character_id = null, storage_world_id = {character.world_id}
     where character_id = {character.id}
     """)
 }

@@ -42,7 +42,8 @@ SEED = f"""
     from generate_series(0, {CHARACTERS - 1}) i, concat('hero ', i - (i % 4 = 1)::int) name;
   analyze account, clan, base, chest, bed, game_character, item;
   insert into item (account_id, kind, quantity, chest_id, character_id)
-    select account_id, 'ore', n, case when n % 2 = 0 then bed_id end, case when n % 2 = 1 then id end
+    select account_id, 'ore', n,
+      case when n % 2 = 0 then bed_id end, case when n % 2 = 1 then id end
     from game_character, generate_series(1, {ITEMS // CHARACTERS}) n;
 
   -- These are the people who are playing. They clash with nobody, so the preview stays good.
@@ -69,7 +70,8 @@ BREACHES = {
         where sleeper.id < {CHARACTERS} and not is_shelved and bed_id is null""",
 }
 
-ALL_ITEMS = "select md5(string_agg((id, account_id, kind, quantity)::text, '' order by id)) from item"
+ALL_ITEMS = """select md5(string_agg((id, account_id, kind, quantity)::text, '' order by id))
+    from item"""
 
 
 def sql(statements):
