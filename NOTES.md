@@ -23,3 +23,19 @@
 7. No other player can see or claim what's mine, and only my clan can see where its bases are.
 
 ## Other rules
+- A clan with no members counts as the least recently active.
+- Bases may touch. They keep their size and aren't turned. Distance is a straight line, and a tie
+  goes to the north and then the west. More recently active clans get the first choice of ground.
+- Names clash if they differ only in case, or in how an accent was typed. A new name that somebody
+  already has gets the id again, as in `Ash#2#2`, and it may be longer than 100 characters.
+- Activity only moves forward. A time before 1970, or over a minute in the future, is refused.
+- A shelved character keeps their name and clan, and doesn't count toward the limit. They can't
+  carry items or have a bed. A later merger leaves them shelved, even if there's room then.
+- A character who makes way for a restored one is shelved just as in a merger.
+- A character's bed has to be in their clan's base. Leaving the clan clears their respawn point.
+- An item belongs to an account, even in a clan's chest. It stays in that chest if its owner leaves
+  the clan or is shelved.
+- Storage belongs to a world, and goes along when that's merged. An item can only be claimed by a
+  character in that world. It's claimed whole, and never expires.
+- Notices about a clan or its bases go to those who are its members when the merger is applied.
+- Every player can list the worlds and the clans.

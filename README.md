@@ -1,4 +1,122 @@
 # Joining two game worlds
 
-A survival game's administration service, over HTTP and on Postgres. It folds a quiet world into
-another without costing its players their progress.
+A survival game's administration service, over HTTP and on Postgres. It folds a quiet world (the
+source) into another (the target) without costing its players their progress.
+
+The target keeps its map and its limit on characters. Each clash is won by the more recently active,
+then by whoever is in the target already, and then by whoever was added first.
+
+- **Ground.** A base that loses its ground, or is off the target's map, moves to the nearest free
+  ground with its chests and beds. If it fits nowhere it's dismantled: its items go to their owners'
+  storage, and its respawn points are cleared.
+- **Names.** A character or a clan that loses its name gets its id added, as in `Ash#17`.
+- **Characters.** Those beyond their account's limit are shelved. Their inventory goes to storage,
+  and their respawn point is cleared. The player can restore one in place of another.
+
+## Running it
+
+Build it with `stet build`, and start it on Postgres 14 or later. It creates its own tables, and
+listens on `HOST` and `PORT`, which are 127.0.0.1 and 8080 by default.
+
+    export ADMIN_TOKEN=$(openssl rand -hex 16)
+    kit/bin/with-database tmp/main &    # or set DATABASE_URL, and run tmp/main
+
+This merges two worlds, in each of which Ann has a character called Ash:
+
+    api() { curl -s "127.0.0.1:8080$1" -H "Authorization: Bearer $TOKEN" ${2:+--json "$2"}; echo; }
+    TOKEN=$ADMIN_TOKEN
+    api /worlds '{"name":"Quiet","width":500,"height":500,"character_limit":1}'
+    api /worlds '{"name":"Busy","width":500,"height":500,"character_limit":1}'
+    api /accounts '{"name":"ann","role":"player"}'
+    api /characters '{"account_id":2,"world_id":1,"name":"Ash","last_active_at":"2026-01-01T00:00:00Z"}'
+    api /characters '{"account_id":2,"world_id":2,"name":"Ash","last_active_at":"2026-06-01T00:00:00Z"}'
+    api /characters/1/items '{"kind":"axe"}'
+    api /mergers '{"source_world_id":1,"target_world_id":2}'
+    api /mergers/1/changes
+    api /mergers/1/apply '{}'
+
+Ann then sees that her older Ash was renamed and shelved, and claims the axe for the other:
+
+    TOKEN=$(api /accounts/2/token '{}' | cut -d'"' -f4)
+    api /notices
+    api /storage
+    api /storage/1/claim '{"character_id":2}'
+
+## Routes
+
+Every call needs a bearer token, apart from `GET /healthz`. Bodies are JSON, and `?` marks what's
+optional. A list is `{"items": […], "next": "…"}`, and takes `limit` and `after` in its query. An
+error is `{"error": "…"}`, and most conflicts have a `code` too. A write can be repeated safely with
+an `Idempotency-Key` header.
+
+| For operators and game servers | Body | What it does |
+|-|-|-|
+| `POST /mergers` | `source_world_id, target_world_id` | Previews a merger, and changes neither world |
+| `GET /mergers`, `/mergers/:id`, `/mergers/:id/changes` | | Shows mergers, and all that one would do or did |
+| `POST /mergers/:id/apply` | | Carries it out once, and closes the source. It's 409 `stale_preview` if play has since altered what it would do |
+| `POST /accounts` | `name, role` | The role is `player` or `operator` |
+| `POST /accounts/:id/token` | | Issues a token, and ends the last one. Even a repeat issues a new one |
+| `POST /worlds` | `name, width, height, character_limit` | A map's side is up to 65,536 cells |
+| `POST /clans` | `world_id, name` | Any name is up to 100 characters |
+| `POST /characters` | `account_id, world_id, clan_id?, name, last_active_at` | |
+| `PUT /characters/:id/activity` | `last_active_at` | |
+| `PUT /characters/:id/clan` | `clan_id`, or null | |
+| `PUT /characters/:id/respawn` | `bed_id`, or null | |
+| `POST /characters/:id/items` | `kind, quantity?, chest_id?` | Puts a new item in their inventory, or in their clan's chest |
+| `POST /bases` | `clan_id, plot: {x, y, width, height}` | A base's side is up to 256 cells |
+| `POST /bases/:id/chests`, `/bases/:id/beds` | `offset_x, offset_y` | The offset is from the base's north-west cell |
+| `DELETE /beds/:id` | | |
+
+| For players | Query or body | What it does |
+|-|-|-|
+| `GET /notices` | | Lists what mergers changed for them and their clans |
+| `GET /storage` | `world_id?` | Lists their items in storage |
+| `POST /storage/:id/claim` | `character_id` | Moves that item to the character's inventory |
+| `POST /characters/:id/restore` | `in_place_of?` | Takes a character off the shelf |
+| `GET /worlds` | | |
+| `GET /clans`, `/characters`, `/bases` | `world_id?` | Players see their own characters and their clans' bases, and operators see all |
+| `GET /items` | `chest_id?, character_id?` | Likewise |
+| `GET /bases/:id`, `/characters/:id/respawn` | | Shows where chests, beds and respawn points are on the map |
+
+A change's `type` is `character_transferred`, `character_renamed`, `character_shelved`,
+`clan_renamed`, `base_moved`, `base_dismantled`, `respawn_moved`, `respawn_cleared` or
+`item_stored`. src/changes.stet has each one's fields.
+
+## Large worlds
+
+A merger is one transaction. Writes in any world may wait up to 15 s for it, or get a 503 with
+`Retry-After`, so game servers should retry. These were measured while activity was being reported:
+
+| Characters | Bases | Items | Preview | Apply | Memory |
+|-:|-:|-:|-:|-:|-:|
+| 10,000 | 4,000 | 100,000 | 0.4 s | 3 s | 45 MB |
+| 100,000 | 40,000 | 1,000,000 | 5 s | 43 s | 210 MB |
+
+For anything larger, pause the game servers first, or their writes can keep the merger from finishing.
+
+## What's proved, checked and tested
+
+**Proved,** of the functions that settle clashes (src/placement.stet, names.stet and shelving.stet):
+- Each base, name and character that they're given gets exactly one decision.
+- No two bases that are placed overlap, and each is on the map at its full size.
+- A base that's on the map only loses its ground to an overlapping one that stays where it is, and
+  whose clan was active at least as recently.
+- The names all end up different. One is only lost to somebody who already had it, and was active at
+  least as recently.
+- No account ends up over the limit. A character is only shelved if their account is full of others
+  who were active at least as recently.
+
+Reading the worlds for those functions, working out a clan's activity, and saving their decisions
+are only tested.
+
+**Checked by the database on every write:** bases don't overlap, names are unique in their world,
+accounts keep to the limit, a character's bed exists, and an item has exactly one place and is never
+deleted. **Checked at each merger:** its plan equals its preview.
+
+**Only tested:**
+- A base moves to the *nearest* free ground, and is only dismantled if there's none. That's compared
+  with a model that tries every cell.
+- The right items go to storage, each is claimed once, and respawn points follow their beds.
+- A merger is done whole or not at all, under simulated crashes, lost replies and play at the same
+  time.
+- Players are told what changed, and can't see or change what's another's.
