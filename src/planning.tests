@@ -3,7 +3,7 @@ import keys { KeyChecks }
 import server/scenarios
 import ./scenes {
   Player, add_base, add_bed, add_character, add_chest, add_clan, add_item, add_player, add_world,
-  admin, merge, respawn_point, sleep_in, square, test_keys, with_server,
+  admin, column, merge, post_restore, respawn_point, sleep_in, square, test_keys, with_server,
 }
 import ./small_maps { cells, fits }
 
@@ -86,5 +86,50 @@ test "any merger keeps bases apart, items safe and respawn points at their beds"
         expect items.int_at("{ore}.storage_world_id") == busy and point is none
       }
     }
+  })
+}
+
+test "a restored character stays in play through the next merger, though the shelf has a newer" {
+  with_server(() => {
+    (ann, first, second) = (add_player("ann"), add_world(limit: 2), add_world(limit: 1))
+    older = add_character(ann, first, "Ash", day: 1)
+    newer = add_character(ann, first, "Elm", day: 2)
+    merge(first, second)
+    expect post_restore(ann, older, in_place_of: newer).status() == 204
+
+    merge(second, add_world(limit: 1))
+    expect column(ann.client, "/characters", "is_shelved") == "false true"
+  })
+}
+
+test "a shelved member's activity keeps their clan's ground and name" {
+  with_server(() => {
+    (ann, bo) = (add_player("ann"), add_player("bo"))
+    (first, second, third) = (add_world(limit: 2), add_world(limit: 1), add_world())
+    (newcomers, residents) = (add_clan(first, "Wolves"), add_clan(third, "Wolves"))
+    _ = add_character(ann, first, "Ash", newcomers, day: 2)
+    _ = add_character(ann, first, "Elm", day: 3)
+    _ = add_character(bo, third, "Oak", residents, day: 1)
+    (den, lodge) = (add_base(newcomers, square(0, 0, 3)), add_base(residents, square(0, 0, 3)))
+    merge(first, second)
+    expect column(ann.client, "/characters", "is_shelved") == "true false"
+
+    merge(second, third)
+    expect plot_of(den) == square(0, 0, 3) and plot_of(lodge) == square(3, 0, 3)
+    expect column(admin(), "/clans", "name") == `"Wolves" "Wolves#2"`
+  })
+}
+
+test "a resident loses a name to a more recently active newcomer, and keeps it in a tie" {
+  newcomer_day = each(1, 2, 3)
+  with_server(() => {
+    (quiet, busy) = (add_world(), add_world())
+    _ = add_character(add_player("ann"), quiet, "Ash", add_clan(quiet, "Ash"), day: newcomer_day)
+    _ = add_character(add_player("bo"), busy, "Ash", add_clan(busy, "Ash"), day: 2)
+    merge(quiet, busy)
+
+    expected = if newcomer_day > 2 { `"Ash" "Ash#2"` } else { `"Ash#1" "Ash"` }
+    expect column(admin(), "/characters", "name") == expected
+    expect column(admin(), "/clans", "name") == expected
   })
 }
