@@ -1,6 +1,7 @@
 import json
 import keys { KeyChecks }
 import server/scenarios
+import ./play { Game }
 import ./scenes {
   Player, add_base, add_bed, add_character, add_chest, add_clan, add_item, add_player, add_world,
   admin, column, merge, post_restore, respawn_point, sleep_in, square, test_keys, with_server,
@@ -131,5 +132,14 @@ test "a resident loses a name to a more recently active newcomer, and keeps it i
     expected = if newcomer_day > 2 { `"Ash" "Ash#2"` } else { `"Ash#1" "Ash"` }
     expect column(admin(), "/characters", "name") == expected
     expect column(admin(), "/clans", "name") == expected
+  })
+}
+
+test "mergers, their previews and their notices agree with a plain model" (seed: u64) {
+  set_time_limit(10m)
+  with_server(() => {
+    var game = Game(seed)
+    for _ in 0..3 { game.add_populated_world() }
+    for _ in 0..2 { game.merge_two_worlds() }
   })
 }

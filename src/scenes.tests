@@ -4,6 +4,7 @@ import error
 import json
 import keys { FakeKeys }
 import sql
+import time
 import server/db { Schema }
 import server/scenarios { Reply, TestClient, as_user }
 import server/test_db
@@ -54,6 +55,10 @@ pub fn post_clan(world: Int, name: Str) -> Reply {
 
 pub fn add_clan(world: Int, name: Str) -> Int { created_id(post_clan(world, name)) }
 
+pub fn february(day: Int) -> Moment {
+  time.parse("2027-02-{day.zero_pad(2)}T00:00:00Z") else panic("February has that day")
+}
+
 // The character was last active on the given day of February 2027.
 pub fn post_character(
   player: Player,
@@ -63,8 +68,7 @@ pub fn post_character(
   day: Int = 1,
 ) -> Reply {
   body = json.object().put("account_id", player.id).put("world_id", world).put("clan_id", clan)
-  last_active_at = "2027-02-{day.zero_pad(2)}T00:00:00Z"
-  admin().post("/characters", body.put("name", name).put("last_active_at", last_active_at).finish())
+  admin().post("/characters", body.put("name", name).put("last_active_at", february(day)).finish())
 }
 
 pub fn add_character(
@@ -77,9 +81,8 @@ pub fn add_character(
   created_id(post_character(player, world, name, clan, day))
 }
 
-pub fn put_activity(character: Int, time: Str) -> Reply {
-  admin()
-    .put("/characters/{character}/activity", json.object().put("last_active_at", time).finish())
+pub fn put_activity(character: Int, at: Str) -> Reply {
+  admin().put("/characters/{character}/activity", json.object().put("last_active_at", at).finish())
 }
 
 pub fn put_clan(character: Int, clan: Int?) -> Reply {

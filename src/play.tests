@@ -1,0 +1,189 @@
+// Plays at random, on the real server and on the model at once, and compares them. Maps are small
+// and there are few names, days and players, so that most mergers have clashes and ties.
+import json { Json }
+import random
+import server/scenarios { TestClient }
+import ./changes { Change }
+import ./characters { Character }
+import ./clans { Clan }
+import ./grid { Cell, Plot }
+import ./items { Item }
+import ./model { Base, Model, Report, differences }
+import ./scenes { Player, admin }
+import ./small_maps { cells, fits }
+import ./worlds { World }
+
+data Notice is Json { merger_id: Int, world_id: Int, change: Change }
+
+pub type Game {
+  rng: random.Rng,
+  players: Map<Int, Player>,
+  model: Model = Model {},
+  notices: Map<Int, List<Notice>> = Map(),
+}
+
+const name_pool: List<Text> = ["Ash", "ASH", "Elm", "elm", "Oak", "Fir", "Yew", "ash#2"]
+
+pub fn Game.new(seed: u64) -> Game {
+  players = ["ann", "bo", "cy"].map(name => scenes.add_player(name))
+  Game { rng: random.new(seed), players: Map.of(players, player => (player.id, player)) }
+}
+
+fn Game.pick<T: Copy + Owned>(edit self, choices: [T]) -> T? {
+  if choices.is_empty() { return none }
+  choices[@rng.below(choices.size)]
+}
+
+fn Game.between(edit self, low: Int, high: Int) -> Int { low + @rng.below(high - low + 1) }
+
+// ## Filling a world
+// Each step does nothing if what it drew isn't allowed.
+
+pub fn Game.add_populated_world(edit self) {
+  (width, height, character_limit) = (@between(6, 12), @between(4, 8), @between(1, 3))
+  id = scenes.add_world(width, height, character_limit)
+  world = World { id, name: "Tundra", width, height, character_limit, merged_into: none }
+  @model.worlds[id] = world
+  for _ in 0..3 { @add_clan(world) }
+  for _ in 0..6 { @add_base(world) }
+  for _ in 0..8 { @add_character(world) }
+}
+
+fn Game.clans_in(self, world_id: Int) -> List<Clan> {
+  @model.clans.values().filter(clan => clan.world_id == world_id)
+}
+
+fn Game.add_clan(edit self, world: World) {
+  name = name_pool[@rng.below(name_pool.size)]
+  if @clans_in(world.id).any(clan => clan.name.equals_no_case_ascii(name)) { return }
+  id = scenes.add_clan(world.id, name)
+  @model.clans[id] = Clan { id, world_id: world.id, name }
+}
+
+fn Game.add_base(edit self, world: World) {
+  clan = @pick(@clans_in(world.id)) else return
+  (width, height) = (@between(2, 4), @between(3, 4))
+  (x, y) = (@between(0, world.width - width), @between(0, world.height - height))
+  plot = Plot { x, y, width, height }
+  neighbors = @model.bases.values().filter(base => base.world_id == world.id)
+  if not fits(world.map(), Set.of(neighbors.flat_map(base => cells(base.plot))), plot) { return }
+
+  id = scenes.add_base(clan.id, plot)
+  @model.bases[id] = Base { id, world_id: world.id, clan_id: clan.id, plot }
+  for _ in 0..@between(1, 2) { @model.base_of_chest[scenes.add_chest(id)] = id }
+  for _ in 0..@between(1, 2) { @model.base_of_bed[scenes.add_bed(id)] = id }
+}
+
+fn Game.add_character(edit self, world: World) {
+  player = @pick(@players.values()) else return
+  (name, day) = (name_pool[@rng.below(name_pool.size)], @between(1, 4))
+  neighbors = @model.characters.values().filter(each => each.world_id == world.id)
+  if neighbors.any(each => each.name.equals_no_case_ascii(name)) { return }
+  if @model.in_play(player.id, world.id).size == world.character_limit { return }
+
+  clan_id = @pick_clan_or_none(world.id)
+  character = Character {
+    id: scenes.add_character(player, world.id, name, clan_id, day),
+    account_id: player.id,
+    world_id: world.id,
+    clan_id,
+    name,
+    last_active_at: scenes.february(day),
+    is_shelved: false,
+    bed_id: none,
+  }
+
+  @model.characters[character.id] = character
+  @choose_bed(character)
+  @add_item(character, none)
+  @add_item(character, @pick(@in_clan_of(character, @model.base_of_chest)))
+}
+
+fn Game.pick_clan_or_none(edit self, world_id: Int) -> Int? {
+  if @rng.below(6) == 0 { none } else { @pick(@clans_in(world_id).map(clan => clan.id)) }
+}
+
+// Returns the chests or the beds that the character may use.
+fn Game.in_clan_of(self, character: Character, base_of: Map<Int, Int>) -> List<Int> {
+  base_of.keys().filter(id => character.clan_id == @model.bases[base_of[id]].clan_id)
+}
+
+fn Game.choose_bed(edit self, character: Character) {
+  bed = @pick(@in_clan_of(character, @model.base_of_bed)) else return
+  scenes.sleep_in(character.id, bed)
+  @model.characters[character.id].bed_id = bed
+}
+
+fn Game.add_item(edit self, owner: Character, chest_id: Int?) {
+  kind = "ore {@model.items.size}"
+  id = scenes.add_item(owner.id, kind, chest_id)
+  @model.items[id] = Item {
+    id,
+    account_id: owner.account_id,
+    kind,
+    quantity: 3,
+    chest_id,
+    character_id: if chest_id is none { owner.id } else { none },
+    storage_world_id: none,
+  }
+}
+
+// ## Merging, and comparing
+
+pub fn Game.merge_two_worlds(edit self) {
+  var open = @model.worlds.keys().filter(id => @model.worlds[id].merged_into is none)
+  @rng.shuffle(edit open)
+  (source, target) = (open[0], open[1])
+  after = @model.merged(source, target)
+  reports = differences(@model, after)
+
+  merger_id = scenes.add_merger(source, target)
+  previewed = list<Change>(admin(), "/mergers/{merger_id}/changes")
+  expect in_any_order(previewed) == in_any_order(reports.map(report => report.change))
+  @expect_agreement()
+
+  expect scenes.post_apply(merger_id).status() == 200
+  @model = after
+  for Report { change, account_ids } in reports {
+    for account_id in Set.of(account_ids) {
+      @notices.get_or_insert(account_id, []).push(Notice { merger_id, world_id: target, change })
+    }
+  }
+
+  @expect_agreement()
+}
+
+pub fn Game.expect_agreement(self) {
+  expect list<World>(admin(), "/worlds") == @model.worlds.values()
+  expect list<Clan>(admin(), "/clans") == @model.clans.values()
+  expect list<Character>(admin(), "/characters") == @model.characters.values()
+  expect list<Base>(admin(), "/bases") == @model.bases.values()
+  expect list<Item>(admin(), "/items") == @model.items.values()
+  for _, player in @players { @expect_own_view(player) }
+}
+
+fn Game.expect_own_view(self, player: Player) {
+  own_items = @model.items.values().filter(item => item.account_id == player.id)
+  expect list<Item>(player.client, "/storage")
+    == own_items.filter(item => item.storage_world_id is not none)
+  expect in_any_order(list<Notice>(player.client, "/notices"))
+    == in_any_order(@notices.get(player.id) else [])
+
+  own_characters = @model.characters.values().filter(each => each.account_id == player.id)
+  expect list<Base>(player.client, "/bases") == @model.bases.values()
+    .filter(base => own_characters.any(each => each.clan_id == base.clan_id))
+  for character in own_characters {
+    expect scenes.respawn_point(player, character.id).map(((x, y)) => Cell { x, y })
+      == @model.respawn_point(character.id)
+  }
+}
+
+fn list<T: Json + Owned>(client: TestClient, path: Str) -> List<T> {
+  json.decode<List<T>>(client.get("{path}?limit=1000").json_at("items")) catch _ {
+    panic("the reply is a list of such records")
+  }
+}
+
+fn in_any_order<T: Json>(values: [T]) -> List<Text> {
+  values.map(each => json.encode(each)).sorted()
+}
