@@ -135,11 +135,15 @@ test "a resident loses a name to a more recently active newcomer, and keeps it i
   })
 }
 
-test "mergers, their previews and their notices agree with a plain model" (seed: u64) {
+test "mergers, previews, notices and the play between them agree with a plain model" (seed: u64) {
   set_time_limit(10m)
   with_server(() => {
     var game = Game(seed)
     for _ in 0..3 { game.add_populated_world() }
-    for _ in 0..2 { game.merge_two_worlds() }
+    game.play(10)
+    for _ in 0..2 {
+      game.merge_two_worlds()
+      game.play(30)
+    }
   })
 }

@@ -94,6 +94,10 @@ fn Game.add_character(edit self, world: World) {
   }
 
   @model.characters[character.id] = character
+  @settle_in(character)
+}
+
+fn Game.settle_in(edit self, character: Character) {
   @choose_bed(character)
   @add_item(character, none)
   @add_item(character, @pick(@in_clan_of(character, @model.base_of_chest)))
@@ -128,6 +132,90 @@ fn Game.add_item(edit self, owner: Character, chest_id: Int?) {
   }
 }
 
+// ## Play between mergers
+
+pub fn Game.play(edit self, turns: Int) {
+  for _ in 0..turns {
+    character = @pick(@model.characters.values()) else return
+    match @rng.below(12) {
+      0..=3 => @try_claim(character)
+      4..=6 => @try_restore(character)
+      7 | 8 => @report_activity(character)
+      9 => @change_clan(character)
+      10 => @remove_bed()
+      else => if not character.is_shelved { @settle_in(character) }
+    }
+  }
+
+  @expect_agreement()
+}
+
+// Mostly picks a choice that's likely to be accepted, and sometimes any at all.
+fn Game.pick_mostly<T: Copy + Owned>(edit self, choices: [T], is_likely: fn(T) -> Bool) -> T? {
+  if @rng.below(4) == 0 { @pick(choices) } else { @pick(choices.filter(is_likely)) }
+}
+
+fn Game.try_claim(edit self, character: Character) {
+  item = @pick_mostly(
+    @model.items.values(),
+    each => each.account_id == character.account_id and each.storage_world_id is not none,
+  ) else return
+
+  status = scenes.post_claim(@players[character.account_id], item.id, character.id).status()
+  if item.account_id != character.account_id {
+    expect status == 404
+  } else if character.is_shelved or item.storage_world_id != character.world_id {
+    expect status == 409
+  } else {
+    expect status == 204
+    @model.items[item.id] = Item { ..item, character_id: character.id, storage_world_id: none }
+  }
+}
+
+fn Game.try_restore(edit self, character: Character) {
+  playing = @model.in_play(character.account_id, character.world_id)
+  other = if @rng.below(3) == 0 {
+    none
+  } else {
+    @pick_mostly(@model.characters.values(), each => playing.has(each))
+  }
+
+  has_room = match other {
+    some(leaving) => playing.has(leaving)
+    none => playing.size < @model.worlds[character.world_id].character_limit
+  }
+
+  status = scenes.post_restore(@players[character.account_id], character.id, other?.id).status()
+  if character.is_shelved and has_room {
+    expect status == 204
+    if other is some(leaving) { @model.shelve(leaving.id) }
+    @model.characters[character.id].is_shelved = false
+  } else {
+    is_stranger = other is some(leaving) and leaving.account_id != character.account_id
+    expect status == if character.is_shelved and is_stranger { 404 } else { 409 }
+  }
+}
+
+fn Game.report_activity(edit self, character: Character) {
+  at = scenes.february(@between(1, 6))
+  expect scenes.put_activity(character.id, "{at}").status() == 204
+  if at > character.last_active_at { @model.characters[character.id].last_active_at = at }
+}
+
+fn Game.change_clan(edit self, character: Character) {
+  clan_id = @pick_clan_or_none(character.world_id)
+  expect scenes.put_clan(character.id, clan_id).status() == 204
+  if clan_id != character.clan_id {
+    @model.characters[character.id] = Character { ..character, clan_id, bed_id: none }
+  }
+}
+
+fn Game.remove_bed(edit self) {
+  bed = @pick(@model.base_of_bed.keys()) else return
+  expect admin().delete("/beds/{bed}").status() == 204
+  @model.remove_bed(bed)
+}
+
 // ## Merging, and comparing
 
 pub fn Game.merge_two_worlds(edit self) {
@@ -153,7 +241,7 @@ pub fn Game.merge_two_worlds(edit self) {
   @expect_agreement()
 }
 
-pub fn Game.expect_agreement(self) {
+fn Game.expect_agreement(self) {
   expect list<World>(admin(), "/worlds") == @model.worlds.values()
   expect list<Clan>(admin(), "/clans") == @model.clans.values()
   expect list<Character>(admin(), "/characters") == @model.characters.values()
