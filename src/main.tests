@@ -25,6 +25,11 @@ fn set_up_player(name: Str) -> Customer {
 
   expect post_restore(player, members[1], members[0]).status() == 204
   expect post_claim(player, axes[1], members[1]).status() == 204
+
+  // The request search replays those two. Swapping there and back puts the axe in storage again, so
+  // that it starts with a claim and a restore that work.
+  expect post_restore(player, members[0], members[1]).status() == 204
+  expect post_restore(player, members[1], members[0]).status() == 204
   sleep_in(members[1], bed)
   for list in ["characters", "bases", "items", "storage", "notices"] {
     _ = player.client.get("/{list}?after={player.client.get("/{list}?limit=1").text_at("next")}")
