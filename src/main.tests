@@ -31,6 +31,9 @@ fn set_up_player(name: Str) -> Customer {
   expect post_restore(player, members[0], members[1]).status() == 204
   expect post_restore(player, members[1], members[0]).status() == 204
   sleep_in(members[1], bed)
+
+  // This leaves the search an open world that has room for more characters.
+  _ = add_character(player, add_world(limit: 3), "{name} 4")
   for list in ["characters", "bases", "items", "storage", "notices"] {
     _ = player.client.get("/{list}?after={player.client.get("/{list}?limit=1").text_at("next")}")
   }
