@@ -1,6 +1,6 @@
 // Decides where each base of two worlds stands on one map.
 import ./grid { MapSize, Plot }
-import ./ground { Ground }
+import ./ground { Ground, is_as_near }
 import ./precedence { Standing }
 
 // A base, where it stands now. Its standing has its own id, and its clan's activity.
@@ -38,9 +38,32 @@ spec fn are_fair(placements: [Placement], map: MapSize) -> Bool {
   }
 }
 
+// Whether this base is on some of `plot`, and has a better right to it than one that has to move.
+spec fn Placement.blocks(self, plot: Plot, mover: Site) -> Bool {
+  @plot is some(held)
+    and held.overlaps(plot)
+    and (@stays() or @site.standing.is_as_recent_as(mover.standing))
+}
+
+spec fn has_nearest_ground(placements: [Placement], at: Int, map: MapSize) -> Bool {
+  placed = placements.get(at) else return false
+  every plot: Plot {
+    if plot.is_on(map) and plot.has_size_of(placed.site.home) {
+      is_as_near(placed.plot, plot, placed.site.home)
+        or any i, other in placements { i != at and other.blocks(plot, placed.site) }
+    }
+  }
+}
+
 spec fn stand_on(placements: [Placement], ground: Ground) -> Bool {
   every placed in placements {
     placed.is_whole_on(ground.map) and if placed.plot is some(plot) { ground.taken.has(plot) }
+  }
+}
+
+spec fn account_for(placements: [Placement], ground: Ground) -> Bool {
+  every plot in ground.taken {
+    any placed in placements { placed.plot == some(plot) }
   }
 }
 
@@ -55,6 +78,10 @@ pub fn settle(map: MapSize, sites: [Site]) -> List<Placement> {
 
   // A base on the map only gives way to one that stays, and whose clan was active as recently.
   claim are_fair(result, map)
+
+  // A base that can't stay gets the nearest ground that's left by those that stay and those whose
+  // clan was active as recently. It's only dismantled if they leave none.
+  claim every at, placed in result { placed.stays() or has_nearest_ground(result, at, map) }
 
   var ground = Ground(map)
 
@@ -72,6 +99,8 @@ fn keep_homes(edit ground: Ground, ranked: [Site]) -> List<Placement> {
 
   claim result.map(placed => placed.site) == ranked and ground.map == old ground.map
   claim are_apart(result) and stand_on(result, ground) and are_fair(result, ground.map)
+  claim account_for(result, ground)
+    and every placed in result { placed.stays() or placed.plot is none }
 
   var placements = List<Placement>()
   for site in ranked {
@@ -99,11 +128,28 @@ spec fn only_fills_in(before: [Placement], after: [Placement]) -> Bool {
 
 fn move_displaced(edit ground: Ground, edit placements: [Placement]) {
   proved require are_apart(placements) and stand_on(placements, ground)
+  proved require account_for(placements, ground)
+  proved require every placed in placements { placed.stays() or placed.plot is none }
+  proved require every i in 0..placements.size {
+    every j in 0..i {
+      placements[j].site.standing.is_as_recent_as(placements[i].site.standing)
+    }
+  }
+
   claim are_apart(placements) and stand_on(placements, ground) and ground.map == old ground.map
   claim only_fills_in(old placements, placements)
+  claim every at, placed in placements {
+    placed.stays() or has_nearest_ground(placements, at, ground.map)
+  }
 
-  for edit placement in placements {
+  for at, edit placement in placements {
     invariant are_apart(placements) and stand_on(placements, ground)
+    invariant account_for(placements, ground) and ground.map == old ground.map
+    invariant only_fills_in(old placements, placements)
+    invariant every i in at..placements.size { placements[i].stays() or placements[i].plot is none }
+    invariant every i in 0..at {
+      placements[i].stays() or has_nearest_ground(placements, i, ground.map)
+    }
 
     if placement.plot is none and ground.nearest_free(placement.site.home) is some(plot) {
       ground.occupy(plot)
