@@ -3,7 +3,7 @@ import unicode
 import server/db { Tx }
 import ./access { Operator }
 import ./changes { Plan }
-import ./planning { Pair }
+import ./deciding { Pair }
 
 pub fn apply(operator: Operator, edit tx: Tx, pair: Pair, plan: Plan) {
   // Chests have to be emptied before their bases are dismantled.

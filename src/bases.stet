@@ -20,7 +20,7 @@ pub fn add_routes(edit router: http.Router<Text>) {
   router.change("POST /bases/:id/beds", create_bed)
 }
 
-data Base is Json, Row { id: Int, world_id: Int, clan_id: Int, plot: Plot }
+pub data Base is Json, Row { id: Int, world_id: Int, clan_id: Int, plot: Plot }
 
 fn list_bases(viewer: Viewer, filter: InWorld, paging: Paging) -> Page<Base> {
   var rows = access.visible_bases(viewer)

@@ -10,8 +10,9 @@ import ./access { Operator }
 import ./api { Paging }
 import ./applying
 import ./changes { Change }
+import ./deciding { Pair }
 import ./notices
-import ./planning { Pair }
+import ./planning
 import ./worlds
 
 // How long planning may compute without a pause. Its transaction is idle meanwhile.

@@ -1,6 +1,6 @@
 // A slow, plain model of the game, written from README.md and NOTES.md. It shares the server's
 // records and none of its logic, so that one slip can't be in both.
-import json { Json }
+import ./bases { Base }
 import ./changes {
   Affected, BaseMove, Change, CharacterRename, ClanRename, Dismantling, RespawnMove, StoredItem,
 }
@@ -10,8 +10,6 @@ import ./grid { Cell, MapSize, Plot }
 import ./items { Item }
 import ./small_maps { cells, fits, nearest_fit }
 import ./worlds { World }
-
-pub data Base is Json { id: Int, world_id: Int, clan_id: Int, plot: Plot }
 
 // Each map is by id, and in order of id.
 pub data Model {

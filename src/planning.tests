@@ -1,6 +1,7 @@
 import json
 import keys { KeyChecks }
 import server/scenarios
+import ./grid { Plot }
 import ./play { Game }
 import ./scenes {
   Player, add_base, add_bed, add_character, add_chest, add_clan, add_item, add_player, add_world,

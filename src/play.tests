@@ -3,12 +3,13 @@
 import json { Json }
 import random
 import server/scenarios { TestClient }
+import ./bases { Base }
 import ./changes { Change }
 import ./characters { Character }
 import ./clans { Clan }
 import ./grid { Cell, Plot }
 import ./items { Item }
-import ./model { Base, Model, Report, differences }
+import ./model { Model, Report, differences }
 import ./scenes { Player, admin }
 import ./small_maps { cells, fits }
 import ./worlds { World }

@@ -1,0 +1,164 @@
+// Decides what merging two worlds would change, from what's in them.
+import sql { Row }
+import ./bases { Base }
+import ./changes { Affected, BaseMove, CharacterRename, ClanRename, Dismantling, Plan, RespawnMove }
+import ./characters { Character }
+import ./clans { Clan }
+import ./grid { Offset }
+import ./names { Holder }
+import ./placement { Placement, Site }
+import ./precedence { Standing }
+import ./shelving { Candidate }
+import ./worlds { World }
+
+// The source closes, and the target stays open with its own map and limit.
+pub data Pair { source: World, target: World }
+
+pub fn Pair.ids(self) -> List<Int> { [@source.id, @target.id] }
+
+fn Pair.standing(self, id: Int, world_id: Int, last_active_at: Moment?) -> Standing {
+  Standing { last_active_at, is_resident: world_id == @target.id, id }
+}
+
+// A character who has a bed.
+pub data Sleeper is Row { account_id: Int, character_id: Int, base_id: Int, offset: Offset }
+
+// What's in the two worlds, apart from their items. Each list is in order of id.
+pub data Survey {
+  characters: List<Character>,
+  clans: List<Clan>,
+  bases: List<Base>,
+  sleepers: List<Sleeper>,
+}
+
+// There are too many items to read them all, so `stored_items` is left for the caller to look up.
+pub fn decide(pair: Pair, survey: Survey) -> Plan {
+  everyone = survey.characters
+  activity = activity_by_clan(everyone)
+  shelved = shelve(pair, everyone)
+  placements = place_bases(pair, survey.bases, activity)
+  (moved_respawns, cleared_respawns) = follow_beds(survey.sleepers, placements, shelved)
+
+  Plan {
+    transferred: everyone.filter(each => each.world_id == pair.source.id).map(affected),
+    renamed_characters: rename_characters(pair, everyone),
+    shelved,
+    renamed_clans: rename_clans(pair, survey.clans, activity),
+    moved_bases: placements.filter_map(move_of),
+    dismantled_bases: placements.filter_map(dismantling_of),
+    moved_respawns,
+    cleared_respawns,
+    stored_items: [],
+  }
+}
+
+// ## Characters
+
+fn affected(character: Character) -> Affected {
+  Affected { account_id: character.account_id, character_id: character.id }
+}
+
+fn shelve(pair: Pair, everyone: [Character]) -> List<Affected> {
+  candidates = everyone.filter(each => not each.is_shelved).map(each => Candidate {
+    standing: pair.standing(each.id, each.world_id, each.last_active_at),
+    account_id: each.account_id,
+  })
+
+  shelving.settle(pair.target.character_limit, candidates).shelved
+    .map(each => Affected { account_id: each.account_id, character_id: each.standing.id })
+    .sorted_by(each => each.character_id)
+}
+
+// Returns each name that changes, by its holder's id.
+fn new_names(holders: [Holder]) -> Map<Int, Text> {
+  renamed = names.settle(holders).filter(naming => naming.name != naming.holder.name)
+  Map.of(renamed, naming => (naming.holder.standing.id, naming.name))
+}
+
+fn rename_characters(pair: Pair, everyone: [Character]) -> List<CharacterRename> {
+  renamed = new_names(everyone.map(each => Holder {
+    standing: pair.standing(each.id, each.world_id, each.last_active_at),
+    name: each.name,
+  }))
+
+  everyone.filter_map(each => {
+    to = try renamed.get(each.id)
+    CharacterRename { account_id: each.account_id, character_id: each.id, from: each.name, to }
+  })
+}
+
+// ## Clans and their bases
+
+// A clan that has no members is left out.
+fn activity_by_clan(everyone: [Character]) -> Map<Int, Moment> {
+  var latest = Map<Int, Moment>()
+  for member in everyone {
+    clan_id = member.clan_id else continue
+    if latest.get(clan_id) is some(known) and known >= member.last_active_at { continue }
+    latest[clan_id] = member.last_active_at
+  }
+
+  latest
+}
+
+fn rename_clans(pair: Pair, clans: [Clan], activity: Map<Int, Moment>) -> List<ClanRename> {
+  renamed = new_names(clans.map(clan => Holder {
+    standing: pair.standing(clan.id, clan.world_id, activity.get(clan.id)),
+    name: clan.name,
+  }))
+
+  clans.filter_map(clan => ClanRename {
+    clan_id: clan.id,
+    from: clan.name,
+    to: try renamed.get(clan.id),
+  })
+}
+
+fn place_bases(pair: Pair, bases: [Base], activity: Map<Int, Moment>) -> List<Placement> {
+  sites = bases.map(base => Site {
+    standing: pair.standing(base.id, base.world_id, activity.get(base.clan_id)),
+    clan_id: base.clan_id,
+    home: base.plot,
+  })
+
+  placement.settle(pair.target.map(), sites).sorted_by(each => each.site.standing.id)
+}
+
+fn move_of(placed: Placement) -> BaseMove? {
+  (site, to) = (placed.site, try placed.plot)
+  if to == site.home { return none }
+  BaseMove { clan_id: site.clan_id, base_id: site.standing.id, from: site.home, to }
+}
+
+fn dismantling_of(placed: Placement) -> Dismantling? {
+  Placement { site, plot } = placed
+  if plot is not none { return none }
+  Dismantling { clan_id: site.clan_id, base_id: site.standing.id, from: site.home }
+}
+
+// ## Respawn points
+
+// Returns the respawn points that move, and those that are cleared.
+fn follow_beds(
+  sleepers: [Sleeper],
+  placements: [Placement],
+  shelved: [Affected],
+) -> (List<RespawnMove>, List<Affected>) {
+  by_base = Map.of(placements, each => (each.site.standing.id, each))
+  shelved_ids = Set.of(shelved.map(each => each.character_id))
+  var moved = List<RespawnMove>(), cleared = List<Affected>()
+  for sleeper in sleepers {
+    Sleeper { account_id, character_id, base_id, offset } = sleeper
+    Placement { site, plot } = by_base.get(base_id) else panic("a bed is in its sleeper's world")
+    if plot is some(settled) and not shelved_ids.has(character_id) {
+      (from, to) = (site.home.cell_at(offset), settled.cell_at(offset))
+      if from != to {
+        moved.push(RespawnMove { account_id, character_id, from, to })
+      }
+    } else {
+      cleared.push(Affected { account_id, character_id })
+    }
+  }
+
+  (moved, cleared)
+}
