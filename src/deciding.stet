@@ -8,6 +8,7 @@ import ./grid { Offset }
 import ./names { Holder }
 import ./placement { Placement, Site }
 import ./precedence { Standing }
+import ./rules
 import ./shelving { Candidate }
 import ./worlds { World }
 
@@ -33,6 +34,11 @@ pub data Survey {
 
 // There are too many items to read them all, so `stored_items` is left for the caller to look up.
 pub fn decide(pair: Pair, survey: Survey) -> Plan {
+  claim rules.shelves_just_the_excess(
+    survey.characters, pair.target.character_limit, result.shelved,
+  )
+  claim rules.shelves_the_least_active(survey.characters, result.shelved)
+
   everyone = survey.characters
   activity = activity_by_clan(everyone)
   shelved = shelve(pair, everyone)
@@ -58,15 +64,52 @@ fn affected(character: Character) -> Affected {
   Affected { account_id: character.account_id, character_id: character.id }
 }
 
-fn shelve(pair: Pair, everyone: [Character]) -> List<Affected> {
-  candidates = everyone.filter(each => not each.is_shelved).map(each => Candidate {
-    standing: pair.standing(each.id, each.world_id, each.last_active_at),
-    account_id: each.account_id,
-  })
+fn Pair.candidate(self, character: Character) -> Candidate {
+  standing = @standing(character.id, character.world_id, character.last_active_at)
+  Candidate { standing, account_id: character.account_id }
+}
 
-  shelving.settle(pair.target.character_limit, candidates).shelved
+fn shelve(pair: Pair, everyone: [Character]) -> List<Affected> {
+  claim rules.shelves_just_the_excess(everyone, pair.target.character_limit, result)
+  claim rules.shelves_the_least_active(everyone, result)
+
+  limit = pair.target.character_limit
+  candidates = everyone.filter(each => not each.is_shelved).map(each => pair.candidate(each))
+  roster = shelving.settle(limit, candidates)
+  shelved = roster.shelved
     .map(each => Affected { account_id: each.account_id, character_id: each.standing.id })
     .sorted_by(each => each.character_id)
+
+  prove every id: Int {
+    in_play = everyone.count(each => each.account_id == id and not each.is_shelved)
+    in_play - shelved.count(each => each.account_id == id) == min(in_play, limit)
+  } by {
+    spec lost = roster.shelved.count(each => each.account_id == id)
+    spec kept = roster.in_play.count(each => each.account_id == id)
+    prove shelved.count(each => each.account_id == id) == lost
+    prove candidates.count(each => each.account_id == id) == kept + lost
+    prove candidates.count(each => each.account_id == id)
+      == everyone.count(each => each.account_id == id and not each.is_shelved)
+    prove kept <= limit and (lost == 0 or kept == limit)
+  }
+
+  prove every each in everyone { each.is_shelved or candidates.has(pair.candidate(each)) }
+  prove every each in candidates { roster.in_play.has(each) or roster.shelved.has(each) }
+  prove every each in roster.shelved {
+    candidates.has(each) and rules.lists_character(shelved, each.standing.id)
+  }
+
+  prove every loser in everyone {
+    if roster.shelved.has(pair.candidate(loser)) {
+      rules.keeps_nobody_behind(loser, everyone, shelved)
+    }
+  }
+
+  prove every each in candidates {
+    any loser in everyone { not loser.is_shelved and pair.candidate(loser) == each }
+  }
+
+  shelved
 }
 
 // Returns each name that changes, by its holder's id.
