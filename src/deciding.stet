@@ -1,10 +1,12 @@
 // Decides what merging two worlds would change, from what's in them.
+part proofs/deciding
+
 import sql { Row }
 import ./bases { Base }
 import ./changes { Affected, BaseMove, CharacterRename, ClanRename, Dismantling, Plan, RespawnMove }
 import ./characters { Character }
 import ./clans { Clan }
-import ./grid { Offset }
+import ./grid { MapSize, Offset }
 import ./names { Holder }
 import ./placement { Placement, Site }
 import ./precedence { Standing }
@@ -38,6 +40,12 @@ pub fn decide(pair: Pair, survey: Survey) -> Plan {
     survey.characters, pair.target.character_limit, result.shelved,
   )
   claim rules.shelves_the_least_active(survey.characters, result.shelved)
+  claim if survey.bases.all_distinct(base => base.id) {
+    rules.describes_real_bases(survey.bases, result)
+      and rules.keeps_bases_apart(survey.bases, pair.target.map(), result)
+      and rules.leaves_ground_to_the_more_active(survey, pair.target.map(), result)
+      and rules.moves_bases_to_the_nearest_ground(survey, pair.target.map(), result)
+  }
 
   everyone = survey.characters
   activity = activity_by_clan(everyone)
@@ -45,17 +53,23 @@ pub fn decide(pair: Pair, survey: Survey) -> Plan {
   placements = place_bases(pair, survey.bases, activity)
   (moved_respawns, cleared_respawns) = follow_beds(survey.sleepers, placements, shelved)
 
-  Plan {
+  plan = Plan {
     transferred: everyone.filter(each => each.world_id == pair.source.id).map(affected),
     renamed_characters: rename_characters(pair, everyone),
     shelved,
     renamed_clans: rename_clans(pair, survey.clans, activity),
-    moved_bases: placements.filter_map(move_of),
-    dismantled_bases: placements.filter_map(dismantling_of),
+    moved_bases: placements.filter_map(move_of).sorted_by(each => each.base_id),
+    dismantled_bases: placements.filter_map(dismantling_of).sorted_by(each => each.base_id),
     moved_respawns,
     cleared_respawns,
     stored_items: [],
   }
+
+  proof if survey.bases.all_distinct(base => base.id) {
+    ground_rules_hold(survey, pair.target.map(), activity, placements, plan)
+  }
+
+  plan
 }
 
 // ## Characters
@@ -134,8 +148,12 @@ fn rename_characters(pair: Pair, everyone: [Character]) -> List<CharacterRename>
 
 // A clan that has no members is left out.
 fn activity_by_clan(everyone: [Character]) -> Map<Int, Moment> {
+  claim is_latest_activity(result, everyone)
+
   var latest = Map<Int, Moment>()
-  for member in everyone {
+  for at, member in everyone {
+    invariant is_latest_activity(latest, everyone[..at])
+
     clan_id = member.clan_id else continue
     if latest.get(clan_id) is some(known) and known >= member.last_active_at { continue }
     latest[clan_id] = member.last_active_at
@@ -158,13 +176,16 @@ fn rename_clans(pair: Pair, clans: [Clan], activity: Map<Int, Moment>) -> List<C
 }
 
 fn place_bases(pair: Pair, bases: [Base], activity: Map<Int, Moment>) -> List<Placement> {
+  claim placement.is_settlement(result, pair.target.map())
+  claim if bases.all_distinct(base => base.id) { places_each_once(result, bases, activity) }
+
   sites = bases.map(base => Site {
     standing: pair.standing(base.id, base.world_id, activity.get(base.clan_id)),
     clan_id: base.clan_id,
     home: base.plot,
   })
 
-  placement.settle(pair.target.map(), sites).sorted_by(each => each.site.standing.id)
+  placement.settle(pair.target.map(), sites)
 }
 
 fn move_of(placed: Placement) -> BaseMove? {

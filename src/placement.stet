@@ -55,6 +55,13 @@ spec fn has_nearest_ground(placements: [Placement], at: Int, map: MapSize) -> Bo
   }
 }
 
+// All that `settle` claims about where the bases stand.
+pub spec fn is_settlement(placements: [Placement], map: MapSize) -> Bool {
+  are_apart(placements) and are_fair(placements, map) and every at, placed in placements {
+    placed.is_whole_on(map) and (placed.stays() or has_nearest_ground(placements, at, map))
+  }
+}
+
 spec fn stand_on(placements: [Placement], ground: Ground) -> Bool {
   every placed in placements {
     placed.is_whole_on(ground.map) and if placed.plot is some(plot) { ground.taken.has(plot) }

@@ -1,7 +1,11 @@
 // What a merger's plan has to be like, in terms of the rows that were read. These are proved of
 // deciding.decide, and none of them runs.
-import ./changes { Affected }
+import ./bases { Base }
+import ./changes { Affected, Plan }
 import ./characters { Character }
+import ./deciding { Survey }
+import ./grid { MapSize, Plot }
+import ./ground { is_as_near }
 
 spec fn is_about(entry: Affected, character: Character) -> Bool {
   entry.character_id == character.id and entry.account_id == character.account_id
@@ -44,6 +48,94 @@ pub spec fn keeps_nobody_behind(
   every other in everyone {
     if other.account_id == loser.account_id and other.last_active_at < loser.last_active_at {
       other.is_shelved or lists_character(shelved, other.id)
+    }
+  }
+}
+
+// ## Ground
+
+// Every member counts, whether they're shelved or not.
+pub spec fn is_as_active(clan_id: Int, rival_id: Int, everyone: [Character]) -> Bool {
+  every rival in everyone {
+    if rival.clan_id == some(rival_id) {
+      any member in everyone {
+        member.clan_id == some(clan_id) and member.last_active_at >= rival.last_active_at
+      }
+    }
+  }
+}
+
+// Where a base stands once the plan is carried out, or none if it's dismantled.
+pub spec fn plot_after(plan: Plan, base_id: Int, home: Plot) -> Plot? {
+  if any gone in plan.dismantled_bases { gone.base_id == base_id } { return none }
+  move = plan.moved_bases.first_where(each => each.base_id == base_id) else return home
+  move.to
+}
+
+spec fn ends_up_on(plan: Plan, base: Base, plot: Plot) -> Bool {
+  plot_after(plan, base.id, base.plot) is some(held) and held.overlaps(plot)
+}
+
+spec fn stays(plan: Plan, base: Base) -> Bool {
+  plot_after(plan, base.id, base.plot) == some(base.plot)
+}
+
+// Each entry is about a base of these worlds, and no two of them disagree.
+pub spec fn describes_real_bases(bases: [Base], plan: Plan) -> Bool {
+  moves_are_real = every move in plan.moved_bases {
+    has_base(bases, move.base_id, move.clan_id, move.from)
+      and plot_after(plan, move.base_id, move.from) == some(move.to)
+  }
+
+  moves_are_real and every gone in plan.dismantled_bases {
+    has_base(bases, gone.base_id, gone.clan_id, gone.from)
+  }
+}
+
+spec fn has_base(bases: [Base], id: Int, clan_id: Int, plot: Plot) -> Bool {
+  any base in bases {
+    base.id == id and base.clan_id == clan_id and base.plot == plot
+  }
+}
+
+// Each base that's left is on the map at its full size, and no other overlaps it.
+pub spec fn keeps_bases_apart(bases: [Base], map: MapSize, plan: Plan) -> Bool {
+  every base in bases {
+    if plot_after(plan, base.id, base.plot) is some(plot) {
+      plot.is_on(map)
+        and plot.has_size_of(base.plot)
+        and every other in bases { other.id == base.id or not ends_up_on(plan, other, plot) }
+    }
+  }
+}
+
+// A base on the map only gives way to one that stays, and whose clan was active as recently.
+pub spec fn leaves_ground_to_the_more_active(survey: Survey, map: MapSize, plan: Plan) -> Bool {
+  every base in survey.bases {
+    if base.plot.is_on(map) and not stays(plan, base) {
+      any winner in survey.bases {
+        stays(plan, winner)
+          and winner.plot.overlaps(base.plot)
+          and is_as_active(winner.clan_id, base.clan_id, survey.characters)
+      }
+    }
+  }
+}
+
+// Any nearer ground is held by a base that stays, or whose clan was active as recently. If a base
+// is dismantled, that goes for everywhere on the map.
+pub spec fn moves_bases_to_the_nearest_ground(survey: Survey, map: MapSize, plan: Plan) -> Bool {
+  every base in survey.bases {
+    every plot: Plot {
+      if not stays(plan, base) and plot.is_on(map) and plot.has_size_of(base.plot) {
+        is_as_near(plot_after(plan, base.id, base.plot), plot, base.plot)
+          or any other in survey.bases {
+            other.id != base.id
+              and ends_up_on(plan, other, plot)
+              and (stays(plan, other)
+                or is_as_active(other.clan_id, base.clan_id, survey.characters))
+          }
+      }
     }
   }
 }

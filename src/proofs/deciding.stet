@@ -1,0 +1,107 @@
+// These lemmas carry what's proved of sites and placements over to a plan, whose lists go by id.
+part of deciding
+
+spec fn is_latest_activity(activity: Map<Int, Moment>, everyone: [Character]) -> Bool {
+  (every member in everyone {
+    if member.clan_id is some(id) {
+      activity.get(id) is some(latest) and latest >= member.last_active_at
+    }
+  })
+    and every id: Int {
+      if activity.get(id) is some(latest) {
+        any member in everyone {
+          member.clan_id == some(id) and member.last_active_at == latest
+        }
+      }
+    }
+}
+
+spec fn is_site_of(site: Site, base: Base, activity: Map<Int, Moment>) -> Bool {
+  site.standing.id == base.id
+    and site.standing.last_active_at == activity.get(base.clan_id)
+    and site.clan_id == base.clan_id
+    and site.home == base.plot
+}
+
+spec fn places_each_once(
+  placements: [Placement],
+  bases: [Base],
+  activity: Map<Int, Moment>,
+) -> Bool {
+  placements.all_distinct(placed => placed.site.standing.id)
+    and (every base in bases {
+      any placed in placements { is_site_of(placed.site, base, activity) }
+    })
+    and every placed in placements {
+      any base in bases { is_site_of(placed.site, base, activity) }
+    }
+}
+
+spec fn reports(plan: Plan, placements: [Placement]) -> Bool {
+  is_permutation(plan.moved_bases, placements.filter_map(move_of))
+    and is_permutation(plan.dismantled_bases, placements.filter_map(dismantling_of))
+}
+
+spec fn carries_out(plan: Plan, placements: [Placement]) -> Bool {
+  every placed in placements {
+    rules.plot_after(plan, placed.site.standing.id, placed.site.home) == placed.plot
+  }
+}
+
+proof fn reported_placements_are_carried_out(plan: Plan, placements: [Placement]) {
+  require reports(plan, placements), placements.all_distinct(placed => placed.site.standing.id)
+  claim carries_out(plan, placements)
+
+  prove every move in plan.moved_bases {
+    any placed in placements { move_of(placed) == some(move) }
+  }
+
+  prove every gone in plan.dismantled_bases {
+    any placed in placements { dismantling_of(placed) == some(gone) }
+  }
+
+  prove every placed in placements {
+    if move_of(placed) is some(move) { plan.moved_bases.has(move) }
+  }
+
+  prove every placed in placements {
+    if dismantling_of(placed) is some(gone) { plan.dismantled_bases.has(gone) }
+  }
+
+  prove every placed in placements {
+    every move in plan.moved_bases {
+      if move.base_id == placed.site.standing.id { move_of(placed) == some(move) }
+    }
+  }
+
+  prove every placed in placements {
+    every gone in plan.dismantled_bases {
+      if gone.base_id == placed.site.standing.id { placed.plot is none }
+    }
+  }
+}
+
+proof fn ground_rules_hold(
+  survey: Survey,
+  map: MapSize,
+  activity: Map<Int, Moment>,
+  placements: [Placement],
+  plan: Plan,
+) {
+  require is_latest_activity(activity, survey.characters)
+  require places_each_once(placements, survey.bases, activity)
+  require placement.is_settlement(placements, map), reports(plan, placements)
+  claim rules.describes_real_bases(survey.bases, plan)
+  claim rules.keeps_bases_apart(survey.bases, map, plan)
+  claim rules.leaves_ground_to_the_more_active(survey, map, plan)
+  claim rules.moves_bases_to_the_nearest_ground(survey, map, plan)
+
+  reported_placements_are_carried_out(plan, placements)
+  prove every ours in placements {
+    every theirs in placements {
+      if ours.site.standing.is_as_recent_as(theirs.site.standing) {
+        rules.is_as_active(ours.site.clan_id, theirs.site.clan_id, survey.characters)
+      }
+    }
+  }
+}
