@@ -34,18 +34,28 @@ pub data Survey {
   sleepers: List<Sleeper>,
 }
 
+// The tables' primary keys see to this.
+spec fn Survey.has_distinct_ids(self) -> Bool {
+  @characters.all_distinct(each => each.id)
+    and @clans.all_distinct(each => each.id)
+    and @bases.all_distinct(each => each.id)
+    and @sleepers.all_distinct(each => each.character_id)
+}
+
 // There are too many items to read them all, so `stored_items` is left for the caller to look up.
 pub fn decide(pair: Pair, survey: Survey) -> Plan {
   claim rules.shelves_just_the_excess(
     survey.characters, pair.target.character_limit, result.shelved,
   )
   claim rules.shelves_the_least_active(survey.characters, result.shelved)
-  claim if survey.bases.all_distinct(base => base.id) {
+  claim if survey.has_distinct_ids() {
     rules.describes_real_bases(survey.bases, result)
       and rules.keeps_bases_apart(survey.bases, pair.target.map(), result)
       and rules.leaves_ground_to_the_more_active(survey, pair.target.map(), result)
       and rules.moves_bases_to_the_nearest_ground(survey, pair.target.map(), result)
   }
+
+  claim if survey.has_distinct_ids() { rules.has_respawns_follow_beds(survey, result) }
 
   everyone = survey.characters
   activity = activity_by_clan(everyone)
@@ -65,7 +75,8 @@ pub fn decide(pair: Pair, survey: Survey) -> Plan {
     stored_items: [],
   }
 
-  proof if survey.bases.all_distinct(base => base.id) {
+  proof if survey.has_distinct_ids() {
+    reported_placements_are_carried_out(plan, placements)
     ground_rules_hold(survey, pair.target.map(), activity, placements, plan)
   }
 
@@ -208,10 +219,28 @@ fn follow_beds(
   placements: [Placement],
   shelved: [Affected],
 ) -> (List<RespawnMove>, List<Affected>) {
+  claim if placements.all_distinct(each => each.site.standing.id)
+      and sleepers.all_distinct(each => each.character_id) {
+    all_follow_beds(sleepers, placements, shelved, result.0, result.1)
+  }
+
   by_base = Map.of(placements, each => (each.site.standing.id, each))
   shelved_ids = Set.of(shelved.map(each => each.character_id))
   var moved = List<RespawnMove>(), cleared = List<Affected>()
-  for sleeper in sleepers {
+  for at, sleeper in sleepers {
+    invariant every move in moved {
+      any done in sleepers[..at] { done.character_id == move.character_id }
+    }
+
+    invariant every entry in cleared {
+      any done in sleepers[..at] { done.character_id == entry.character_id }
+    }
+
+    invariant if placements.all_distinct(each => each.site.standing.id)
+        and sleepers.all_distinct(each => each.character_id) {
+      all_follow_beds(sleepers[..at], placements, shelved, moved, cleared)
+    }
+
     Sleeper { account_id, character_id, base_id, offset } = sleeper
     Placement { site, plot } = by_base.get(base_id) else panic("a bed is in its sleeper's world")
     if plot is some(settled) and not shelved_ids.has(character_id) {

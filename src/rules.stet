@@ -1,10 +1,10 @@
 // What a merger's plan has to be like, in terms of the rows that were read. These are proved of
 // deciding.decide, and none of them runs.
 import ./bases { Base }
-import ./changes { Affected, Plan }
+import ./changes { Affected, Plan, RespawnMove }
 import ./characters { Character }
-import ./deciding { Survey }
-import ./grid { MapSize, Plot }
+import ./deciding { Sleeper, Survey }
+import ./grid { Cell, MapSize, Offset, Plot }
 import ./ground { is_as_near }
 
 spec fn is_about(entry: Affected, character: Character) -> Bool {
@@ -138,4 +138,55 @@ pub spec fn moves_bases_to_the_nearest_ground(survey: Survey, map: MapSize, plan
       }
     }
   }
+}
+
+// ## Respawn points
+
+// A respawn point is cleared if its character is shelved or its bed's base is dismantled, and not
+// otherwise. Any other is shown to move exactly as its bed does.
+pub spec fn has_respawns_follow_beds(survey: Survey, plan: Plan) -> Bool {
+  every sleeper in survey.sleepers {
+    every base in survey.bases {
+      if base.id == sleeper.base_id {
+        follows_bed(
+          sleeper,
+          base.plot,
+          plot_after(plan, base.id, base.plot),
+          plan.shelved,
+          plan.moved_respawns,
+          plan.cleared_respawns,
+        )
+      }
+    }
+  }
+}
+
+// The bed's base goes from `home` to `settled`.
+pub spec fn follows_bed(
+  sleeper: Sleeper,
+  home: Plot,
+  settled: Plot?,
+  shelved: [Affected],
+  moved: [RespawnMove],
+  cleared: [Affected],
+) -> Bool {
+  Sleeper { account_id, character_id, offset, .. } = sleeper
+  is_moved = any move in moved { move.character_id == character_id }
+  if settled is some(plot) and not lists_character(shelved, character_id) {
+    not lists_character(cleared, character_id)
+      and is_moved == (plot.x != home.x or plot.y != home.y)
+      and every move in moved {
+        if move.character_id == character_id {
+          move.account_id == account_id
+            and is_at(move.from, home, offset)
+            and is_at(move.to, plot, offset)
+        }
+      }
+  } else {
+    lists_character(cleared, character_id) and not is_moved
+  }
+}
+
+spec fn is_at(cell: Cell, plot: Plot, offset: Offset) -> Bool {
+  cell.x == plot.x + offset.offset_x and cell.y == plot.y + offset.offset_y
 }

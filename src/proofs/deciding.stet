@@ -105,3 +105,19 @@ proof fn ground_rules_hold(
     }
   }
 }
+
+spec fn all_follow_beds(
+  sleepers: [Sleeper],
+  placements: [Placement],
+  shelved: [Affected],
+  moved: [RespawnMove],
+  cleared: [Affected],
+) -> Bool {
+  every sleeper in sleepers {
+    every placed in placements {
+      if placed.site.standing.id == sleeper.base_id {
+        rules.follows_bed(sleeper, placed.site.home, placed.plot, shelved, moved, cleared)
+      }
+    }
+  }
+}
