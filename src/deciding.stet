@@ -2,6 +2,7 @@
 part proofs/deciding
 
 import sql { Row }
+import unicode { name_key }
 import ./bases { Base }
 import ./changes { Affected, BaseMove, CharacterRename, ClanRename, Dismantling, Plan, RespawnMove }
 import ./characters { Character }
@@ -56,6 +57,10 @@ pub fn decide(pair: Pair, survey: Survey) -> Plan {
   }
 
   claim if survey.has_distinct_ids() { rules.has_respawns_follow_beds(survey, result) }
+  claim if survey.has_distinct_ids() {
+    rules.settles_character_names(survey.characters, result.renamed_characters)
+      and rules.settles_clan_names(survey.clans, survey.characters, result.renamed_clans)
+  }
 
   everyone = survey.characters
   activity = activity_by_clan(everyone)
@@ -139,20 +144,54 @@ fn shelve(pair: Pair, everyone: [Character]) -> List<Affected> {
 
 // Returns each name that changes, by its holder's id.
 fn new_names(holders: [Holder]) -> Map<Int, Text> {
-  renamed = names.settle(holders).filter(naming => naming.name != naming.holder.name)
-  Map.of(renamed, naming => (naming.holder.standing.id, naming.name))
+  claim if holders.all_distinct(each => each.standing.id) { settles_names(holders, result) }
+
+  namings = names.settle(holders)
+  renamed = namings.filter(naming => naming.name != naming.holder.name)
+  by_id = Map.of(renamed, naming => (naming.holder.standing.id, naming.name))
+  prove if holders.all_distinct(each => each.standing.id) { settles_names(holders, by_id) } by {
+    prove namings.all_distinct(each => each.holder.standing.id)
+    prove every naming in namings {
+      if naming.name == naming.holder.name {
+        by_id.get(naming.holder.standing.id) is none
+      } else {
+        by_id.get(naming.holder.standing.id) == some(naming.name)
+      }
+    }
+
+    prove every holder in holders {
+      any naming in namings { naming.holder == holder }
+    }
+
+    prove every naming in namings { holders.has(naming.holder) }
+  }
+
+  by_id
 }
 
 fn rename_characters(pair: Pair, everyone: [Character]) -> List<CharacterRename> {
-  renamed = new_names(everyone.map(each => Holder {
+  claim if everyone.all_distinct(each => each.id) {
+    rules.settles_character_names(everyone, result)
+  }
+
+  holders = everyone.map(each => Holder {
     standing: pair.standing(each.id, each.world_id, each.last_active_at),
     name: each.name,
-  }))
+  })
 
-  everyone.filter_map(each => {
+  renamed = new_names(holders)
+  renames = everyone.filter_map(each => {
     to = try renamed.get(each.id)
     CharacterRename { account_id: each.account_id, character_id: each.id, from: each.name, to }
   })
+
+  prove every each in renames { renamed.get(each.character_id) == some(each.to) }
+  prove every each in everyone {
+    rules.new_character_name(renames, each.id) == renamed.get(each.id)
+  }
+
+  prove if everyone.all_distinct(each => each.id) { settles_names(holders, renamed) }
+  renames
 }
 
 // ## Clans and their bases
@@ -174,16 +213,31 @@ fn activity_by_clan(everyone: [Character]) -> Map<Int, Moment> {
 }
 
 fn rename_clans(pair: Pair, clans: [Clan], activity: Map<Int, Moment>) -> List<ClanRename> {
-  renamed = new_names(clans.map(clan => Holder {
+  claim every everyone: List<Character> {
+    if clans.all_distinct(clan => clan.id) and is_latest_activity(activity, everyone) {
+      rules.settles_clan_names(clans, everyone, result)
+    }
+  }
+
+  holders = clans.map(clan => Holder {
     standing: pair.standing(clan.id, clan.world_id, activity.get(clan.id)),
     name: clan.name,
-  }))
+  })
 
-  clans.filter_map(clan => ClanRename {
+  renamed = new_names(holders)
+  renames = clans.filter_map(clan => ClanRename {
     clan_id: clan.id,
     from: clan.name,
     to: try renamed.get(clan.id),
   })
+
+  prove every each in renames { renamed.get(each.clan_id) == some(each.to) }
+  prove every clan in clans {
+    rules.new_clan_name(renames, clan.id) == renamed.get(clan.id)
+  }
+
+  prove if clans.all_distinct(each => each.id) { settles_names(holders, renamed) }
+  renames
 }
 
 fn place_bases(pair: Pair, bases: [Base], activity: Map<Int, Moment>) -> List<Placement> {

@@ -1,8 +1,10 @@
 // What a merger's plan has to be like, in terms of the rows that were read. These are proved of
 // deciding.decide, and none of them runs.
+import unicode { name_key }
 import ./bases { Base }
-import ./changes { Affected, Plan, RespawnMove }
+import ./changes { Affected, CharacterRename, ClanRename, Plan, RespawnMove }
 import ./characters { Character }
+import ./clans { Clan }
 import ./deciding { Sleeper, Survey }
 import ./grid { Cell, MapSize, Offset, Plot }
 import ./ground { is_as_near }
@@ -189,4 +191,55 @@ pub spec fn follows_bed(
 
 spec fn is_at(cell: Cell, plot: Plot, offset: Offset) -> Bool {
   cell.x == plot.x + offset.offset_x and cell.y == plot.y + offset.offset_y
+}
+
+// ## Names
+
+pub spec fn new_character_name(renames: [CharacterRename], id: Int) -> Text? {
+  renames.first_where(each => each.character_id == id)?.to
+}
+
+pub spec fn new_clan_name(renames: [ClanRename], id: Int) -> Text? {
+  renames.first_where(each => each.clan_id == id)?.to
+}
+
+// The names all end up different, and one is only lost to somebody who keeps it and was active as
+// recently.
+pub spec fn settles_character_names(everyone: [Character], renames: [CharacterRename]) -> Bool {
+  every one in everyone {
+    ours = new_character_name(renames, one.id)
+    is_unique = every other in everyone {
+      theirs = new_character_name(renames, other.id)
+      other.id == one.id or name_key(theirs else other.name) != name_key(ours else one.name)
+    }
+
+    is_unique
+      and (ours is none or any winner in everyone {
+        new_character_name(renames, winner.id) is none
+          and name_key(winner.name) == name_key(one.name)
+          and winner.last_active_at >= one.last_active_at
+      })
+  }
+}
+
+// The same goes for clans.
+pub spec fn settles_clan_names(
+  clans: [Clan],
+  everyone: [Character],
+  renames: [ClanRename],
+) -> Bool {
+  every one in clans {
+    ours = new_clan_name(renames, one.id)
+    is_unique = every other in clans {
+      theirs = new_clan_name(renames, other.id)
+      other.id == one.id or name_key(theirs else other.name) != name_key(ours else one.name)
+    }
+
+    is_unique
+      and (ours is none or any winner in clans {
+        new_clan_name(renames, winner.id) is none
+          and name_key(winner.name) == name_key(one.name)
+          and is_as_active(winner.id, one.id, everyone)
+      })
+  }
 }

@@ -1,4 +1,4 @@
-// These lemmas carry what's proved of sites and placements over to a plan, whose lists go by id.
+// These lemmas carry what's proved of placements and names over to a plan, whose lists go by id.
 part of deciding
 
 spec fn is_latest_activity(activity: Map<Int, Moment>, everyone: [Character]) -> Bool {
@@ -119,5 +119,23 @@ spec fn all_follow_beds(
         rules.follows_bed(sleeper, placed.site.home, placed.plot, shelved, moved, cleared)
       }
     }
+  }
+}
+
+spec fn settles_names(holders: [Holder], renamed: Map<Int, Text>) -> Bool {
+  every one in holders {
+    ours = renamed.get(one.standing.id)
+    is_unique = every other in holders {
+      theirs = renamed.get(other.standing.id)
+      other.standing.id == one.standing.id
+        or name_key(theirs else other.name) != name_key(ours else one.name)
+    }
+
+    is_unique
+      and (ours is none or any winner in holders {
+        renamed.get(winner.standing.id) is none
+          and name_key(winner.name) == name_key(one.name)
+          and winner.standing.is_as_recent_as(one.standing)
+      })
   }
 }
