@@ -6,7 +6,10 @@ import ./changes { Plan }
 import ./deciding { Pair }
 
 pub fn apply(operator: Operator, edit tx: Tx, pair: Pair, plan: Plan) {
-  // Chests have to be emptied before their bases are dismantled.
+  // The plan's items are stored, and that's done before any chest goes with its base.
+  claim if succeeds { store_items(pair: pair, plan: plan) returned _ }
+  claim before change_bases(_, _, changed) { store_items(plan: changed) returned _ }
+
   store_items(operator, edit tx, pair, plan)
   change_characters(operator, edit tx, plan)
   rename_clans(operator, edit tx, plan)

@@ -11,6 +11,7 @@ import server/db { Db, Tx }
 import server/http
 import ./access { Role }
 import ./accounts
+import ./applying
 import ./bases
 import ./characters
 import ./clans
@@ -21,6 +22,9 @@ import ./notices
 import ./respawns
 import ./storage
 import ./worlds
+
+// No other route carries out a plan, so none can skip the comparison with its preview.
+claim never uses applying.apply except [mergers.apply]
 
 fn add_routes(edit router: http.Router<Text>) {
   accounts.add_routes(edit router)

@@ -79,6 +79,24 @@ fn preview(operator: Operator, edit tx: Tx, new: NewMerger) -> Created<Merger> {
 // Players go on playing after a preview, so the plan is made again from the worlds as they are now.
 // It's only carried out if it's the one that the operator saw.
 fn apply(operator: Operator, edit tx: Tx, id: Int) -> Merger {
+  claim before applying.apply(_, _, merged, applied) {
+    (any planning.plan(_, _, planned_for) returned made {
+      planned_for == merged and made == applied
+    })
+      and any previewed_changes(_, _, merger_id) returned shown {
+        merger_id == id and shown == applied.changes()
+      }
+  }
+
+  // The notices are made from the plan that was carried out.
+  claim before notices.send(_, _, _, _, told) {
+    any applying.apply(_, _, _, applied) returned _ { told == applied.changes() }
+  }
+
+  claim if succeeds {
+    after applying.apply(_, _, _, _) returned _ { notices.send returned _ }
+  }
+
   merger = find(operator, edit tx, id)
   if merger.applied_at is not none { return merger }
 

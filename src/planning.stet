@@ -8,6 +8,23 @@ import ./clans { Clan }
 import ./deciding { Pair, Sleeper, Survey }
 
 pub fn plan(operator: Operator, edit tx: Tx, pair: Pair) -> Plan {
+  // Apart from its items, the plan is just what was decided, so it keeps the same rules.
+  claim if succeeds {
+    any deciding.decide(decided_for, _) returned decision {
+      decided_for == pair and result == Plan { ..decision, stored_items: result.stored_items }
+    }
+  }
+
+  // The plan stores just the items that were found on those whom it shelves, and in the bases that
+  // it dismantles. Finding them is only tested.
+  claim if succeeds {
+    any items_to_store(_, _, shelved, dismantled) returned found {
+      shelved == result.shelved
+        and dismantled == result.dismantled_bases
+        and found == result.stored_items
+    }
+  }
+
   decided = deciding.decide(pair, read_survey(operator, edit tx, pair))
   stored_items = items_to_store(operator, edit tx, decided.shelved, decided.dismantled_bases)
   Plan { ..decided, stored_items }
