@@ -11,6 +11,7 @@ import server/test_db
 import ./database
 import ./grid { BaseSide, Coordinate, Plot }
 import ./main
+import ./tripwires
 
 const admin_token: Str = "the admin's token for tests"
 
@@ -19,7 +20,9 @@ pub fn test_keys() -> FakeKeys {
   FakeKeys.with_keys([("DATABASE_URL", "".bytes), ("ADMIN_TOKEN", admin_token.bytes)])
 }
 
-pub fn with_server(scene: fn()) { test_db.run(main.main, database.Migrations.steps, scene) }
+pub fn with_server(scene: fn()) {
+  test_db.run(main.main, database.Migrations.steps + tripwires.steps, scene)
+}
 
 fn with_token(name: Str, token: Str) -> TestClient {
   as_user(name).with_header("authorization", "Bearer {token}")
