@@ -1,0 +1,64 @@
+import keys { KeyChecks }
+import server/scenarios { anonymous }
+import server/two_worlds
+import ./clash { add_clash }
+import ./scenes {
+  add_character, add_clan, add_player, add_world, merge, post_base, post_claim, post_item,
+  post_restore, put_clan, square, test_keys, with_server,
+}
+
+with scenarios
+with Keys, KeyChecks = test_keys()
+
+test "nobody outside a clan can tell where it builds, even a former member" {
+  set_time_limit(5m)
+  two_worlds.run(with_server, runs => {
+    (game, frontier) = (add_clash(), add_world())
+    merge(game.quiet, game.busy)
+    owls = add_clan(frontier, "Owls")
+    _ = add_character(game.bo, frontier, "Yew", owls)
+    expect put_clan(add_character(game.ann, frontier, "Fir", owls), none).status() == 204
+    _ = runs.secretly_either(
+      owner: game.bo.client,
+      outsiders: [game.ann.client, anonymous()],
+      () => post_base(owls, square(0, 0, 3)),
+      () => post_base(owls, square(9, 9, 4)),
+    )
+
+    _ = post_restore(game.ann, game.ann_elm, in_place_of: game.ann_ash)
+  })
+}
+
+test "a clanmate can't tell what a merger took from their shared chest to another's storage" {
+  set_time_limit(5m)
+  two_worlds.run(with_server, runs => {
+    (game, di) = (add_clash(), add_player("di"))
+    (yew, fir) =
+      (add_character(di, game.quiet, "Yew", game.cy_clan), add_character(di, game.quiet, "Fir"))
+    _ = runs.secretly_either(
+      owner: game.cy.client,
+      outsiders: [di.client],
+      () => post_item(game.cy_oak, "ruby", game.cy_chest),
+      () => post_item(game.cy_oak, "pebble", game.cy_chest),
+    )
+
+    merge(game.quiet, game.busy)
+    _ = post_restore(di, fir, in_place_of: yew)
+  })
+}
+
+test "no refusal tells another player what's in storage or on the shelf" {
+  set_time_limit(5m)
+  two_worlds.run(with_server, runs => {
+    game = add_clash()
+    merge(game.quiet, game.busy)
+    _ = runs.secretly(
+      owner: game.ann.client,
+      outsiders: [game.bo.client],
+      () => post_restore(game.ann, game.ann_elm, in_place_of: game.ann_ash),
+    )
+
+    _ = post_claim(game.bo, game.axe, game.bo_ash)
+    _ = post_restore(game.bo, game.ann_elm, in_place_of: game.bo_ash)
+  })
+}
