@@ -25,6 +25,7 @@ test "nobody outside a clan can tell where it builds, even a former member" {
       () => post_base(owls, square(9, 9, 4)),
     )
 
+    _ = post_claim(game.ann, game.bow, game.ann_ash)
     _ = post_restore(game.ann, game.ann_elm, in_place_of: game.ann_ash)
   })
 }
