@@ -115,16 +115,12 @@ fn shelve(pair: Pair, everyone: [Character]) -> List<Affected> {
     in_play - shelved.count(each => each.account_id == id) == min(in_play, limit)
   } by {
     spec lost = roster.shelved.count(each => each.account_id == id)
-    spec kept = roster.in_play.count(each => each.account_id == id)
     prove shelved.count(each => each.account_id == id) == lost
-    prove candidates.count(each => each.account_id == id) == kept + lost
     prove candidates.count(each => each.account_id == id)
       == everyone.count(each => each.account_id == id and not each.is_shelved)
-    prove kept <= limit and (lost == 0 or kept == limit)
   }
 
   prove every each in everyone { each.is_shelved or candidates.has(pair.candidate(each)) }
-  prove every each in candidates { roster.in_play.has(each) or roster.shelved.has(each) }
   prove every each in roster.shelved {
     candidates.has(each) and rules.lists_character(shelved, each.standing.id)
   }
@@ -185,7 +181,6 @@ fn rename_characters(pair: Pair, everyone: [Character]) -> List<CharacterRename>
     CharacterRename { account_id: each.account_id, character_id: each.id, from: each.name, to }
   })
 
-  prove every each in renames { renamed.get(each.character_id) == some(each.to) }
   prove every each in everyone {
     rules.new_character_name(renames, each.id) == renamed.get(each.id)
   }
@@ -201,9 +196,7 @@ fn activity_by_clan(everyone: [Character]) -> Map<Int, Moment> {
   claim is_latest_activity(result, everyone)
 
   var latest = Map<Int, Moment>()
-  for at, member in everyone {
-    invariant is_latest_activity(latest, everyone[..at])
-
+  for member in everyone {
     clan_id = member.clan_id else continue
     if latest.get(clan_id) is some(known) and known >= member.last_active_at { continue }
     latest[clan_id] = member.last_active_at

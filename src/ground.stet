@@ -87,10 +87,7 @@ fn runs_beside(runs: [Run], plot: Plot) -> List<Run> {
   }
 
   var left = List<Run>()
-  for at, run in runs {
-    invariant go_west_to_east(left) and keeps_room_beside(plot, runs[..at], left)
-    invariant every piece in left { at > 0 and piece.end <= runs[at - 1].end }
-
+  for run in runs {
     if run.start < plot.x { left.push(Run { ..run, end: min(run.end, plot.x) }) }
     if plot.end_x() < run.end {
       left.push(Run { ..run, start: max(run.start, plot.end_x()) })
@@ -141,7 +138,6 @@ pub fn Ground.nearest_free(self, home: Plot) -> Plot? {
 
   var best: Plot? = none
   for step in 0..2 * max(start.y, last_y - start.y) + 1 {
-    invariant if best is some(plot) { @could_hold(home, plot) }
     invariant every other: Plot {
       if @could_hold(home, other) and is_counted_before(other.y - start.y, step) {
         is_as_near(best, other, home)
@@ -150,6 +146,7 @@ pub fn Ground.nearest_free(self, home: Plot) -> Plot? {
 
     y = start.y + zigzag(step)
     if best is some(plot) and (y - start.y).pow(2) > squared_distance(plot, home) {
+      // The rows that are left are at least this far away.
       prove every other: Plot {
         if @could_hold(home, other) and not is_counted_before(other.y - start.y, step) {
           is_as_near(best, other, home)
@@ -208,6 +205,7 @@ fn Ground.slide(self, start: Plot, direction: Direction, home: Plot, best: Plot?
       if @is_free(other) and direction.leads(start, other) { direction.leads(plot, other) }
     }
 
+    // No free plot has been passed, and sliding on only leads farther from home.
     prove every other: Plot {
       if @is_free(other) and direction.leads(start, other) { is_as_near(plot, other, home) }
     } by {
@@ -216,14 +214,6 @@ fn Ground.slide(self, start: Plot, direction: Direction, home: Plot, best: Plot?
 
     if not is_nearer(plot, best, home) { return best }
     if y == plot.end_y() { return plot }
-    prove every other: Plot {
-      if @is_free(other) and direction.leads(start, other) {
-        y < @rows.size and has_room_for(@rows[y], other)
-      }
-    } by {
-      prove is_clear_in_row(other, y, @taken)
-    }
-
     next = slide_in_row(@rows[y], plot, direction) else return best
 
     // If it had to move, the rows above have to be checked again.

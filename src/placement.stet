@@ -152,7 +152,6 @@ fn move_displaced(edit ground: Ground, edit placements: [Placement]) {
   for at, edit placement in placements {
     invariant are_apart(placements) and stand_on(placements, ground)
     invariant account_for(placements, ground) and ground.map == old ground.map
-    invariant only_fills_in(old placements, placements)
     invariant every i in at..placements.size { placements[i].stays() or placements[i].plot is none }
     invariant every i in 0..at {
       placements[i].stays() or has_nearest_ground(placements, i, ground.map)

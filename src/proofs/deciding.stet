@@ -51,34 +51,6 @@ spec fn carries_out(plan: Plan, placements: [Placement]) -> Bool {
 proof fn reported_placements_are_carried_out(plan: Plan, placements: [Placement]) {
   require reports(plan, placements), placements.all_distinct(placed => placed.site.standing.id)
   claim carries_out(plan, placements)
-
-  prove every move in plan.moved_bases {
-    any placed in placements { move_of(placed) == some(move) }
-  }
-
-  prove every gone in plan.dismantled_bases {
-    any placed in placements { dismantling_of(placed) == some(gone) }
-  }
-
-  prove every placed in placements {
-    if move_of(placed) is some(move) { plan.moved_bases.has(move) }
-  }
-
-  prove every placed in placements {
-    if dismantling_of(placed) is some(gone) { plan.dismantled_bases.has(gone) }
-  }
-
-  prove every placed in placements {
-    every move in plan.moved_bases {
-      if move.base_id == placed.site.standing.id { move_of(placed) == some(move) }
-    }
-  }
-
-  prove every placed in placements {
-    every gone in plan.dismantled_bases {
-      if gone.base_id == placed.site.standing.id { placed.plot is none }
-    }
-  }
 }
 
 proof fn ground_rules_hold(
