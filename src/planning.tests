@@ -148,3 +148,16 @@ test "mergers, previews, notices and the play between them agree with a plain mo
     }
   })
 }
+
+test "the longest names can clash too" {
+  // Each of these takes four bytes, and twelve once it's split up to be compared.
+  name = "\u{1d160}".repeat(100)
+  with_server(() => {
+    (ann, quiet, busy) = (add_player("ann"), add_world(), add_world())
+    for world in [quiet, busy] { _ = add_character(ann, world, name, add_clan(world, name)) }
+    merge(quiet, busy)
+    for list in ["/characters", "/clans"] {
+      expect admin().get(list).text_at("items.0.name") == "{name}#1"
+    }
+  })
+}
