@@ -3,8 +3,8 @@ import tasks
 import server/scenarios { kill, start }
 import ./clash { Clash, add_clash }
 import ./scenes {
-  add_character, add_player, add_world, column, conflict_code, everything, merge, post_claim,
-  post_item, post_restore, respawn_point, test_keys, with_server,
+  add_character, add_merger, add_player, add_world, column, conflict_code, everything, merge,
+  post_apply, post_claim, post_item, post_restore, respawn_point, test_keys, with_server,
 }
 
 with scenarios
@@ -78,5 +78,55 @@ test "two characters that are restored at once can't share the last place" {
     merge(first, second)
     merge(second, third)
     expect tasks.map_index(2, i => post_restore(ann, ids[i + 1]).status()).sorted() == [204, 409]
+  })
+}
+
+test "an item that's claimed as its recipient is shelved ends up back in storage" {
+  set_time_limit(5m)
+  after_merger(game => {
+    statuses = simulate(only: [], () => tasks.map_index(2, i => {
+      if i == 0 { return post_claim(game.ann, game.bow, game.ann_ash).status() }
+      post_restore(game.ann, game.ann_elm, in_place_of: game.ann_ash).status()
+    }))
+
+    expect statuses == [204, 204] or statuses == [409, 204]
+    expect column(game.ann.client, "/storage", "kind") == `"axe" "bow"`
+  })
+}
+
+test "a claim during a merger that shelves its recipient is refused, or else stops the merger" {
+  set_time_limit(5m)
+  head_start = 20ms * each(0..8)  // The merger has this over the claim.
+  after_merger(game => {
+    next = add_world(limit: 1)
+    _ = add_character(game.ann, next, "Fir", day: 28)
+    merger = add_merger(game.busy, next)
+    statuses = tasks.map_index(2, i => {
+      _ = tasks.sleep(if i == 0 { 1s } else { 1s + head_start })
+      if i == 0 { return post_apply(merger).status() }
+      post_claim(game.ann, game.bow, game.ann_ash).status()
+    })
+
+    if statuses[0] == 200 {
+      expect statuses[1] == 409
+      expect column(game.ann.client, "/storage?world_id={next}", "kind") == `"axe" "bow"`
+    } else {
+      expect statuses == [409, 204]
+      expect column(game.ann.client, "/items?character_id={game.ann_ash}", "kind") == `"axe" "bow"`
+    }
+  })
+}
+
+test "whatever fails, two characters swap places whole or not at all" {
+  set_time_limit(10m)
+  after_merger(game => {
+    before = everything()
+    reply = simulate(() => post_restore(game.ann, game.ann_elm, in_place_of: game.ann_ash))
+    if everything() == before {
+      expect reply.end is not :status(204)
+    } else {
+      expect column(game.ann.client, "/characters", "is_shelved") == "true false"
+      expect column(game.ann.client, "/storage", "kind") == `"axe" "bow"`
+    }
   })
 }
