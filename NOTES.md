@@ -11,6 +11,9 @@
   ground. The same order decides all three, so a player in the world that stays open can be renamed
   or shelved too.
 - **When was a clan last active?** When any of its present members last was, shelved or not.
+- **May a player infer anything about others?** Today they can. Losing ground shows that another
+  base stands there, losing a name shows that somebody has it, and ids count up, so their gaps show
+  how many other rows there are.
 
 ## What must always hold
 1. No other base overlaps mine, and mine is on the map.
@@ -18,7 +21,7 @@
 3. None of my items is lost or duplicated. Each is in one chest, one inventory or my own storage.
 4. I respawn at my bed, wherever it has moved to, or else my respawn point is cleared.
 5. Nobody in my world has my character's name or my clan's. I have no more characters in play there
-   than its limit, and none is shelved while there's room for it.
+   than its limit, and a merger shelves none that there's room for.
 6. A merger does exactly what its preview showed, once, or it does nothing.
 7. No other player can see or claim what's mine, and only my clan can see where its bases are.
 

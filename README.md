@@ -96,27 +96,43 @@ For anything larger, pause the game servers first, or their writes can keep the 
 
 ## What's proved, checked and tested
 
-**Proved,** of the functions that settle clashes (src/placement.stet, names.stet and shelving.stet):
-- Each base, name and character that they're given gets exactly one decision.
-- No two bases that are placed overlap, and each is on the map at its full size.
+**Proved of every merger's plan,** for any characters, clans, bases and beds with distinct ids
+(src/rules.stet states these, and `decide` in src/deciding.stet claims them):
+- No two bases overlap afterward, and each that's left is on the map at its full size.
 - A base that's on the map only loses its ground to an overlapping one that stays where it is, and
-  whose clan was active at least as recently.
-- The names all end up different. One is only lost to somebody who already had it, and was active at
-  least as recently.
-- No account ends up over the limit. A character is only shelved if their account is full of others
-  who were active at least as recently.
+  whose clan was active at least as recently. Every member counts toward that, shelved or not.
+- A base that can't stay goes to the nearest ground that's left by the bases that stay, and by those
+  whose clan was active at least as recently. It's only dismantled if they leave none.
+- A respawn point is cleared if its character is shelved or its bed's base is dismantled. Any other
+  is kept, and is shown to move exactly as its bed does.
+- Characters' names all end up different, and so do clans'. One is only lost to somebody who had it,
+  keeps it, and was active at least as recently.
+- An account has exactly as many characters shelved as it's over the limit. They were in play, and
+  it keeps nobody in play who was less recently active.
 
-Reading the worlds for those functions, working out a clan's activity, and saving their decisions
-are only tested.
+**Proved of the steps around that plan:**
+- It stores just the items that were found on the characters that it shelves and in the bases that
+  it dismantles. The step that stores them runs before any base is deleted.
+- Only `POST /mergers/:id/apply` carries a plan out, and only after checking that its changes equal
+  the saved preview's. The notices are then made from those same changes.
+
+The proofs stop at the SQL. Reading the worlds, finding those items, and saving the plan, its
+preview and its notices are only tested. So is that planning finishes without a panic.
 
 **Checked by the database on every write:** bases don't overlap, names are unique in their world,
-accounts keep to the limit, a character's bed exists, and an item has exactly one place and is never
-deleted. **Checked at each merger:** its plan equals its preview.
+accounts keep to the limit, a character's bed exists, and a shelved character has none. An item has
+exactly one place and is never deleted, and a chest can't be deleted while it holds one.
 
 **Only tested:**
-- A base moves to the *nearest* free ground, and is only dismantled if there's none. That's compared
-  with a model that tries every cell.
-- The right items go to storage, each is claimed once, and respawn points follow their beds.
-- A merger is done whole or not at all, under simulated crashes, lost replies and play at the same
-  time.
-- Players are told what changed, and can't see or change what's another's.
+- The server agrees with a plain model (src/model.tests) through two mergers of generated worlds,
+  with claims, restores and other play around them. That compares every clan, character, base, item
+  and respawn point, the previews and each player's notices. It covers who wins a tie, too.
+- An item keeps its owner, kind and quantity, and isn't left on a shelved character or in a closed
+  world. A character's bed is in their clan's base, and a saved base is on its map. The tests'
+  database checks these at every commit (src/tripwires.tests), but the real one doesn't.
+- A merger or a restore is done whole or not at all, under simulated crashes and lost replies. For a
+  merger, about half of the possible faults are tried.
+- An item is claimed once, and play that races a merger or a restore loses nothing.
+- Players can't see or change what's another's. Where a clan builds, what kind of item a player has,
+  and whom they've restored make no difference to an outsider's replies. NOTES.md says what a merger
+  and the ids do give away.
