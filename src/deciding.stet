@@ -49,6 +49,8 @@ pub fn decide(pair: Pair, survey: Survey) -> Plan {
     survey.characters, pair.target.character_limit, result.shelved,
   )
   claim rules.shelves_the_least_active(survey.characters, result.shelved)
+  claim if survey.has_distinct_ids() { result.shelved.all_distinct(each => each.character_id) }
+
   claim if survey.has_distinct_ids() {
     rules.describes_real_bases(survey.bases, result)
       and rules.keeps_bases_apart(survey.bases, pair.target.map(), result)
@@ -102,6 +104,7 @@ fn Pair.candidate(self, character: Character) -> Candidate {
 fn shelve(pair: Pair, everyone: [Character]) -> List<Affected> {
   claim rules.shelves_just_the_excess(everyone, pair.target.character_limit, result)
   claim rules.shelves_the_least_active(everyone, result)
+  claim if everyone.all_distinct(each => each.id) { result.all_distinct(each => each.character_id) }
 
   limit = pair.target.character_limit
   candidates = everyone.filter(each => not each.is_shelved).map(each => pair.candidate(each))
@@ -133,6 +136,18 @@ fn shelve(pair: Pair, everyone: [Character]) -> List<Affected> {
 
   prove every each in candidates {
     any loser in everyone { not loser.is_shelved and pair.candidate(loser) == each }
+  }
+
+  prove if everyone.all_distinct(each => each.id) {
+    shelved.all_distinct(each => each.character_id)
+  } by {
+    prove candidates.all_distinct(each => each.standing.id)
+    prove (roster.in_play + roster.shelved).all_distinct(each => each.standing.id)
+    prove every i, each in roster.shelved {
+      (roster.in_play + roster.shelved)[roster.in_play.size + i] == each
+    }
+
+    prove roster.shelved.all_distinct(each => each.standing.id)
   }
 
   shelved

@@ -208,8 +208,6 @@ fn Ground.slide(self, start: Plot, direction: Direction, home: Plot, best: Plot?
     // No free plot has been passed, and sliding on only leads farther from home.
     prove every other: Plot {
       if @is_free(other) and direction.leads(start, other) { is_as_near(plot, other, home) }
-    } by {
-      farther_is_larger(plot.x - home.x, other.x - home.x)
     }
 
     if not is_nearer(plot, best, home) { return best }

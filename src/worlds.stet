@@ -29,7 +29,12 @@ pub data World is Row {
 
 World is Json { writes_null = true }
 
-pub fn World.map(self) -> MapSize { MapSize { width: @width, height: @height } }
+pub fn World.map(self) -> MapSize {
+  // The rules for ground get the map from here too, so they wouldn't notice a wrong one.
+  claim result.width == @width and result.height == @height
+
+  MapSize { width: @width, height: @height }
+}
 
 pub fn find_open(edit tx: Tx, id: Int) -> World {
   world = error.found(tx.find<World>(access.visible_worlds(), id))
