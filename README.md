@@ -84,7 +84,7 @@ A change's `type` is `character_transferred`, `character_renamed`, `character_sh
 
 ## Large worlds
 
-A merger is one transaction. Writes in any world may wait up to 15 s for it, or get a 503 with
+A merger is one transaction. Writes in any world may wait up to a minute for it, or get a 503 with
 `Retry-After`, so game servers should retry. These were measured while activity was being reported:
 
 | Characters | Bases | Items | Preview | Apply | Memory |
@@ -92,7 +92,8 @@ A merger is one transaction. Writes in any world may wait up to 15 s for it, or 
 | 10,000 | 4,000 | 100,000 | 0.4 s | 3 s | 45 MB |
 | 100,000 | 40,000 | 1,000,000 | 5 s | 43 s | 210 MB |
 
-For anything larger, pause the game servers first, or their writes can keep the merger from finishing.
+During play, an apply may need several tries. If one try would take over a minute, pause the game
+servers of every world first, or their writes can keep the merger from finishing.
 
 ## What's proved, checked and tested
 
@@ -133,6 +134,7 @@ exactly one place and is never deleted, and a chest can't be deleted while it ho
 - A merger or a restore is done whole or not at all, under simulated crashes and lost replies. For a
   merger, about half of the possible faults are tried.
 - An item is claimed once, and play that races a merger or a restore loses nothing.
+- A merger that takes under a minute finishes while people play, in its worlds or in another.
 - Players can't see or change what's another's. Where a clan builds, what kind of item a player has,
   and whom they've restored make no difference to an outsider's replies. NOTES.md says what a merger
   and the ids do give away.

@@ -26,6 +26,13 @@ import ./worlds
 // No other route carries out a plan, so none can skip the comparison with its preview.
 claim never uses applying.apply except [mergers.apply]
 
+// A merger of live worlds conflicts with their players' writes, so those have to wait for it. One
+// that takes longer than this can lose to them on every try.
+const max_write_pause = 1m
+
+// A write only waits for half of its request's time, and then goes ahead.
+const time_limit = 2 * max_write_pause + 30s
+
 fn add_routes(edit router: http.Router<Text>) {
   accounts.add_routes(edit router)
   worlds.add_routes(edit router)
@@ -59,9 +66,7 @@ fn main() {
   // handler has checked is still true when it commits.
   var opened = db.open_from_settings(db.all_serializable())
   opened.idle_transaction_timeout = 2 * mergers.max_planning_time
-
-  // A merger of live worlds conflicts with their players' writes, so those have to wait for it.
-  opened.max_write_pause = 15s
+  opened.max_write_pause = max_write_pause
   opened.migrate<database.Migrations>()
 
   // Up to four cores serve requests. They share what's created above, and the database's
@@ -74,7 +79,7 @@ fn main() {
         http_config,
         request => access.sign_in(request, admin_token),
         http.json_errors,
-        add_routes,
+        router => router.with(http.Options { time_limit }, add_routes),
       )
     }
   })

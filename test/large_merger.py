@@ -1,6 +1,6 @@
 #!/usr/bin/env python3
-"""Merges two large, crowded worlds in the built program, while people play in the busy one, and
-then checks the rules in SQL. SCALE multiplies the population."""
+"""Merges two large, crowded worlds in the built program, while people play in both, and then
+checks the rules in SQL. SCALE multiplies the population."""
 import contextlib
 import json
 import os
@@ -47,7 +47,8 @@ SEED = f"""
     from game_character, generate_series(1, {ITEMS // CHARACTERS}) n;
 
   -- These are the people who are playing. They clash with nobody, so the preview stays good.
-  insert into game_character select {CHARACTERS} + i, {CHARACTERS} - i, 2, null, i, i, now()
+  insert into game_character select {CHARACTERS} + i, {CHARACTERS} - i, 1 + i % 2, null,
+      i, i, now()
     from generate_series(0, 99) i;
   analyze account, clan, base, chest, bed, game_character, item;
 """
