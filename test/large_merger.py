@@ -1,18 +1,15 @@
 #!/usr/bin/env python3
 """Merges two large, crowded worlds in the built program, while people play in both, and then
 checks the rules in SQL. SCALE multiplies the population."""
-import contextlib
-import json
 import os
 import random
-import subprocess
 import threading
 import time
 import urllib.error
-import urllib.request
 from concurrent.futures import ThreadPoolExecutor
 
-TOKEN = "the-admin-token-for-this-test"
+from harness import call, running_server, sql, timed_post
+
 SCALE = int(os.environ.get("SCALE", 1))
 CLANS, BASES, CHARACTERS, ITEMS = (count * SCALE for count in (2_000, 4_000, 10_000, 100_000))
 COLUMNS = int((BASES * 0.75) ** 0.5) + 1
@@ -75,35 +72,6 @@ ALL_ITEMS = """select md5(string_agg((id, account_id, kind, quantity)::text, '' 
     from item"""
 
 
-def sql(statements):
-    command = ["psql", "-qAtX", "-v", "ON_ERROR_STOP=1", os.environ["DATABASE_URL"]]
-    return subprocess.check_output(command, input=statements, text=True).strip()
-
-
-def call(method, path, body=None):
-    """Raises an error unless the reply is a success."""
-    headers = {"authorization": f"Bearer {TOKEN}", "content-type": "application/json"}
-    data = json.dumps(body).encode() if body else None
-    request = urllib.request.Request(os.environ["URL"] + path, data, headers, method=method)
-    with urllib.request.urlopen(request, timeout=300) as reply:
-        return json.loads(reply.read() or "null")
-
-
-def timed_post(path, body=None):
-    began = time.monotonic()
-    reply = call("POST", path, body)
-    print(f"POST {path}: {reply['change_count']} changes in {time.monotonic() - began:.1f} s")
-    return reply
-
-
-def wait_until_up():
-    for _ in range(300):
-        with contextlib.suppress(OSError):
-            return call("GET", "/worlds")
-        time.sleep(0.1)
-    raise TimeoutError("the server didn't start")
-
-
 def play(done):
     while not done.wait(0.02):
         now = time.strftime("%Y-%m-%dT%H:%M:%SZ", time.gmtime())
@@ -130,9 +98,7 @@ def merge_during_play():
 
 
 def main():
-    server = subprocess.Popen([os.environ["PROGRAM"]], env={**os.environ, "ADMIN_TOKEN": TOKEN})
-    try:
-        wait_until_up()
+    with running_server():
         sql(SEED)
         items = sql(ALL_ITEMS)
         merge_during_play()
@@ -143,9 +109,6 @@ def main():
         assert sql("select count(distinct change ->> 'type') from merger_change") == "9"
         noticed = sql("select count(distinct position) from notice")
         assert noticed == sql("select change_count from merger")
-    finally:
-        server.terminate()
-        server.wait()
 
 
 main()

@@ -1,0 +1,49 @@
+"""What the scripts share: the built program, and ways to call it and its database."""
+import contextlib
+import json
+import os
+import subprocess
+import time
+import urllib.request
+
+TOKEN = "the-admin-token-for-this-test"
+
+
+def sql(statements):
+    command = ["psql", "-qAtX", "-v", "ON_ERROR_STOP=1", os.environ["DATABASE_URL"]]
+    return subprocess.check_output(command, input=statements, text=True).strip()
+
+
+def call(method, path, body=None):
+    """Raises an error unless the reply is a success."""
+    headers = {"authorization": f"Bearer {TOKEN}", "content-type": "application/json"}
+    data = json.dumps(body).encode() if body else None
+    request = urllib.request.Request(os.environ["URL"] + path, data, headers, method=method)
+    with urllib.request.urlopen(request, timeout=300) as reply:
+        return json.loads(reply.read() or "null")
+
+
+def timed_post(path, body=None):
+    began = time.monotonic()
+    reply = call("POST", path, body)
+    print(f"POST {path}: {reply['change_count']} changes in {time.monotonic() - began:.1f} s")
+    return reply
+
+
+def wait_until_up():
+    for _ in range(300):
+        with contextlib.suppress(OSError):
+            return call("GET", "/worlds")
+        time.sleep(0.1)
+    raise TimeoutError("the server didn't start")
+
+
+@contextlib.contextmanager
+def running_server():
+    server = subprocess.Popen([os.environ["PROGRAM"]], env={**os.environ, "ADMIN_TOKEN": TOKEN})
+    try:
+        wait_until_up()
+        yield
+    finally:
+        server.terminate()
+        server.wait()
