@@ -12,6 +12,32 @@ test "the search agrees with trying every cell" (size: SmallMap, homes: List<Sma
   }
 }
 
+// At the most, this takes a small plot's side to 255 cells.
+type Scale = Int where 2 <= it <= 51
+
+fn enlarged(plot: Plot, scale: Scale) -> Plot {
+  Plot { x, y, width, height } = plot
+  Plot { x: x * scale, y: y * scale, width: width * scale, height: height * scale }
+}
+
+test "the search gives the same answers at any scale" (
+  size: SmallMap,
+  homes: List<SmallPlot>,
+  scale: Scale,
+) {
+  var ground = Ground(MapSize { width: size.width * scale, height: size.height * scale })
+  var built_on = Set<(Int, Int)>()
+  for home in homes {
+    expected = nearest_fit(size.map(), built_on, home.plot())
+    expect ground.nearest_free(enlarged(home.plot(), scale))
+      == expected.map(plot => enlarged(plot, scale))
+    if expected is some(plot) {
+      ground.occupy(enlarged(plot, scale))
+      built_on.extend(cells(plot))
+    }
+  }
+}
+
 test "a tie goes north, then west, east and south" {
   var ground = Ground(MapSize { width: 9, height: 9 })
   home = Plot { x: 3, y: 3, width: 3, height: 3 }

@@ -1,20 +1,50 @@
 #!/usr/bin/env python3
-"""Previews a merger of 40,000 bases on a crowded map, in the built program. A preview fails if
-placing them takes more CPU time than the server allows."""
+"""Previews mergers of crowded maps in the built program, with bases of every size. A preview fails
+if placing them takes more CPU time than the server allows."""
+import itertools
+import math
+
 from harness import running_server, sql, timed_post
 
-# Each base has a lot of 64 by 64 cells, and the busy world has hardly any lots to spare.
-SEED = """
-  select setseed(0.5);
-  insert into world values (1, 'Quiet', 11136, 11136, 1), (2, 'Busy', 11136, 11136, 1);
-  insert into clan values (1, 1, 'Wolves', 'wolves'), (2, 2, 'Bears', 'bears');
-  insert into base (world_id, clan_id, x, y, width, height)
-    select world_id, world_id, lot % 174 * 64, lot / 174 * 64,
-      30 + floor(random() * 35), 30 + floor(random() * 35)
-    from generate_series(0, 29999) lot, generate_series(1, 2) world_id
-    where world_id = 2 or lot % 3 = 0;
-"""
+LARGEST_MAP = 65_536
+world_ids = itertools.count(1)
+
+
+def add_world(side, lots, every, corner, lot_side):
+    """Builds on every nth of a square block of lots, whose north-west cell is (corner, corner)."""
+    world, columns = next(world_ids), math.isqrt(lots) + 1
+    base_side = f"{lot_side} - floor(random() * {lot_side * 0.55})"
+    sql(f"""
+      select setseed({world / 100});
+      insert into world values ({world}, 'Tundra', {side}, {side}, 1);
+      insert into clan values ({world}, {world}, 'Wolves', 'wolves');
+      insert into base (world_id, clan_id, x, y, width, height)
+        select {world}, {world}, {corner} + lot % {columns} * {lot_side},
+          {corner} + lot / {columns} * {lot_side}, {base_side}, {base_side}
+        from generate_series(0, {lots - 1}, {every}) lot;
+    """)
+    return world
+
+
+def preview(bases, lot_side, layout):
+    """A quarter of the bases are the quiet world's, and none of those can stay where it is."""
+    print(f"{bases} bases of up to {lot_side} cells a side, {layout}", flush=True)
+    lots = bases * 3 // 4
+    block = (math.isqrt(lots) + 1) * lot_side
+    middle = (LARGEST_MAP - block) // 2
+    busy_side, busy_corner, quiet_corner = {
+        "on a full map": (block, 0, 0),
+        "off a full map": (block, 0, LARGEST_MAP - block),
+        "in the middle of an empty map": (LARGEST_MAP, middle, middle),
+    }[layout]
+    quiet = add_world(LARGEST_MAP, lots, 3, quiet_corner, lot_side)
+    busy = add_world(busy_side, lots, 1, busy_corner, lot_side)
+    merger = timed_post("/mergers", {"source_world_id": quiet, "target_world_id": busy})
+    assert merger["change_count"] == bases // 4
+
 
 with running_server():
-    sql(SEED)
-    timed_post("/mergers", {"source_world_id": 1, "target_world_id": 2})
+    for layout in ["on a full map", "off a full map", "in the middle of an empty map"]:
+        for lot_side in [256, 64, 8, 1]:
+            preview(12_000, lot_side, layout)
+    preview(40_000, 64, "on a full map")
