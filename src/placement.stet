@@ -1,7 +1,8 @@
 // Decides where each base of two worlds stands on one map.
 import ./grid { MapSize, Plot }
-import ./ground { Ground, is_as_near }
+import ./ground { Ground }
 import ./precedence { Standing }
+import ./distance { is_as_near }
 
 // A base, where it stands now. Its standing has its own id, and its clan's activity.
 pub data Site { standing: Standing, clan_id: Int, home: Plot }
@@ -116,7 +117,7 @@ fn keep_homes(edit ground: Ground, ranked: [Site]) -> List<Placement> {
       any placed in placements { placed.stays() and placed.site.home == plot }
     }
 
-    if ground.is_free(site.home) {
+    if ground.has_room_for(site.home) {
       ground.occupy(site.home)
       placements.push(Placement { site, plot: site.home })
     } else {

@@ -7,7 +7,7 @@ import ./characters { Character }
 import ./clans { Clan }
 import ./deciding { Sleeper, Survey }
 import ./grid { Cell, MapSize, Offset, Plot }
-import ./ground { is_as_near }
+import ./distance { is_as_near }
 
 spec fn is_about(entry: Affected, character: Character) -> Bool {
   entry.character_id == character.id and entry.account_id == character.account_id

@@ -17,7 +17,7 @@ def add_world(side, lots, every, corner, lot_side):
     sql(f"""
       select setseed({world / 100});
       insert into world values ({world}, 'Tundra', {side}, {side}, 1);
-      insert into clan values ({world}, {world}, 'Wolves', 'wolves');
+      insert into clan values ({world}, {world}, 'clan {world}', 'clan {world}');
       insert into base (world_id, clan_id, x, y, width, height)
         select {world}, {world}, {corner} + lot % {columns} * {lot_side},
           {corner} + lot / {columns} * {lot_side}, {base_side}, {base_side}
