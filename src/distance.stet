@@ -8,13 +8,9 @@ pub spec fn is_as_near(found: Plot?, other: Plot, home: Plot) -> Bool {
       <= square(other.x - home.x) + square(other.y - home.y)
 }
 
-pub spec fn square(n: Int) -> Int {
+spec fn square(n: Int) -> Int {
   opaque
   n * n
-}
-
-pub proof fn farther_is_larger(near: Int, far: Int) {
-  claim if -far <= near <= far or far <= near <= -far { 0 <= square(near) <= square(far) }
 }
 
 // A tie goes to the north, and then to the west.

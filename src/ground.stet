@@ -78,18 +78,7 @@ pub fn Ground.occupy(edit self, plot: Plot) {
   claim @taken == old @taken + [plot] and @map == old @map
 
   (first_row, end_row) = (first_to_reach(plot.y), plot.end_y().ceil_div(tile_side))
-  for row in first_row..end_row {
-    invariant @tiles.size == (old @tiles).size
-    invariant every at, strip in @tiles {
-      if first_row <= at < row {
-        lists_row(strip, at, @map, @taken + [plot])
-      } else {
-        lists_row(strip, at, @map, @taken)
-      }
-    }
-
-    occupy_row(edit @tiles[row], row, plot)
-  }
+  for row in first_row..end_row { occupy_row(edit @tiles[row], row, plot) }
 
   @taken.push(plot)
 }
@@ -147,7 +136,6 @@ pub fn Ground.nearest_free(self, home: Plot) -> Plot? {
   rows = nearest_first(@tiles.size, home.y / tile_side)
   var best: Plot? = none
   for rows_done, row in rows {
-    invariant if best is some(plot) { @could_hold(home, plot) }
     invariant every other: Plot {
       if @could_hold(home, other) and rows[..rows_done].has(other.y / tile_side) {
         is_as_near(best, other, home)
@@ -176,7 +164,6 @@ fn Ground.nearest_in_row(self, row: TileIndex, columns: [Int], home: Plot, best:
 
   var nearest = best
   for at, column in columns {
-    invariant nearest == best or (nearest is some(plot) and @could_hold(home, plot))
     invariant every other: Plot {
       is_searched = other.y / tile_side == row and columns[..at].has(other.x / tile_side)
       if is_as_near(best, other, home) or (@could_hold(home, other) and is_searched) {

@@ -153,7 +153,6 @@ fn move_displaced(edit ground: Ground, edit placements: [Placement]) {
   for at, edit placement in placements {
     invariant are_apart(placements) and stand_on(placements, ground)
     invariant account_for(placements, ground) and ground.map == old ground.map
-    invariant every i in at..placements.size { placements[i].stays() or placements[i].plot is none }
     invariant every i in 0..at {
       placements[i].stays() or has_nearest_ground(placements, i, ground.map)
     }

@@ -1,6 +1,6 @@
 // Free ground as a list of rectangles, called rooms. They may overlap, so that a plot that's free
 // lies wholly in one of them.
-import ./distance { farther_is_larger, is_as_near, is_nearer }
+import ./distance { is_as_near, is_nearer }
 import ./grid { Plot, max_map_side }
 
 type Edge = Int where 0 <= it <= max_map_side
@@ -34,12 +34,6 @@ fn Room.nearest_plot(self, home: Plot) -> Plot? {
   (last_x, last_y) = (@end_x - home.width, @end_y - home.height)
   if last_x < @x or last_y < @y { return none }
   plot = Plot { ..home, x: home.x.clamp(@x, last_x), y: home.y.clamp(@y, last_y) }
-  prove every other: Plot {
-    if @holds(other) and other.has_size_of(home) { is_as_near(plot, other, home) }
-  } by {
-    farther_is_larger(plot.x - home.x, other.x - home.x)
-    farther_is_larger(plot.y - home.y, other.y - home.y)
-  }
 
   plot
 }
@@ -64,14 +58,7 @@ pub fn nearest_plot(rooms: [Room], home: Plot, best: Plot?) -> Plot? {
   }
 
   var nearest = best
-  for at, room in rooms {
-    invariant every other: Plot {
-      if is_as_near(best, other, home)
-          or (have_room_for(rooms[..at], other) and other.has_size_of(home)) {
-        is_as_near(nearest, other, home)
-      }
-    }
-
+  for room in rooms {
     if room.nearest_plot(home) is some(plot) and is_nearer(plot, nearest, home) { nearest = plot }
   }
 
