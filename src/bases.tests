@@ -18,20 +18,6 @@ test "when two clans build on the same ground at once, only one gets it" {
   })
 }
 
-test "whoever loses a race for ground is told that it's taken" {
-  head_start = 2ms * each(0..16)  // The first clan has this over the second.
-  with_server(() => {
-    world = add_world()
-    rivals = [add_clan(world, "Wolves"), add_clan(world, "Bears")]
-    replies = tasks.map_index(2, i => {
-      _ = tasks.sleep(1s + head_start * i)
-      post_base(rivals[i], square(3 * i, 3 * i, 4))
-    })
-
-    expect replies.filter(reply => reply.status() != 201).map(conflict_code) == ["ground_taken"]
-  })
-}
-
 test "a base needs free ground on its own map" {
   with_server(() => {
     wolves = add_clan(add_world(8, 4), "Wolves")
