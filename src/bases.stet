@@ -61,14 +61,21 @@ fn create_base(operator: Operator, edit tx: Tx, new: NewBase) -> Created<Added> 
       and y < {plot.end_y()} and {plot.y} < y + height
     limit 1
     """)
-  if in_the_way is not none {
-    fail error.conflict("Another base is there.", code: "ground_taken")
-  }
+  if in_the_way is not none { fail ground_taken() }
 
-  Created(row.required(tx.execute_one<Added>("""
+  // Only the database's constraint sees a base that's being built at the same moment.
+  added = tx.execute_one<Added>("""
     insert into {bases} (world_id, clan_id, x, y, width, height)
     values ({world.id}, {clan_id}, {plot.x}, {plot.y}, {plot.width}, {plot.height}) returning id
-    """)))
+    """) catch error.Error { cause: :duplicate("bases_never_overlap"), .. } {
+    fail ground_taken()
+  }
+
+  Created(row.required(added))
+}
+
+fn ground_taken() -> error.Error {
+  error.conflict("Another base is there.", code: "ground_taken")
 }
 
 fn create_chest(operator: Operator, edit tx: Tx, id: Int, offset: Offset) -> Created<Added> {
