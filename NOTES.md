@@ -1,6 +1,22 @@
 # Notes
 
 ## Open questions about the spec
+- **Should an active clan's base be dismantled while an idle clan's stays?** Today it can be. A base
+  that has to move never displaces one that can stay, even one whose clan has no members. On an 8 by
+  4 map, a 4 by 4 base at x = 5 is dismantled if an abandoned 3 by 4 one stands at x = 3. Nor is
+  the map repacked, so a clan's small base can take the only ground where its large one would fit.
+  The alternative is to move less active or smaller bases aside, which would move more of them.
+- **Should one player be able to hold up a merger?** Today they can. Any play that alters the plan
+  makes the preview stale, and a player with a shelved character can do that at will, by restoring
+  them. Pausing the game servers doesn't stop that. The alternatives are to freeze both worlds from
+  the preview on, or to let an operator apply the plan as it then is.
+- **Should a former member keep their notices about a clan's bases?** Today they do, so they can
+  still read where a merger put one. The alternative is to hide those when they leave.
+- **Should names that only look alike clash?** Today they don't. `Ash` can share a world with `Ash`
+  followed by a zero-width space, and a name can be wholly invisible. Turkish `IŞIK` and `Işık`
+  count as different too. A stricter rule would have to rename some who are already playing.
+- **How long is a preview kept?** Today for ever, even if it's stale. At 100,000 characters, each
+  has about 260,000 rows.
 - **How near is "nearby"?** A base goes to the nearest free ground, however far that is, since a
   long move costs less progress than a lost base. The preview shows every move. Only a base that
   fits nowhere is dismantled.
@@ -17,13 +33,13 @@
 
 ## What must always hold
 1. No other base overlaps mine, and mine is on the map.
-2. My base never has to give way to a less recently active clan's.
+2. My base never loses its ground to a less recently active clan's.
 3. None of my items is lost or duplicated. Each is in one chest, one inventory or my own storage.
 4. I respawn at my bed, wherever it has moved to, or else my respawn point is cleared.
 5. Nobody in my world has my character's name or my clan's. I have no more characters in play there
    than its limit, and a merger shelves none that there's room for.
 6. A merger does exactly what its preview showed, once, or it does nothing.
-7. No other player can see or claim what's mine, and only my clan can see where its bases are.
+7. No other player can see or claim what's mine, and only my clan can look up its bases.
 
 ## Other rules
 - A clan with no members counts as the least recently active.
@@ -41,4 +57,6 @@
 - Storage belongs to a world, and goes along when that's merged. An item can only be claimed by a
   character in that world. It's claimed whole, and never expires.
 - Notices about a clan or its bases go to those who are its members when the merger is applied.
+- `ADMIN_TOKEN` signs in as account 1. A token that's issued for that account works beside it, and
+  neither is ended by replacing the other.
 - Every player can list the worlds and the clans.

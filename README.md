@@ -84,16 +84,22 @@ A change's `type` is `character_transferred`, `character_renamed`, `character_sh
 
 ## Large worlds
 
-A merger is one transaction. Writes in any world may wait up to a minute for it, or get a 503 with
-`Retry-After`, so game servers should retry. These were measured while activity was being reported:
+A merger is one transaction. Writes in any world may wait for it, at worst for a little over a
+minute, or get a 503 with `Retry-After`, so game servers should retry. These were measured while
+people played in both worlds, with more players giving the longer times:
 
 | Characters | Bases | Items | Preview | Apply | Memory |
 |-:|-:|-:|-:|-:|-:|
-| 10,000 | 4,000 | 100,000 | 0.4 s | 3 s | 45 MB |
-| 100,000 | 40,000 | 1,000,000 | 5 s | 43 s | 210 MB |
+| 10,000 | 4,000 | 100,000 | 0.7 s | 4 s | 40 MB |
+| 100,000 | 40,000 | 1,000,000 | 6 to 16 s | 40 to 70 s | 220 MB |
 
-During play, an apply may need several tries. If one try would take over a minute, pause the game
-servers of every world first, or their writes can keep the merger from finishing.
+During play an apply may need several tries, and at the larger size each takes about 25 s. If one
+would take over a minute, pause the game servers of every world first, or their writes can keep the
+merger from finishing. Large clans add to the time, since each member is told of each base: 1,000
+members with 1,000 bases to move take 22 s.
+
+Planning keeps one core busy, for up to about 8 s with 40,000 bases. `GET /healthz` answers 503
+meanwhile, so don't restart a server just because that fails.
 
 ## What's proved, checked and tested
 
@@ -117,8 +123,12 @@ servers of every world first, or their writes can keep the merger from finishing
 - Only `POST /mergers/:id/apply` carries a plan out, and only after checking that its changes equal
   the saved preview's. The notices are then made from those same changes.
 
-The proofs stop at the SQL. Reading the worlds, finding those items, and saving the plan, its
-preview and its notices are only tested. So is that planning finishes without a panic.
+No SQL is proved, so reading the right worlds, finding those items, and saving the plan, its preview
+and its notices are only tested. So are these:
+- The preview lists everything in the plan, and everyone who's transferred.
+- Each notice goes to the right players.
+- A new name is the old one with its id added.
+- Planning finishes, without a panic. It's tried on crowded maps, with bases of every size.
 
 **Checked by the database on every write:** bases don't overlap, names are unique in their world,
 accounts keep to the limit, a character's bed exists, and a shelved character has none. An item has
@@ -133,7 +143,8 @@ exactly one place and is never deleted, and a chest can't be deleted while it ho
   database checks these at every commit (src/tripwires.tests), but the real one doesn't.
 - A merger or a restore is done whole or not at all, under simulated crashes and lost replies. For a
   merger, about half of the possible faults are tried.
-- An item is claimed once, and play that races a merger or a restore loses nothing.
+- An item is claimed once, and play that races a merger or a restore loses nothing. Whoever loses a
+  race for ground, a name, a place or an item gets the same reply as if they'd come later.
 - A merger that takes under a minute finishes while people play, in its worlds or in another.
 - Players can't see or change what's another's. Where a clan builds, what kind of item a player has,
   and whom they've restored make no difference to an outsider's replies. NOTES.md says what a merger
