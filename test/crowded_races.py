@@ -1,13 +1,15 @@
 #!/usr/bin/env python3
-"""Has twelve callers ask the built program for the same ground at once, over and over. Only real
-time shows a stall, since the simulated clock stands still while the database breaks a deadlock."""
+"""Has twelve callers race for each thing that only one can have, over and over, in the built
+program. Only real time shows a stall, since a scene's clock stands still during a deadlock."""
+import itertools
 import json
+import random
 import threading
 import time
 import urllib.error
 from concurrent.futures import ThreadPoolExecutor
 
-from harness import call, running_server
+from harness import call, running_server, sql
 
 CALLERS, ROUNDS = 12, 200
 LONGEST_WAIT = 2
@@ -49,7 +51,67 @@ def race_for_one_plot(clans):
         assert sorted(outcomes) == ["ground_taken"] * (CALLERS - 1) + ["ok"], outcomes
 
 
+def overlap(one, other):
+    return all(one[i] < other[i] + other[i + 2] and other[i] < one[i] + one[i + 2] for i in (0, 1))
+
+
+def race_for_drawn_plots(clans):
+    """The plots overlap in chains and rings, or not at all, anywhere on the map."""
+    draw = random.Random(1)
+    for turn in range(ROUNDS // 2):
+        side = draw.choice([2, 16, 256])
+        x, y = draw.randrange(60_000), 600 * (turn + 1)
+        plots = [(x + draw.randrange(side), y + draw.randrange(side),
+                  draw.randint(1, side), draw.randint(1, side)) for _ in clans]
+        outcomes = race([build(clan, *plot) for clan, plot in zip(clans, plots)])
+        built = [plot for plot, outcome in zip(plots, outcomes) if outcome == "ok"]
+        assert len(built) + outcomes.count("ground_taken") == CALLERS, outcomes
+        assert not any(overlap(*pair) for pair in itertools.combinations(built, 2))
+        assert all(any(overlap(plot, winner) for winner in built) for plot in plots)
+
+
+def race_for_ground_of_their_own(clans):
+    for turn in range(ROUNDS // 4):
+        outcomes = race([build(clan, 10 * turn, 10 + 10 * i, 8, 8) for i, clan in enumerate(clans)])
+        assert outcomes == ["ok"] * CALLERS, outcomes
+
+
+def join(account, world, name):
+    body = {"account_id": account, "world_id": world, "name": name}
+    return "POST", "/characters", {**body, "last_active_at": "2026-01-01T00:00:00Z"}
+
+
+def race_for_the_rest():
+    """The admin's own account stands in for a player's."""
+    accounts = [add("/accounts", name="player", role="player") for _ in range(CALLERS)]
+    for _ in range(ROUNDS // 8):
+        world = add("/worlds", name="Taiga", width=9, height=9, character_limit=1)
+        for requests in [
+            [("POST", "/clans", {"world_id": world, "name": "Owls"})] * CALLERS,
+            [join(account, world, "Yew") for account in accounts],
+            [join(1, world, f"Ash {i}") for i in range(CALLERS)],
+        ]:
+            assert race(requests).count("ok") == 1
+
+        playing, item, *shelved = map(int, sql(f"""
+          select id from game_character where world_id = {world} and account_id = 1;
+          insert into item (account_id, kind, quantity, storage_world_id)
+            values (1, 'axe', 1, {world}) returning id;
+          insert into game_character
+              (account_id, world_id, name, name_key, last_active_at, is_shelved)
+            select 1, {world}, i, i, now(), true from generate_series(1, {CALLERS}) i returning id;
+        """).split())
+        for requests in [
+            [("POST", f"/storage/{item}/claim", {"character_id": playing})] * CALLERS,
+            [("POST", f"/characters/{each}/restore", {"in_place_of": playing}) for each in shelved],
+        ]:
+            assert race(requests).count("ok") == 1
+
+
 with running_server():
-    world = add("/worlds", name="Tundra", width=65_536, height=65_536, character_limit=1)
-    clans = [add("/clans", world_id=world, name=f"clan {i}") for i in range(CALLERS)]
-    race_for_one_plot(clans)
+    race_for_the_rest()
+    tundra = add("/worlds", name="Tundra", width=65_536, height=65_536, character_limit=1)
+    rivals = [add("/clans", world_id=tundra, name=f"clan {i}") for i in range(CALLERS)]
+    race_for_ground_of_their_own(rivals)
+    race_for_drawn_plots(rivals)
+    race_for_one_plot(rivals)
