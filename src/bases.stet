@@ -64,6 +64,7 @@ fn create_base(operator: Operator, edit tx: Tx, new: NewBase) -> Created<Added> 
   if in_the_way is not none { fail ground_taken() }
 
   // Only the database's constraint sees a base that's being built at the same moment.
+  wait_for_other_builders(edit tx, world.id)
   added = tx.execute_one<Added>("""
     insert into {bases} (world_id, clan_id, x, y, width, height)
     values ({world.id}, {clan_id}, {plot.x}, {plot.y}, {plot.width}, {plot.height}) returning id
@@ -72,6 +73,13 @@ fn create_base(operator: Operator, edit tx: Tx, new: NewBase) -> Created<Added> 
   }
 
   Created(row.required(added))
+}
+
+// Two inserts that overlap would each wait for the other to commit, and Postgres takes a second to
+// break every such deadlock. This doesn't lock the world's row, which a merger or a pause may need.
+fn wait_for_other_builders(edit tx: Tx, world_id: Int) {
+  name = "ground of world {world_id}"
+  tx.execute("select pg_advisory_xact_lock(hashtextextended(current_schema() || {name}, 0))")
 }
 
 fn ground_taken() -> error.Error {
