@@ -1,3 +1,4 @@
+import random
 import ./grid { Coordinate }
 import ./small_maps { SmallMap, SmallPlot, cells, fits, nearest_fit }
 
@@ -36,6 +37,22 @@ test "a base that's off the map comes back onto it" {
 test "the least recently active clan goes without when the map is full" {
   expect columns(9, [site(1, strip(0), none), site(2, strip(0), 1), site(3, strip(0), 2)])
     == [none, 4, 0]
+}
+
+test "abandoned huts make way for a large base, on a map that's 5% built on" {
+  var rng = random.new(each(0..10)), huts = List<Plot>()
+  while huts.size < 500 {
+    hut = Plot { x: rng.below(991), y: rng.below(991), width: 10, height: 10 }
+    if not huts.any(other => other.overlaps(hut)) { huts.push(hut) }
+  }
+
+  fort = site(500, Plot { x: 2000, y: 2000, width: 150, height: 150 }, 1)
+  sites = List.filled_by(500, id => site(id, huts[id], none, is_resident: true)) + [fort]
+  placements = settle(MapSize { width: 1000, height: 1000 }, sites)
+  held = placements[0].plot else panic("the fort was dismantled")
+  for Placement { site: hut, plot } in placements[1..] {
+    expect plot is not none and (plot == hut.home) == not held.overlaps(hut.home)
+  }
 }
 
 type Hour = Int where 0 <= it <= 3

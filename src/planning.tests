@@ -1,11 +1,11 @@
-import json
 import keys { KeyChecks }
 import server/scenarios
-import ./grid { Plot }
+import ./grid
 import ./play { Game }
 import ./scenes {
   Player, add_base, add_bed, add_character, add_chest, add_clan, add_item, add_player, add_world,
-  admin, column, merge, post_restore, respawn_point, sleep_in, square, test_keys, with_server,
+  admin, column, merge, plot_of, post_restore, respawn_point, sleep_in, square, test_keys,
+  with_server,
 }
 import ./small_maps { cells, fits }
 
@@ -29,12 +29,6 @@ fn add_settler(settler: Settler, player: Player, world: Int) -> Settled {
   sleep_in(character, add_bed(base))
   _ = (add_item(character, "ore", chest), add_item(character, "axe"))
   Settled { settler, character, base, chest }
-}
-
-fn plot_of(base: Int) -> Plot? {
-  reply = admin().get("/bases/{base}")
-  if reply.status() == 404 { return none }
-  json.decode<Plot>(reply.json_at("base.plot")) catch _ { panic("the reply has a plot") }
 }
 
 test "any merger keeps bases apart, items safe and respawn points at their beds" (

@@ -107,6 +107,12 @@ pub fn post_base(clan: Int, plot: Plot) -> Reply {
 
 pub fn add_base(clan: Int, plot: Plot) -> Int { created_id(post_base(clan, plot)) }
 
+pub fn plot_of(base: Int) -> Plot? {
+  reply = admin().get("/bases/{base}")
+  if reply.status() == 404 { return none }
+  json.decode<Plot>(reply.json_at("base.plot")) catch _ { panic("the reply has a plot") }
+}
+
 // Chests are in their base's north-west cell.
 pub fn add_chest(base: Int) -> Int {
   created_id(admin().post("/bases/{base}/chests", `{"offset_x":0,"offset_y":0}`))
