@@ -58,6 +58,10 @@ pub fn decide(pair: Pair, survey: Survey) -> Plan {
       and rules.moves_bases_to_the_nearest_ground(survey, pair.target.map(), result)
   }
 
+  claim if survey.has_distinct_ids() {
+    rules.dismantles_none_for_the_less_active(survey, pair.target.map(), result)
+  }
+
   claim if survey.has_distinct_ids() { rules.has_respawns_follow_beds(survey, result) }
   claim if survey.has_distinct_ids() {
     rules.settles_character_names(survey.characters, result.renamed_characters)

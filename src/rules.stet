@@ -111,6 +111,26 @@ pub spec fn keeps_bases_apart(bases: [Base], map: MapSize, plan: Plan) -> Bool {
   }
 }
 
+// Wherever a dismantled base could have gone, a clan that was active as recently ends up.
+pub spec fn dismantles_none_for_the_less_active(survey: Survey, map: MapSize, plan: Plan) -> Bool {
+  every base in survey.bases {
+    every plot: Plot {
+      is_dismantled = plot_after(plan, base.id, base.plot) is none
+      if is_dismantled and plot.is_on(map) and plot.has_size_of(base.plot) {
+        is_lost_to_the_as_active(survey, plan, base, plot)
+      }
+    }
+  }
+}
+
+spec fn is_lost_to_the_as_active(survey: Survey, plan: Plan, base: Base, plot: Plot) -> Bool {
+  any winner in survey.bases {
+    winner.id != base.id
+      and ends_up_on(plan, winner, plot)
+      and is_as_active(winner.clan_id, base.clan_id, survey.characters)
+  }
+}
+
 // A base on the map only gives way to one that stays, and whose clan was active as recently.
 pub spec fn leaves_ground_to_the_more_active(survey: Survey, map: MapSize, plan: Plan) -> Bool {
   every base in survey.bases {
