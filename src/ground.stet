@@ -1,71 +1,71 @@
 // A map's free ground, and the search for the nearest place that a base fits. The map is cut into
-// square tiles, and each lists the rooms for the plots whose north-west cell is in it. So the cost
-// goes with the number of bases, and not with their size.
+// square tiles that list their free rectangles, so the cost goes with the number of bases, and not
+// with their size.
 import ./grid { MapSize, Plot, max_base_side }
-import ./rooms { Room, have_room_for }
+import ./rooms { Room }
 import ./distance { is_as_near }
+import ./tiles { Lot, Tile, TileIndex, reach, tile_side }
 
-const tile_side = 256
+// Each base's plot, by a number that the caller gives it.
+type Taken = Map<Int, Plot>
 
-// A tile's column or row.
-type TileIndex = Int where 0 <= it < grid.max_map_side / tile_side
-
-// All the ground that a plot can cover if it starts in this tile.
-fn reach(map: MapSize, column: TileIndex, row: TileIndex) -> Room {
-  (x, y, side) = (column * tile_side, row * tile_side, tile_side + max_base_side - 1)
-  Room { x, y, end_x: min(x + side, map.width), end_y: min(y + side, map.height) }
+spec fn is_free(plot: Plot, map: MapSize, taken: Taken) -> Bool {
+  plot.is_on(map)
+    and every base: Int { not (taken.get(base) is some(held) and held.overlaps(plot)) }
 }
 
-spec fn starts_in(plot: Plot, column: Int, row: Int) -> Bool {
-  plot.x / tile_side == column and plot.y / tile_side == row
-}
-
-spec fn is_free(plot: Plot, map: MapSize, taken: [Plot]) -> Bool {
-  plot.is_on(map) and every other in taken { not other.overlaps(plot) }
-}
-
-// A tile's rooms are all free, and no free plot that starts there is missing from them.
-spec fn lists_free_ground(
-  tile: [Room],
-  column: TileIndex,
-  row: TileIndex,
-  map: MapSize,
-  taken: [Plot],
-) -> Bool {
-  are_free = every room in tile {
-    room.is_within(reach(map, column, row)) and every plot in taken { room.is_clear_of(plot) }
+// A tile lists just the bases that are within its reach.
+spec fn lists_bases(tile: Tile, area: Room, taken: Taken) -> Bool {
+  are_real = every lot in tile.lots {
+    taken.get(lot.base) == some(lot.plot) and not area.is_clear_of(lot.plot)
   }
 
-  are_free and every plot: Plot {
-    if starts_in(plot, column, row) and is_free(plot, map, taken) { have_room_for(tile, plot) }
+  tile.reach == area and are_real and every base: Int {
+    if taken.get(base) is some(plot) { area.is_clear_of(plot) or tile.lots.has(Lot { base, plot }) }
   }
 }
 
-spec fn lists_row(strip: [List<Room>], row: TileIndex, map: MapSize, taken: [Plot]) -> Bool {
+spec fn lists_row(strip: [Tile], row: TileIndex, map: MapSize, taken: Taken) -> Bool {
   strip.size == map.width.ceil_div(tile_side)
-    and every column, tile in strip { lists_free_ground(tile, column, row, map, taken) }
+    and every column, tile in strip { lists_bases(tile, reach(map, column, row), taken) }
 }
 
 pub type Ground {
   pub readonly map: MapSize,
-  pub readonly taken: List<Plot>,
-  tiles: List<List<List<Room>>>,  // by row, and then by column
+  pub readonly taken: Taken,
+  tiles: List<List<Tile>>,  // by row, and then by column
 }
   claim @tiles.size == @map.height.ceil_div(tile_side)
   claim every row, strip in @tiles { lists_row(strip, row, @map, @taken) }
+  claim every base: Int {
+    if @taken.get(base) is some(plot) { plot.is_on(@map) }
+  }
 
 pub fn Ground.new(map: MapSize) -> Ground {
-  tiles = List.filled_by(map.height.ceil_div(tile_side), row => {
-    List.filled_by(map.width.ceil_div(tile_side), column => List.filled(1, reach(map, column, row)))
+  claim result.map == map and result.taken.is_empty()
+
+  strips = List.filled_by(map.height.ceil_div(tile_side), row => {
+    List.filled_by(map.width.ceil_div(tile_side), column => Tile(reach(map, column, row)))
   })
 
-  Ground { map, taken: [], tiles }
+  Ground { map, taken: Map(), tiles: strips }
 }
 
 pub fn Ground.has_room_for(self, plot: Plot) -> Bool {
   claim result == is_free(plot, @map, @taken)
 
-  plot.is_on(@map) and @tiles[plot.y / tile_side][plot.x / tile_side].any(room => room.holds(plot))
+  plot.is_on(@map) and @tiles[plot.y / tile_side][plot.x / tile_side].has_room_for(plot)
+}
+
+// Returns the bases that stand on some of the plot.
+pub fn Ground.bases_on(self, plot: Plot) -> List<Int> {
+  require plot.is_on(@map)
+  claim every base: Int {
+    result.has(base) == (@taken.get(base) is some(held) and held.overlaps(plot))
+  }
+
+  lots = @tiles[plot.y / tile_side][plot.x / tile_side].lots
+  lots.filter(lot => lot.plot.overlaps(plot)).map(lot => lot.base)
 }
 
 // Whether the base that stands on `home` could move to `plot`.
@@ -73,55 +73,75 @@ pub spec fn Ground.could_hold(self, home: Plot, plot: Plot) -> Bool {
   is_free(plot, @map, @taken) and plot.has_size_of(home)
 }
 
-pub fn Ground.occupy(edit self, plot: Plot) {
-  require plot.is_on(@map)
-  claim @taken == old @taken + [plot] and @map == old @map
-
-  (first_row, end_row) = (first_to_reach(plot.y), plot.end_y().ceil_div(tile_side))
-  for row in first_row..end_row { occupy_row(edit @tiles[row], row, plot) }
-
-  @taken.push(plot)
-}
-
-fn occupy_row(edit strip: [List<Room>], row: TileIndex, plot: Plot) {
-  claim every map: MapSize, taken: List<Plot> {
-    if lists_row(old strip, row, map, taken) { lists_row(strip, row, map, taken + [plot]) }
+pub fn Ground.occupy(edit self, base: Int, plot: Plot) {
+  require plot.is_on(@map), not @taken.has(base)
+  claim @map == old @map and every other: Int {
+    @taken.get(other) == if other == base { some(plot) } else { (old @taken).get(other) }
   }
 
-  (first, end) = (first_to_reach(plot.x), plot.end_x().ceil_div(tile_side))
-  for column in first..end {
-    invariant every map: MapSize, taken: List<Plot> {
-      if lists_row(old strip, row, map, taken) {
-        every at, tile in strip {
-          if first <= at < column {
-            lists_free_ground(tile, at, row, map, taken + [plot])
-          } else {
-            lists_free_ground(tile, at, row, map, taken)
-          }
-        }
-      }
-    }
+  @taken[base] = plot
+  update_tiles(edit @tiles, Lot { base, plot }, :arrives)
+}
 
-    strip[column] = tile_beside(strip[column], column, row, plot)
+// Frees the base's ground, if it has any.
+pub fn Ground.vacate(edit self, base: Int) {
+  claim @map == old @map and every other: Int {
+    @taken.get(other) == if other == base { none } else { (old @taken).get(other) }
+  }
+
+  plot = @taken.swap_remove(base) else return
+  update_tiles(edit @tiles, Lot { base, plot }, :leaves)
+}
+
+type Event = arrives | leaves
+
+spec fn has_seen(before: Tile, after: Tile, lot: Lot, event: Event) -> Bool {
+  after.reach == before.reach and every other: Lot {
+    after.lots.has(other) == if other == lot { event is :arrives } else { before.lots.has(other) }
+  }
+}
+
+spec fn row_has_seen(before: [Tile], after: [Tile], lot: Lot, event: Event, end: Int) -> Bool {
+  after.size == before.size and every column, tile in after {
+    if first_to_reach(lot.plot.x) <= column < end {
+      has_seen(before[column], tile, lot, event)
+    } else {
+      tile == before[column]
+    }
+  }
+}
+
+// Tells each tile whose reach includes some of the lot.
+fn update_tiles(edit strips: [List<Tile>], lot: Lot, event: Event) {
+  claim every row, strip in strips {
+    if first_to_reach(lot.plot.y) <= row < lot.plot.end_y().ceil_div(tile_side) {
+      row_has_seen((old strips)[row], strip, lot, event, lot.plot.end_x().ceil_div(tile_side))
+    } else {
+      strip == (old strips)[row]
+    }
+  }
+
+  for row in first_to_reach(lot.plot.y)..lot.plot.end_y().ceil_div(tile_side) {
+    update_row(edit strips[row], lot, event)
+  }
+}
+
+fn update_row(edit strip: [Tile], lot: Lot, event: Event) {
+  claim row_has_seen(old strip, strip, lot, event, lot.plot.end_x().ceil_div(tile_side))
+
+  for column in first_to_reach(lot.plot.x)..lot.plot.end_x().ceil_div(tile_side) {
+    invariant row_has_seen(old strip, strip, lot, event, column)
+
+    match event {
+      :arrives => strip[column].occupy(lot)
+      :leaves => strip[column].vacate(lot)
+    }
   }
 }
 
 // The first column of tiles whose reach includes this x, or the first row for a y.
 fn first_to_reach(coordinate: grid.Coordinate) -> Int {
   max(coordinate - (max_base_side - 1), 0) / tile_side
-}
-
-// A room that begins east or south of the tile can't hold a plot that starts in it.
-fn tile_beside(tile: [Room], column: TileIndex, row: TileIndex, plot: Plot) -> List<Room> {
-  claim every map: MapSize, taken: List<Plot> {
-    if lists_free_ground(tile, column, row, map, taken) {
-      lists_free_ground(result, column, row, map, taken + [plot])
-    }
-  }
-
-  var left = rooms.left_beside(tile, plot)
-  left.retain(room => room.x / tile_side <= column and room.y / tile_side <= row)
-  left
 }
 
 // Returns the free plot of the same size that's nearest to `home` in a straight line, or none if
@@ -171,12 +191,28 @@ fn Ground.nearest_in_row(self, row: TileIndex, columns: [Int], home: Plot, best:
       }
     }
 
-    if reach(@map, column, row).can_beat(nearest, home) {
-      nearest = rooms.nearest_plot(@tiles[row][column], home, nearest)
-    }
+    nearest = @nearest_in_tile(column, row, home, nearest)
   }
 
   nearest
+}
+
+fn Ground.nearest_in_tile(
+  self,
+  column: TileIndex,
+  row: TileIndex,
+  home: Plot,
+  best: Plot?,
+) -> Plot? {
+  claim result == best or (result is some(plot) and @could_hold(home, plot))
+  claim every other: Plot {
+    is_here = other.x / tile_side == column and other.y / tile_side == row
+    if is_as_near(best, other, home) or (@could_hold(home, other) and is_here) {
+      is_as_near(result, other, home)
+    }
+  }
+
+  @tiles[row][column].nearest_free(home, best)
 }
 
 // Near tiles are searched first, since a plot there rules out the far ones.

@@ -2,11 +2,11 @@ import ./small_maps { SmallMap, SmallPlot, cells, nearest_fit }
 
 test "the search agrees with trying every cell" (size: SmallMap, homes: List<SmallPlot>) {
   var ground = Ground(size.map()), built_on = Set<(Int, Int)>()
-  for home in homes {
+  for base, home in homes {
     found = ground.nearest_free(home.plot())
     expect found == nearest_fit(size.map(), built_on, home.plot())
     if found is some(plot) {
-      ground.occupy(plot)
+      ground.occupy(base, plot)
       built_on.extend(cells(plot))
     }
   }
@@ -15,7 +15,7 @@ test "the search agrees with trying every cell" (size: SmallMap, homes: List<Sma
 // At the most, this takes a small plot's side to 255 cells.
 type Scale = Int where 2 <= it <= 51
 
-fn enlarged(plot: Plot, scale: Scale) -> Plot {
+fn enlarged(plot: Plot, scale: Int) -> Plot {
   Plot { x, y, width, height } = plot
   Plot { x: x * scale, y: y * scale, width: width * scale, height: height * scale }
 }
@@ -27,13 +27,50 @@ test "the search gives the same answers at any scale" (
 ) {
   var ground = Ground(MapSize { width: size.width * scale, height: size.height * scale })
   var built_on = Set<(Int, Int)>()
-  for home in homes {
+  for base, home in homes {
     expected = nearest_fit(size.map(), built_on, home.plot())
     expect ground.nearest_free(enlarged(home.plot(), scale))
       == expected.map(plot => enlarged(plot, scale))
     if expected is some(plot) {
-      ground.occupy(enlarged(plot, scale))
+      ground.occupy(base, enlarged(plot, scale))
       built_on.extend(cells(plot))
+    }
+  }
+}
+
+// Takes away the nth base that's standing, or adds one.
+type Step = remove(Size) | add(SmallPlot)
+
+test "ground that a base leaves is free at once, at any scale" (
+  size: SmallMap,
+  steps: List<Step>,
+  scale: Scale?,
+) {
+  times = scale else 1
+  var ground = Ground(MapSize { width: size.width * times, height: size.height * times })
+  var standing = Map<Int, Plot>()
+  for number, step in steps {
+    match step {
+      :remove(nth) => if not standing.is_empty() {
+        base = standing.keys()[nth % standing.size]
+        ground.vacate(base)
+        standing.retain((other, _) => other != base)
+      }
+      :add(home) => {
+        built_on = Set.of(standing.values().flat_map(cells))
+        expected = nearest_fit(size.map(), built_on, home.plot())
+        expect ground.nearest_free(enlarged(home.plot(), times))
+          == expected.map(plot => enlarged(plot, times))
+        if home.plot().is_on(size.map()) {
+          expect Set.of(ground.bases_on(enlarged(home.plot(), times)))
+            == Set.of(standing.keys().filter(base => standing[base].overlaps(home.plot())))
+        }
+
+        if expected is some(plot) {
+          ground.occupy(number, enlarged(plot, times))
+          standing[number] = plot
+        }
+      }
     }
   }
 }
@@ -41,9 +78,9 @@ test "the search gives the same answers at any scale" (
 test "a tie goes north, then west, east and south" {
   var ground = Ground(MapSize { width: 9, height: 9 })
   home = Plot { x: 3, y: 3, width: 3, height: 3 }
-  for (x, y) in [(3, 3), (3, 0), (0, 3), (6, 3), (3, 6), (0, 0), (6, 0), (0, 6), (6, 6)] {
+  for base, (x, y) in [(3, 3), (3, 0), (0, 3), (6, 3), (3, 6), (0, 0), (6, 0), (0, 6), (6, 6)] {
     expect ground.nearest_free(home) == Plot { ..home, x, y }
-    ground.occupy(Plot { ..home, x, y })
+    ground.occupy(base, Plot { ..home, x, y })
   }
 
   expect ground.nearest_free(home) is none

@@ -63,16 +63,11 @@ pub spec fn is_settlement(placements: [Placement], map: MapSize) -> Bool {
   }
 }
 
+// The ground knows each base by its place in the list.
 spec fn stand_on(placements: [Placement], ground: Ground) -> Bool {
-  every placed in placements {
-    placed.is_whole_on(ground.map) and if placed.plot is some(plot) { ground.taken.has(plot) }
-  }
-}
-
-spec fn account_for(placements: [Placement], ground: Ground) -> Bool {
-  every plot in ground.taken {
-    any placed in placements { placed.plot == some(plot) }
-  }
+  (every at, placed in placements {
+    placed.is_whole_on(ground.map) and ground.taken.get(at) == placed.plot
+  }) and every at: Int { ground.taken.get(at) is none or 0 <= at < placements.size }
 }
 
 // Returns the placements in order of precedence.
@@ -107,18 +102,15 @@ fn keep_homes(edit ground: Ground, ranked: [Site]) -> List<Placement> {
 
   claim result.map(placed => placed.site) == ranked and ground.map == old ground.map
   claim are_apart(result) and stand_on(result, ground) and are_fair(result, ground.map)
-  claim account_for(result, ground)
-    and every placed in result { placed.stays() or placed.plot is none }
+  claim every placed in result { placed.stays() or placed.plot is none }
 
   var placements = List<Placement>()
-  for site in ranked {
+  for at, site in ranked {
     invariant are_apart(placements) and stand_on(placements, ground)
-    invariant every plot in ground.taken {
-      any placed in placements { placed.stays() and placed.site.home == plot }
-    }
+    invariant every placed in placements { placed.stays() or placed.plot is none }
 
     if ground.has_room_for(site.home) {
-      ground.occupy(site.home)
+      ground.occupy(at, site.home)
       placements.push(Placement { site, plot: site.home })
     } else {
       placements.push(Placement { site, plot: none })
@@ -136,7 +128,6 @@ spec fn only_fills_in(before: [Placement], after: [Placement]) -> Bool {
 
 fn move_displaced(edit ground: Ground, edit placements: [Placement]) {
   proved require are_apart(placements) and stand_on(placements, ground)
-  proved require account_for(placements, ground)
   proved require every placed in placements { placed.stays() or placed.plot is none }
   proved require every i in 0..placements.size {
     every j in 0..i {
@@ -152,13 +143,13 @@ fn move_displaced(edit ground: Ground, edit placements: [Placement]) {
 
   for at, edit placement in placements {
     invariant are_apart(placements) and stand_on(placements, ground)
-    invariant account_for(placements, ground) and ground.map == old ground.map
+    invariant ground.map == old ground.map
     invariant every i in 0..at {
       placements[i].stays() or has_nearest_ground(placements, i, ground.map)
     }
 
     if placement.plot is none and ground.nearest_free(placement.site.home) is some(plot) {
-      ground.occupy(plot)
+      ground.occupy(at, plot)
       placement.plot = plot
     }
   }

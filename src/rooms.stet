@@ -16,12 +16,45 @@ pub fn Room.is_within(self, other: Room) -> Bool {
   other.x <= @x and @end_x <= other.end_x and other.y <= @y and @end_y <= other.end_y
 }
 
-pub spec fn Room.is_clear_of(self, plot: Plot) -> Bool {
+pub fn Room.is_clear_of(self, plot: Plot) -> Bool {
   @end_x <= plot.x or plot.end_x() <= @x or @end_y <= plot.y or plot.end_y() <= @y
 }
 
 pub spec fn have_room_for(rooms: [Room], plot: Plot) -> Bool {
   any room in rooms { room.holds(plot) }
+}
+
+// The side of the largest square that fits.
+pub fn Room.thickness(self) -> Int { min(@end_x - @x, @end_y - @y) }
+
+pub fn greatest_thickness(rooms: [Room]) -> Int {
+  claim every room in rooms { room.thickness() <= result }
+
+  var greatest = 0
+  for room in rooms { greatest = max(greatest, room.thickness()) }
+  greatest
+}
+
+// The plot, with a margin that's twice its longer side.
+pub fn around(plot: Plot) -> Room {
+  margin = 2 * max(plot.width, plot.height)
+  Room {
+    x: max(plot.x - margin, 0),
+    y: max(plot.y - margin, 0),
+    end_x: min(plot.end_x() + margin, max_map_side),
+    end_y: min(plot.end_y() + margin, max_map_side),
+  }
+}
+
+pub fn enclosing(rooms: [Room]) -> Room {
+  claim every room in rooms { room.is_within(result) }
+
+  Room {
+    x: rooms.map(room => room.x).min() else 0,
+    y: rooms.map(room => room.y).min() else 0,
+    end_x: rooms.map(room => room.end_x).max() else 0,
+    end_y: rooms.map(room => room.end_y).max() else 0,
+  }
 }
 
 // Returns the plot in this room that's the size of `home` and nearest to it, if there's one.
@@ -96,7 +129,7 @@ pub fn left_beside(rooms: [Room], plot: Plot) -> List<Room> {
 }
 
 // This runs for every room of a tile, so it has no branch to mispredict.
-fn Room.touches(self, plot: Plot) -> Bool {
+pub fn Room.touches(self, plot: Plot) -> Bool {
   gap_x = max(@x - plot.end_x(), plot.x - @end_x)
   gap_y = max(@y - plot.end_y(), plot.y - @end_y)
   max(gap_x, gap_y) <= 0
