@@ -7,7 +7,7 @@ import ./bases { Base }
 import ./changes { Affected, BaseMove, CharacterRename, ClanRename, Dismantling, Plan, RespawnMove }
 import ./characters { Character }
 import ./clans { Clan }
-import ./grid { MapSize, Offset }
+import ./grid { MapSize, Offset, Plot }
 import ./names { Holder }
 import ./placement { Placement, Site }
 import ./precedence { Standing }
@@ -56,6 +56,7 @@ pub fn decide(pair: Pair, survey: Survey) -> Plan {
       and rules.keeps_bases_apart(survey.bases, pair.target.map(), result)
       and rules.leaves_ground_to_the_more_active(survey, pair.target.map(), result)
       and rules.moves_bases_to_the_nearest_ground(survey, pair.target.map(), result)
+      and rules.takes_free_ground_first(survey, pair.target.map(), result)
   }
 
   claim if survey.has_distinct_ids() {

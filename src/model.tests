@@ -6,9 +6,9 @@ import ./changes {
 }
 import ./characters { Character }
 import ./clans { Clan }
-import ./grid { Cell, MapSize, Plot }
+import ./grid { Cell, MapSize }
 import ./items { Item }
-import ./small_maps { cells, fits, nearest_fit }
+import ./small_maps { Claimant, settled_plots }
 import ./worlds { World }
 
 // Each map is by id, and in order of id.
@@ -142,23 +142,14 @@ fn has_name(names: Map<Int, Text>, name: Str) -> Bool {
 }
 
 fn Model.settle_ground(edit self, world: World, strongest_first: [Base]) {
-  map = MapSize { width: world.width, height: world.height }
-  var built_on = Set<(Int, Int)>(), displaced = List<Base>()
-  for base in strongest_first {
-    if fits(map, built_on, base.plot) {
-      built_on.extend(cells(base.plot))
-    } else {
-      displaced.push(base)
-    }
-  }
+  claimants = strongest_first.map(base => Claimant {
+    home: base.plot,
+    activity: @clan_strength(base.clan_id, base.id, world.id).0,
+  })
 
-  for base in displaced {
-    if nearest_fit(map, built_on, base.plot) is some(plot) {
-      built_on.extend(cells(plot))
-      @bases[base.id].plot = plot
-    } else {
-      @dismantle(base)
-    }
+  for at, plot in settled_plots(MapSize { width: world.width, height: world.height }, claimants) {
+    base = strongest_first[at]
+    if plot is some(settled) { @bases[base.id].plot = settled } else { @dismantle(base) }
   }
 }
 

@@ -1,14 +1,14 @@
 import random
 import ./grid { Coordinate }
-import ./small_maps { SmallMap, SmallPlot, cells, fits, nearest_fit }
+import ./small_maps { Claimant, SmallMap, SmallPlot, cells, fits, nearest_fit, settled_plots }
 
 fn site(id: Int, home: Plot, hour: Int?, is_resident: Bool = false) -> Site {
   last_active_at = hour.map(hours => Moment.epoch() + 1h * hours)
   Site { standing: Standing { last_active_at, is_resident, id }, clan_id: id, home }
 }
 
-// These examples are on a strip that's one cell high, and each base is four cells wide.
-fn strip(x: Coordinate) -> Plot { Plot { x, y: 0, width: 4, height: 1 } }
+// These examples are on a strip that's one cell high.
+fn strip(x: Coordinate, width: grid.BaseSide = 4) -> Plot { Plot { x, y: 0, width, height: 1 } }
 
 fn columns(width: grid.MapSide, sites: [Site]) -> List<Int?> {
   placements = settle(MapSize { width, height: 1 }, sites)
@@ -25,7 +25,7 @@ test "the resident keeps the ground in a tie" {
   expect columns(20, [site(1, strip(0), 1), site(2, strip(1), 1, is_resident: true)]) == [5, 1]
 }
 
-test "a base that has to move displaces nobody, though its clan is the more active" {
+test "a base that finds free ground displaces nobody, though its clan is the more active" {
   sites = [site(1, strip(0), 3), site(2, strip(3), 2), site(3, strip(6), 1)]
   expect columns(20, sites) == [0, 10, 6]
 }
@@ -55,30 +55,83 @@ test "abandoned huts make way for a large base, on a map that's 5% built on" {
   }
 }
 
+test "ground that a base leaves is free at once, even where one behind it would have come home" {
+  sites = [site(1, strip(20, 6), 4), site(2, strip(3, 9), 2), site(3, strip(3, 3), 1)]
+  expect columns(12, sites) == [6, none, 3]
+  expect columns(12, sites + [site(4, strip(20, 2), 3)]) == [6, none, 1, 4]
+}
+
+test "a base isn't dismantled for an equal that then leaves, to the gain of a less active one" {
+  sites = [
+    site(1, strip(20, 6), 4),
+    site(2, strip(5, 7), 3),                     // This makes way for the first,
+    site(3, strip(7, 3), 2, is_resident: true),  // and this finds no room in its turn.
+    site(4, strip(4, 2), 2, is_resident: true),  // Then this comes home,
+    site(5, strip(0, 5), 2),                     // and displaces this, which was in the way.
+    site(6, strip(30, 4), 1),
+  ]
+  expect columns(12, sites) == [6, none, 1, 4, none, none]
+}
+
 type Hour = Int where 0 <= it <= 3
+
+// Returns the sites in the order that they're settled in.
+fn in_order(drawn: [(SmallPlot, Hour?, Bool)]) -> List<Site> {
+  var queue = List<(Int, Int, Int)>()
+  for id, (_, hour, is_resident) in drawn {
+    queue.push((-(hour else -1), if is_resident { 0 } else { 1 }, id))
+  }
+
+  queue.sorted().map(((_, _, id)) => site(id, drawn[id].0.plot(), drawn[id].1, drawn[id].2))
+}
+
+fn expect_agreement(map: MapSize, drawn: [(SmallPlot, Hour?, Bool)]) {
+  sites = in_order(drawn)
+  plots = settled_plots(map, sites.map(each => Claimant {
+    home: each.home,
+    activity: drawn[each.standing.id].1 else -1,
+  }))
+
+  expect settle(map, sites.sorted_by(each => each.standing.id))
+    == List.filled_by(sites.size, at => Placement { site: sites[at], plot: plots[at] })
+}
 
 test "placements agree with a model that works cell by cell" (
   size: SmallMap,
   drawn: List<(SmallPlot, Hour?, Bool)>,
 ) {
-  var sites = List<Site>(), queue = List<(Int, Int, Int)>()
-  for id, (home, hour, is_resident) in drawn {
-    sites.push(site(id, home.plot(), hour, is_resident))
-    queue.push((-(hour else -1), if is_resident { 0 } else { 1 }, id))
-  }
+  expect_agreement(size.map(), drawn)
+}
 
-  queue.sort()
-  var built_on = Set<(Int, Int)>(), expected = Map<Int, Plot>()
-  for may_move in [false, true] {
-    for (_, _, id) in queue {
-      home = sites[id].home
-      if expected.has(id) or not (may_move or fits(size.map(), built_on, home)) { continue }
-      plot = nearest_fit(size.map(), built_on, home) else continue
-      expected[id] = plot
-      built_on.extend(cells(plot))
+test "placements agree with that model on crowded strips, where most bases make way" (seed: u64) {
+  var rng = random.new(seed)
+  for _ in 0..20 {
+    drawn: List<(SmallPlot, Hour?, Bool)> = List.filled_by(8, _ => {
+      home = SmallPlot { x: rng.below(14), y: 0, width: 1 + rng.below(5), height: 1 }
+      (home, Hour.of(rng.below(4) - 1), rng.below(2) == 0)
+    })
+
+    expect_agreement(MapSize { width: 8 + rng.below(6), height: 1 }, drawn)
+  }
+}
+
+test "as long as there's free ground for every base, none that could stay is moved" (
+  size: SmallMap,
+  drawn: List<(SmallPlot, Hour?, Bool)>,
+) {
+  var sites = List<Site>()
+  for added in in_order(drawn) {
+    sites.push(added)
+    var built_on = Set<(Int, Int)>(), plots = Map<Int, Plot>()
+    for may_move in [false, true] {
+      for at, each in sites {
+        if plots.has(at) or not (may_move or fits(size.map(), built_on, each.home)) { continue }
+        plots[at] = nearest_fit(size.map(), built_on, each.home) else return
+        built_on.extend(cells(plots[at]))
+      }
     }
-  }
 
-  expect settle(size.map(), sites)
-    == queue.map(((_, _, id)) => Placement { site: sites[id], plot: expected.get(id) })
+    expect settle(size.map(), sites)
+      == List.filled_by(sites.size, at => Placement { site: sites[at], plot: plots[at] })
+  }
 }

@@ -111,16 +111,8 @@ pub spec fn keeps_bases_apart(bases: [Base], map: MapSize, plan: Plan) -> Bool {
   }
 }
 
-// Wherever a dismantled base could have gone, a clan that was active as recently ends up.
-pub spec fn dismantles_none_for_the_less_active(survey: Survey, map: MapSize, plan: Plan) -> Bool {
-  every base in survey.bases {
-    every plot: Plot {
-      is_dismantled = plot_after(plan, base.id, base.plot) is none
-      if is_dismantled and plot.is_on(map) and plot.has_size_of(base.plot) {
-        is_lost_to_the_as_active(survey, plan, base, plot)
-      }
-    }
-  }
+spec fn could_stand_on(base: Base, plot: Plot, map: MapSize) -> Bool {
+  plot.is_on(map) and plot.has_size_of(base.plot)
 }
 
 spec fn is_lost_to_the_as_active(survey: Survey, plan: Plan, base: Base, plot: Plot) -> Bool {
@@ -131,8 +123,65 @@ spec fn is_lost_to_the_as_active(survey: Survey, plan: Plan, base: Base, plot: P
   }
 }
 
-// A base on the map only gives way to one that stays, and whose clan was active as recently.
+// A base on the map only gives way to one that ends up there, and whose clan was active as
+// recently.
 pub spec fn leaves_ground_to_the_more_active(survey: Survey, map: MapSize, plan: Plan) -> Bool {
+  every base in survey.bases {
+    if base.plot.is_on(map) and not stays(plan, base) {
+      is_lost_to_the_as_active(survey, plan, base, base.plot)
+    }
+  }
+}
+
+// Wherever a dismantled base could have gone, a clan that was active as recently ends up.
+pub spec fn dismantles_none_for_the_less_active(survey: Survey, map: MapSize, plan: Plan) -> Bool {
+  every base in survey.bases {
+    every plot: Plot {
+      if plot_after(plan, base.id, base.plot) is none and could_stand_on(base, plot, map) {
+        is_lost_to_the_as_active(survey, plan, base, plot)
+      }
+    }
+  }
+}
+
+// A clan that was active as recently ends up on the plot, or one that was no more so had built
+// there.
+pub spec fn is_in_use(survey: Survey, plan: Plan, base: Base, plot: Plot) -> Bool {
+  is_lost_to_the_as_active(survey, plan, base, plot) or any other in survey.bases {
+    other.id != base.id
+      and other.plot.overlaps(plot)
+      and is_as_active(base.clan_id, other.clan_id, survey.characters)
+  }
+}
+
+// Any ground that's nearer than where a base ends up is in use.
+pub spec fn moves_bases_to_the_nearest_ground(survey: Survey, map: MapSize, plan: Plan) -> Bool {
+  every base in survey.bases {
+    every plot: Plot {
+      if not stays(plan, base) and could_stand_on(base, plot, map) {
+        is_as_near(plot_after(plan, base.id, base.plot), plot, base.plot)
+          or is_in_use(survey, plan, base, plot)
+      }
+    }
+  }
+}
+
+// A move displaces nobody, unless the merger runs out of free ground.
+pub spec fn takes_free_ground_first(survey: Survey, map: MapSize, plan: Plan) -> Bool {
+  runs_out_of_free_ground(survey, map, plan)
+    or (gives_way_only_to_those_that_stay(survey, map, plan)
+      and only_goes_around_what_is_left(survey, map, plan))
+}
+
+pub spec fn runs_out_of_free_ground(survey: Survey, map: MapSize, plan: Plan) -> Bool {
+  any base in survey.bases {
+    not stays(plan, base) and every plot: Plot {
+      if could_stand_on(base, plot, map) { is_in_use(survey, plan, base, plot) }
+    }
+  }
+}
+
+pub spec fn gives_way_only_to_those_that_stay(survey: Survey, map: MapSize, plan: Plan) -> Bool {
   every base in survey.bases {
     if base.plot.is_on(map) and not stays(plan, base) {
       any winner in survey.bases {
@@ -144,12 +193,11 @@ pub spec fn leaves_ground_to_the_more_active(survey: Survey, map: MapSize, plan:
   }
 }
 
-// Any nearer ground is held by a base that stays, or whose clan was active as recently. If a base
-// is dismantled, that goes for everywhere on the map.
-pub spec fn moves_bases_to_the_nearest_ground(survey: Survey, map: MapSize, plan: Plan) -> Bool {
+// Any nearer ground is held by a base that stays, or whose clan was active as recently.
+pub spec fn only_goes_around_what_is_left(survey: Survey, map: MapSize, plan: Plan) -> Bool {
   every base in survey.bases {
     every plot: Plot {
-      if not stays(plan, base) and plot.is_on(map) and plot.has_size_of(base.plot) {
+      if not stays(plan, base) and could_stand_on(base, plot, map) {
         is_as_near(plot_after(plan, base.id, base.plot), plot, base.plot)
           or any other in survey.bases {
             other.id != base.id

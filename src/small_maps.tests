@@ -32,3 +32,50 @@ pub fn nearest_fit(map: MapSize, built_on: Set<(Int, Int)>, home: Plot) -> Plot?
   (_, y, x) = try places.min()
   Plot { ..home, x, y }
 }
+
+// A base, and when its clan was last active.
+pub data Claimant { home: Plot, activity: Int }
+
+// A slow model of where each base ends up. They come in the order that they're settled in.
+pub fn settled_plots(map: MapSize, bases: [Claimant]) -> List<Plot?> {
+  var plots = List<Plot?>()
+  for base in bases {
+    plots.push(if fits(map, cells_of(plots, _ => true), base.home) { base.home } else { none })
+  }
+
+  for activity in Set.of(bases.map(base => base.activity)) {
+    for _ in ["its turn", "a second look"] {
+      for at, base in bases {
+        if base.activity == activity and plots[at] is none { take_turn(map, bases, edit plots, at) }
+      }
+    }
+  }
+
+  plots
+}
+
+fn take_turn(map: MapSize, bases: [Claimant], edit plots: [Plot?], at: Int) {
+  Claimant { home, activity } = bases[at]
+  chosen = if fits(map, cells_of(plots, other => other < at), home) {
+    home
+  } else {
+    nearest_fit(map, cells_of(plots, _ => true), home)
+      else nearest_fit(map, cells_of(plots, other => bases[other].activity >= activity), home)
+      else return
+  }
+
+  for edit plot in plots {
+    if plot is some(held) and cells(held).any(cell => cells(chosen).has(cell)) { plot = none }
+  }
+
+  plots[at] = chosen
+}
+
+fn cells_of(plots: [Plot?], is_counted: fn(Int) -> Bool) -> Set<(Int, Int)> {
+  var built_on = Set<(Int, Int)>()
+  for at, plot in plots {
+    if plot is some(held) and is_counted(at) { built_on.extend(cells(held)) }
+  }
+
+  built_on
+}

@@ -66,13 +66,76 @@ proof fn ground_rules_hold(
   claim rules.describes_real_bases(survey.bases, plan)
   claim rules.keeps_bases_apart(survey.bases, map, plan)
   claim rules.leaves_ground_to_the_more_active(survey, map, plan)
+  claim rules.dismantles_none_for_the_less_active(survey, map, plan)
   claim rules.moves_bases_to_the_nearest_ground(survey, map, plan)
+  claim rules.takes_free_ground_first(survey, map, plan)
 
   reported_placements_are_carried_out(plan, placements)
-  prove every ours in placements {
+  prove agrees_on_activity(placements, survey.characters)
+  losses_are_fair(survey, map, activity, placements, plan)
+  moves_are_short(survey, map, activity, placements, plan)
+}
+
+proof fn losses_are_fair(
+  survey: Survey,
+  map: MapSize,
+  activity: Map<Int, Moment>,
+  placements: [Placement],
+  plan: Plan,
+) {
+  require places_each_once(placements, survey.bases, activity), carries_out(plan, placements)
+  require placement.is_settlement(placements, map),
+    agrees_on_activity(placements, survey.characters)
+  claim rules.leaves_ground_to_the_more_active(survey, map, plan)
+  claim rules.dismantles_none_for_the_less_active(survey, map, plan)
+}
+
+proof fn moves_are_short(
+  survey: Survey,
+  map: MapSize,
+  activity: Map<Int, Moment>,
+  placements: [Placement],
+  plan: Plan,
+) {
+  require places_each_once(placements, survey.bases, activity), carries_out(plan, placements)
+  require placement.is_settlement(placements, map),
+    agrees_on_activity(placements, survey.characters)
+  claim rules.moves_bases_to_the_nearest_ground(survey, map, plan)
+  claim rules.takes_free_ground_first(survey, map, plan)
+
+  used_ground_is_in_use(survey, activity, placements, plan)
+  if placement.displaces_nobody(placements, map) {
+    prove rules.gives_way_only_to_those_that_stay(survey, map, plan)
+    prove rules.only_goes_around_what_is_left(survey, map, plan)
+  } else {
+    prove rules.runs_out_of_free_ground(survey, map, plan)
+  }
+}
+
+spec fn agrees_on_activity(placements: [Placement], everyone: [Character]) -> Bool {
+  every ours in placements {
     every theirs in placements {
       if ours.site.standing.is_as_recent_as(theirs.site.standing) {
-        rules.is_as_active(ours.site.clan_id, theirs.site.clan_id, survey.characters)
+        rules.is_as_active(ours.site.clan_id, theirs.site.clan_id, everyone)
+      }
+    }
+  }
+}
+
+proof fn used_ground_is_in_use(
+  survey: Survey,
+  activity: Map<Int, Moment>,
+  placements: [Placement],
+  plan: Plan,
+) {
+  require places_each_once(placements, survey.bases, activity), carries_out(plan, placements)
+  require placement.are_ranked(placements), agrees_on_activity(placements, survey.characters)
+  claim every at, placed in placements {
+    every base in survey.bases {
+      every plot: Plot {
+        if is_site_of(placed.site, base, activity) and placement.is_in_use(placements, at, plot) {
+          rules.is_in_use(survey, plan, base, plot)
+        }
       }
     }
   }

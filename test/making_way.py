@@ -1,0 +1,38 @@
+#!/usr/bin/env python3
+"""Previews mergers into full maps in the built program, where most residents have to make way. A
+preview fails if that takes more CPU time than the server allows."""
+from harness import running_server, sql, timed_post
+from layouts import add_worlds
+
+
+def share_among_clans(world, days_ago):
+    """Gives the world's bases to 500 clans, each of which was last active at a different time."""
+    first = 1000 * world
+    sql(f"""
+      select setseed({world / 100});
+      insert into clan select i, {world}, i, i from generate_series({first}, {first + 499}) i;
+      insert into account select id, name, 'player' from clan where id >= {first};
+      insert into game_character (account_id, world_id, clan_id, name, name_key, last_active_at)
+        select id, {world}, id, name, name, now() - ({days_ago} + random()) * interval '1 day'
+        from clan where id >= {first};
+      update base set clan_id = {first} + floor(random() * 500) where world_id = {world};
+    """)
+
+
+def preview(bases, lot_side):
+    """The newcomers are all more recently active than the residents, so none is dismantled."""
+    quiet, busy = add_worlds(bases, lot_side, "off a full map")
+    share_among_clans(quiet, days_ago=0)
+    share_among_clans(busy, days_ago=1)
+    merger = timed_post("/mergers", {"source_world_id": quiet, "target_world_id": busy})
+    moved = sql(f"""
+      select count(*) from merger_change join base on base.id = (change ->> 'base_id')::bigint
+      where merger_id = {merger["id"]} and change ->> 'type' = 'base_moved' and world_id = {quiet}
+    """)
+    assert int(moved) == bases // 4
+
+
+with running_server():
+    for lot_side in [256, 64, 8, 1]:
+        preview(12_000, lot_side)
+    preview(40_000, 64)
