@@ -39,8 +39,8 @@ pub fn Plot.overlaps(self, other: Plot) -> Bool {
   // Two plots overlap exactly when they share a cell.
   claim result == any x: Int, y: Int { @covers(x, y) and other.covers(x, y) }
 
-  is_shared =
-    @x < other.end_x() and other.x < @end_x() and @y < other.end_y() and other.y < @end_y()
+  is_shared = max(@x, other.x) < min(@end_x(), other.end_x())
+    and max(@y, other.y) < min(@end_y(), other.end_y())
   spec corner = (max(@x, other.x), max(@y, other.y))
   prove if is_shared {
     @covers(corner.0, corner.1) and other.covers(corner.0, corner.1)

@@ -64,8 +64,22 @@ pub fn Ground.bases_on(self, plot: Plot) -> List<Int> {
     result.has(base) == (@taken.get(base) is some(held) and held.overlaps(plot))
   }
 
-  lots = @tiles[plot.y / tile_side][plot.x / tile_side].lots
-  lots.filter(lot => lot.plot.overlaps(plot)).map(lot => lot.base)
+  @lots_on(plot).map(lot => lot.base)
+}
+
+fn Ground.lots_on(self, plot: Plot) -> List<Lot> {
+  require plot.is_on(@map)
+  claim every lot in result {
+    @taken.get(lot.base) == some(lot.plot) and lot.plot.overlaps(plot)
+  }
+
+  claim every base: Int {
+    if @taken.get(base) is some(held) and held.overlaps(plot) {
+      result.has(Lot { base, plot: held })
+    }
+  }
+
+  @tiles[plot.y / tile_side][plot.x / tile_side].lots_on(plot)
 }
 
 // Whether the base that stands on `home` could move to `plot`.
@@ -80,69 +94,92 @@ pub fn Ground.occupy(edit self, base: Int, plot: Plot) {
   }
 
   @taken[base] = plot
-  update_tiles(edit @tiles, Lot { base, plot }, :arrives)
+  update_tiles(edit @tiles, rooms.of(plot), :built(Lot { base, plot }))
 }
 
-// Frees the base's ground, if it has any.
-pub fn Ground.vacate(edit self, base: Int) {
-  claim @map == old @map and every other: Int {
-    @taken.get(other) == if other == base { none } else { (old @taken).get(other) }
+// Takes away each base that stands on some of the plot, and returns them. There may be thousands,
+// so each tile works out its rooms once for them all.
+pub fn Ground.clear(edit self, plot: Plot) -> List<Int> {
+  require plot.is_on(@map)
+  claim every base: Int {
+    result.has(base) == ((old @taken).get(base) is some(held) and held.overlaps(plot))
   }
 
-  plot = @taken.swap_remove(base) else return
-  update_tiles(edit @tiles, Lot { base, plot }, :leaves)
+  claim @map == old @map and every base: Int {
+    @taken.get(base) == if result.has(base) { none } else { (old @taken).get(base) }
+  }
+
+  gone = @lots_on(plot)
+  bases = gone.map(lot => lot.base)
+  for at, base in bases {
+    invariant every other: Int {
+      @taken.get(other) == if bases[..at].has(other) { none } else { (old @taken).get(other) }
+    }
+
+    _ = @taken.swap_remove(base)
+  }
+
+  update_tiles(edit @tiles, tiles.span_of(gone), :cleared(plot))
+  bases
 }
 
-type Event = arrives | leaves
+type Event = built(Lot) | cleared(Plot)
 
-spec fn has_seen(before: Tile, after: Tile, lot: Lot, event: Event) -> Bool {
-  after.reach == before.reach and every other: Lot {
-    after.lots.has(other) == if other == lot { event is :arrives } else { before.lots.has(other) }
+spec fn has_seen(before: Tile, after: Tile, event: Event) -> Bool {
+  after.reach == before.reach and every lot: Lot {
+    after.lots.has(lot) == match event {
+      :built(new) => before.lots.has(lot) or lot == new
+      :cleared(plot) => before.lots.has(lot) and not lot.plot.overlaps(plot)
+    }
   }
 }
 
-spec fn row_has_seen(before: [Tile], after: [Tile], lot: Lot, event: Event, end: Int) -> Bool {
+spec fn row_has_seen(before: [Tile], after: [Tile], event: Event, first: Int, end: Int) -> Bool {
   after.size == before.size and every column, tile in after {
-    if first_to_reach(lot.plot.x) <= column < end {
-      has_seen(before[column], tile, lot, event)
+    if first <= column < end {
+      has_seen(before[column], tile, event)
     } else {
       tile == before[column]
     }
   }
 }
 
-// Tells each tile whose reach includes some of the lot.
-fn update_tiles(edit strips: [List<Tile>], lot: Lot, event: Event) {
+// Tells each tile whose reach includes some of `zone`.
+fn update_tiles(edit strips: [List<Tile>], zone: Room, event: Event) {
   claim every row, strip in strips {
-    if first_to_reach(lot.plot.y) <= row < lot.plot.end_y().ceil_div(tile_side) {
-      row_has_seen((old strips)[row], strip, lot, event, lot.plot.end_x().ceil_div(tile_side))
+    if first_to_reach(zone.y) <= row < zone.end_y.ceil_div(tile_side) {
+      row_has_seen(
+        (old strips)[row],
+        strip,
+        event,
+        first_to_reach(zone.x),
+        zone.end_x.ceil_div(tile_side),
+      )
     } else {
       strip == (old strips)[row]
     }
   }
 
-  for row in first_to_reach(lot.plot.y)..lot.plot.end_y().ceil_div(tile_side) {
-    update_row(edit strips[row], lot, event)
+  for row in first_to_reach(zone.y)..zone.end_y.ceil_div(tile_side) {
+    update_row(edit strips[row], first_to_reach(zone.x), zone.end_x.ceil_div(tile_side), event)
   }
 }
 
-fn update_row(edit strip: [Tile], lot: Lot, event: Event) {
-  claim row_has_seen(old strip, strip, lot, event, lot.plot.end_x().ceil_div(tile_side))
+fn update_row(edit strip: [Tile], first: Int, end: Int, event: Event) {
+  claim row_has_seen(old strip, strip, event, first, end)
 
-  for column in first_to_reach(lot.plot.x)..lot.plot.end_x().ceil_div(tile_side) {
-    invariant row_has_seen(old strip, strip, lot, event, column)
+  for column in first..end {
+    invariant row_has_seen(old strip, strip, event, first, column)
 
     match event {
-      :arrives => strip[column].occupy(lot)
-      :leaves => strip[column].vacate(lot)
+      :built(lot) => strip[column].occupy(lot)
+      :cleared(plot) => strip[column].clear(plot)
     }
   }
 }
 
 // The first column of tiles whose reach includes this x, or the first row for a y.
-fn first_to_reach(coordinate: grid.Coordinate) -> Int {
-  max(coordinate - (max_base_side - 1), 0) / tile_side
-}
+fn first_to_reach(coordinate: Size) -> Int { max(coordinate - (max_base_side - 1), 0) / tile_side }
 
 // Returns the free plot of the same size that's nearest to `home` in a straight line, or none if
 // the map has no room for one. A tie goes to the north, and then to the west.

@@ -38,8 +38,7 @@ test "the search gives the same answers at any scale" (
   }
 }
 
-// Takes away the nth base that's standing, or adds one.
-type Step = remove(Size) | add(SmallPlot)
+type Step = clear(SmallPlot) | add(SmallPlot)
 
 test "ground that a base leaves is free at once, at any scale" (
   size: SmallMap,
@@ -51,21 +50,17 @@ test "ground that a base leaves is free at once, at any scale" (
   var standing = Map<Int, Plot>()
   for number, step in steps {
     match step {
-      :remove(nth) => if not standing.is_empty() {
-        base = standing.keys()[nth % standing.size]
-        ground.vacate(base)
-        standing.retain((other, _) => other != base)
+      :clear(area) => if area.plot().is_on(size.map()) {
+        in_the_way = Set.of(standing.keys().filter(base => standing[base].overlaps(area.plot())))
+        expect Set.of(ground.bases_on(enlarged(area.plot(), times))) == in_the_way
+        expect Set.of(ground.clear(enlarged(area.plot(), times))) == in_the_way
+        standing.retain((base, _) => not in_the_way.has(base))
       }
       :add(home) => {
         built_on = Set.of(standing.values().flat_map(cells))
         expected = nearest_fit(size.map(), built_on, home.plot())
         expect ground.nearest_free(enlarged(home.plot(), times))
           == expected.map(plot => enlarged(plot, times))
-        if home.plot().is_on(size.map()) {
-          expect Set.of(ground.bases_on(enlarged(home.plot(), times)))
-            == Set.of(standing.keys().filter(base => standing[base].overlaps(home.plot())))
-        }
-
         if expected is some(plot) {
           ground.occupy(number, enlarged(plot, times))
           standing[number] = plot

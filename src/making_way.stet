@@ -169,24 +169,15 @@ fn Board.clear(edit self, plot: Plot) {
     @placements[at].plot == if placed.is_on(plot) { none } else { placed.plot }
   }
 
-  in_the_way = @ground.bases_on(plot)
-  for done, base in in_the_way {
-    invariant @map == old @map and @firm_count == old @firm_count
+  _ = @firm.clear(plot)
+  displaced = @ground.clear(plot)
+  for done, base in displaced {
     invariant has_same_sites(old @placements, @placements) and every at, placed in old @placements {
-      @placements[at].plot == if in_the_way[..done].has(at) { none } else { placed.plot }
+      @placements[at].plot == if displaced[..done].has(at) { none } else { placed.plot }
     }
 
-    @evict(base)
+    @placements[base].plot = none
   }
-}
-
-fn Board.evict(edit self, at: Int) {
-  claim @map == old @map and @firm_count == old @firm_count
-  claim only_sets(old @placements, @placements, at, none)
-
-  @placements[at].plot = none
-  @ground.vacate(at)
-  @firm.vacate(at)
 }
 
 fn Board.place(edit self, at: Size, plot: Plot) {

@@ -35,14 +35,22 @@ pub fn greatest_thickness(rooms: [Room]) -> Int {
   greatest
 }
 
-// The plot, with a margin that's twice its longer side.
-pub fn around(plot: Plot) -> Room {
-  margin = 2 * max(plot.width, plot.height)
+pub fn Room.meets(self, other: Room) -> Bool {
+  max(@x - other.end_x, other.x - @end_x) < 0 and max(@y - other.end_y, other.y - @end_y) < 0
+}
+
+pub fn of(plot: Plot) -> Room {
+  Room { x: plot.x, y: plot.y, end_x: plot.end_x(), end_y: plot.end_y() }
+}
+
+// The room, with a margin that's twice its longer side.
+pub fn Room.with_margin(self) -> Room {
+  margin = 2 * max((@end_x - @x).abs(), (@end_y - @y).abs())
   Room {
-    x: max(plot.x - margin, 0),
-    y: max(plot.y - margin, 0),
-    end_x: min(plot.end_x() + margin, max_map_side),
-    end_y: min(plot.end_y() + margin, max_map_side),
+    x: max(@x - margin, 0),
+    y: max(@y - margin, 0),
+    end_x: min(@end_x + margin, max_map_side),
+    end_y: min(@end_y + margin, max_map_side),
   }
 }
 
@@ -126,6 +134,26 @@ pub fn left_beside(rooms: [Room], plot: Plot) -> List<Room> {
   }
 
   left + outermost(pieces)
+}
+
+// Takes out the rooms that touch the plot. A list may have thousands, so the rest aren't copied.
+pub fn take_touching(edit rooms: List<Room>, plot: Plot) -> List<Room> {
+  claim every room in rooms { room.is_clear_of(plot) }
+  claim every room: Room {
+    (old rooms).has(room) == (rooms.has(room) or result.has(room))
+  }
+
+  var touching = List<Room>()
+  for at in reverse 0..rooms.size {
+    invariant at <= rooms.size and every i, room in rooms { i < at or room.is_clear_of(plot) }
+    invariant every room: Room {
+      (old rooms).has(room) == (rooms.has(room) or touching.has(room))
+    }
+
+    if rooms[at].touches(plot) { touching.push(rooms.swap_remove(at)) }
+  }
+
+  touching
 }
 
 // This runs for every room of a tile, so it has no branch to mispredict.

@@ -77,22 +77,39 @@ pub fn Tile.occupy(edit self, lot: Lot) {
   claim @reach == old @reach
   claim every other: Lot { @lots.has(other) == ((old @lots).has(other) or other == lot) }
 
-  @rooms = left_in_tile(@reach, @rooms, lot.plot)
-  @thickness = rooms.greatest_thickness(@rooms)
+  touched = rooms.take_touching(edit @rooms, lot.plot)
+  @rooms.append(left_in_tile(@reach, touched, lot.plot))
+  if rooms.greatest_thickness(touched) == @thickness {
+    @thickness = rooms.greatest_thickness(@rooms)
+  }
+
   @lots.push(lot)
 }
 
-pub fn Tile.vacate(edit self, gone: Lot) {
+pub fn Tile.lots_on(self, plot: Plot) -> List<Lot> { @lots.filter(lot => lot.plot.overlaps(plot)) }
+
+// Takes away each base that stands on some of the plot.
+pub fn Tile.clear(edit self, plot: Plot) {
   claim @reach == old @reach
-  claim every other: Lot {
-    @lots.has(other) == ((old @lots).has(other) and other != gone)
+  claim every lot: Lot {
+    @lots.has(lot) == ((old @lots).has(lot) and not lot.plot.overlaps(plot))
   }
 
-  @lots.retain(lot => lot != gone)
-  freed = rooms_over(gone.plot, @reach, @lots)
-  @rooms.retain(room => not (room.touches(gone.plot) and freed.any(new => room.is_within(new))))
+  gone = @lots_on(plot)
+  if gone.is_empty() { return }
+  @lots.retain(lot => not lot.plot.overlaps(plot))
+
+  over = span_of(gone)
+  (freed, near) = (rooms_over(over, @reach, @lots), over.with_margin())
+  @rooms.retain(room => not (room.meets(near) and freed.any(new => room.is_within(new))))
   @rooms.append(freed)
   @thickness = rooms.greatest_thickness(@rooms)
+}
+
+pub fn span_of(lots: [Lot]) -> Room {
+  claim every lot in lots { result.holds(lot.plot) }
+
+  rooms.enclosing(lots.map(lot => rooms.of(lot.plot)))
 }
 
 // A room that begins east or south of the tile can't hold a plot that starts in it.
@@ -113,9 +130,9 @@ fn left_in_tile(area: Room, free: [Room], plot: Plot) -> List<Room> {
 }
 
 // Whether `free` has room for each of the tile's free plots that overlaps `over`.
-spec fn lists_all_over(free: [Room], over: Plot, area: Room, lots: [Lot]) -> Bool {
+spec fn lists_all_over(free: [Room], over: Room, area: Room, lots: [Lot]) -> Bool {
   every plot: Plot {
-    if belongs_to(plot, area) and is_vacant(plot, lots) and plot.overlaps(over) {
+    if belongs_to(plot, area) and is_vacant(plot, lots) and not over.is_clear_of(plot) {
       have_room_for(free, plot)
     }
   }
@@ -123,17 +140,17 @@ spec fn lists_all_over(free: [Room], over: Plot, area: Room, lots: [Lot]) -> Boo
 
 // Returns the rooms that take in some of `over`. Its neighbors are cut out first, which leaves so
 // little that few of the other lots matter.
-fn rooms_over(over: Plot, area: Room, lots: [Lot]) -> List<Room> {
+fn rooms_over(over: Room, area: Room, lots: [Lot]) -> List<Room> {
   claim are_free(result, area, lots) and lists_all_over(result, over, area, lots)
 
-  near = rooms.around(over)
+  near = over.with_margin()
   free = cut_out([area], over, area, lots, near)
   span = rooms.enclosing(free)
   if span.is_within(near) { free } else { cut_out(free, over, area, lots, span) }
 }
 
 // Cuts the lots that touch `zone` out of the rooms, and keeps the pieces that overlap `over`.
-fn cut_out(free: [Room], over: Plot, area: Room, lots: [Lot], zone: Room) -> List<Room> {
+fn cut_out(free: [Room], over: Room, area: Room, lots: [Lot], zone: Room) -> List<Room> {
   proved require lists_all_over(free, over, area, lots)
   claim lists_all_over(result, over, area, lots)
   claim every piece in result {
@@ -151,7 +168,7 @@ fn cut_out(free: [Room], over: Plot, area: Room, lots: [Lot], zone: Room) -> Lis
 
     if zone.touches(lot.plot) and not left.all(room => room.is_clear_of(lot.plot)) {
       left = left_in_tile(area, left, lot.plot)
-      left.retain(room => not room.is_clear_of(over))
+      left.retain(room => room.meets(over))
     }
   }
 

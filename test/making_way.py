@@ -2,7 +2,7 @@
 """Previews mergers into full maps in the built program, where most residents have to make way. A
 preview fails if that takes more CPU time than the server allows."""
 from harness import running_server, sql, timed_post
-from layouts import add_worlds
+from layouts import LARGEST_MAP, add_world, add_worlds
 
 
 def share_among_clans(world, days_ago):
@@ -19,9 +19,8 @@ def share_among_clans(world, days_ago):
     """)
 
 
-def preview(bases, lot_side):
+def preview(quiet, busy):
     """The newcomers are all more recently active than the residents, so none is dismantled."""
-    quiet, busy = add_worlds(bases, lot_side, "off a full map")
     share_among_clans(quiet, days_ago=0)
     share_among_clans(busy, days_ago=1)
     merger = timed_post("/mergers", {"source_world_id": quiet, "target_world_id": busy})
@@ -29,10 +28,13 @@ def preview(bases, lot_side):
       select count(*) from merger_change join base on base.id = (change ->> 'base_id')::bigint
       where merger_id = {merger["id"]} and change ->> 'type' = 'base_moved' and world_id = {quiet}
     """)
-    assert int(moved) == bases // 4
+    assert moved == sql(f"select count(*) from base where world_id = {quiet}")
 
 
 with running_server():
     for lot_side in [256, 64, 8, 1]:
-        preview(12_000, lot_side)
-    preview(40_000, 64)
+        preview(*add_worlds(12_000, lot_side, "off a full map"))
+    preview(*add_worlds(40_000, 64, "off a full map"))
+
+    print("9 of the largest bases, each of which displaces thousands of huts", flush=True)
+    preview(add_world(LARGEST_MAP, 9, 1, 30_000, 256), add_world(1_000, 39_000, 1, 0, 5))
