@@ -6,6 +6,7 @@ import ./scenes {
   add_character, add_clan, add_player, add_world, merge, post_base, post_claim, post_item,
   post_restore, put_clan, square, test_keys, with_server,
 }
+import ./squeeze { add_squeeze }
 
 with scenarios
 with Keys, KeyChecks = test_keys()
@@ -27,6 +28,23 @@ test "nobody outside a clan can tell where it builds, even a former member" {
 
     _ = post_claim(game.ann, game.bow, game.ann_ash)
     _ = post_restore(game.ann, game.ann_elm, in_place_of: game.ann_ash)
+  })
+}
+
+test "a former member can't tell where a merger put the clan's base" {
+  set_time_limit(5m)
+  two_worlds.run(with_server, runs => {
+    (game, bo) = (add_squeeze(width: 12, idle_x: 0, active_x: 20), add_player("bo"))
+    _ = add_character(bo, game.quiet, "Oak", game.active_clan)
+    _ = runs.secretly_either(
+      owner: bo.client,
+      outsiders: [game.ann.client],
+      () => post_base(game.idle_clan, square(3, 0, 1)),
+      () => post_base(game.idle_clan, square(11, 0, 1)),
+    )
+
+    merge(game.quiet, game.busy)
+    expect put_clan(game.ash, none).status() == 204
   })
 }
 

@@ -196,6 +196,15 @@ pub fn differences(before: Model, after: Model) -> List<Report> {
   reports
 }
 
+// Returns the clan that owns the base, if the change says where one went.
+pub fn Model.clan_located_by(self, change: Change) -> Int? {
+  match change {
+    :base_moved(move) => @bases[move.base_id].clan_id
+    :respawn_moved(move) => @bases[@base_of_bed[try @characters[move.character_id].bed_id]].clan_id
+    else => none
+  }
+}
+
 fn character_changes(before: Model, after: Model, character_id: Int) -> List<Change> {
   (was, now) = (before.characters[character_id], after.characters[character_id])
   account_id = was.account_id

@@ -16,11 +16,14 @@ import ./worlds { World }
 
 data Notice is Json { merger_id: Int, world_id: Int, change: Change }
 
+// If it says where a clan's base went, it's only shown to that clan.
+data Sent { notice: Notice, located_clan: Int? }
+
 pub type Game {
   rng: random.Rng,
   players: Map<Int, Player>,
   model: Model = Model {},
-  notices: Map<Int, List<Notice>> = Map(),
+  notices: Map<Int, List<Sent>> = Map(),
 }
 
 const name_pool: List<Text> = ["Ash", "ASH", "Elm", "elm", "Oak", "Fir", "Yew", "ash#2"]
@@ -234,9 +237,9 @@ pub fn Game.merge_two_worlds(edit self) {
   expect scenes.post_apply(merger_id).status() == 200
   @model = after
   for Report { change, account_ids } in reports {
-    for account_id in Set.of(account_ids) {
-      @notices.get_or_insert(account_id, []).push(Notice { merger_id, world_id: target, change })
-    }
+    notice = Notice { merger_id, world_id: target, change }
+    sent = Sent { notice, located_clan: @model.clan_located_by(change) }
+    for account_id in Set.of(account_ids) { @notices.get_or_insert(account_id, []).push(sent) }
   }
 
   @expect_agreement()
@@ -255,10 +258,14 @@ fn Game.expect_own_view(self, player: Player) {
   own_items = @model.items.values().filter(item => item.account_id == player.id)
   expect list<Item>(player.client, "/storage")
     == own_items.filter(item => item.storage_world_id is not none)
-  expect in_any_order(list<Notice>(player.client, "/notices"))
-    == in_any_order(@notices.get(player.id) else [])
 
   own_characters = @model.characters.values().filter(each => each.account_id == player.id)
+  shown = (@notices.get(player.id) else []).filter(sent => {
+    sent.located_clan is none or own_characters.any(each => each.clan_id == sent.located_clan)
+  })
+
+  expect in_any_order(list<Notice>(player.client, "/notices"))
+    == in_any_order(shown.map(sent => sent.notice))
   expect list<Base>(player.client, "/bases") == @model.bases.values()
     .filter(base => own_characters.any(each => each.clan_id == base.clan_id))
   for character in own_characters {
