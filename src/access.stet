@@ -158,7 +158,13 @@ pub fn own_characters(player: SignedIn<Text>) -> sql.Writable<Characters> {
 
 pub fn own_items(player: SignedIn<Text>) -> sql.Writable<Items> { Items.writable(player.owner()) }
 
-pub fn own_notices(player: SignedIn<Text>) -> sql.Rows<Notices> { Notices.readable(player.owner()) }
+// One that says where a base went is hidden while the player has nobody in that base's clan.
+pub fn own_notices(player: SignedIn<Text>) -> sql.Rows<Notices> {
+  own = Characters.readable(player.owner())
+  Notices.readable(player.owner()).where("""
+    only_for_clan_id is null or only_for_clan_id in (select member.clan_id from {own} member)
+    """)
+}
 
 pub fn noticed_changes(player: SignedIn<Text>) -> sql.Rows<MergerChanges> {
   MergerChanges.rows()

@@ -45,6 +45,7 @@ test "a former member can't tell where a merger put the clan's base" {
 
     merge(game.quiet, game.busy)
     expect put_clan(game.ash, none).status() == 204
+    _ = (post_claim(game.ann, game.ore, game.ash), post_restore(game.ann, game.ash))
   })
 }
 

@@ -180,5 +180,32 @@ pub Migrations is db.Schema {
           unique (account_id, merger_id, position))
         """,
     ),
+    // A notice that says where a clan's base went is only shown to that clan. An older build would
+    // show it to former members.
+    db.step("add_notice_clan", "alter table notice add column only_for_clan_id bigint")
+      .block_rollback(),
+    // A respawn_moved doesn't name its base. But its account was told of that base's move too, and
+    // only one base ended up on the new respawn point.
+    db.step(
+      "fill_notice_clan",
+      """
+        update notice set only_for_clan_id = (change ->> 'clan_id')::bigint
+        from merger_change
+        where merger_change.merger_id = notice.merger_id
+          and merger_change.position = notice.position and change ->> 'type' = 'base_moved';
+        update notice set only_for_clan_id = (
+          select told.only_for_clan_id
+          from notice told join merger_change moved using (merger_id, position)
+          where told.account_id = notice.account_id and told.merger_id = notice.merger_id
+            and told.only_for_clan_id is not null
+            and (respawn.change -> 'to' ->> 'x')::bigint - (moved.change -> 'to' ->> 'x')::bigint
+              between 0 and (moved.change -> 'to' ->> 'width')::bigint - 1
+            and (respawn.change -> 'to' ->> 'y')::bigint - (moved.change -> 'to' ->> 'y')::bigint
+              between 0 and (moved.change -> 'to' ->> 'height')::bigint - 1)
+        from merger_change respawn
+        where respawn.merger_id = notice.merger_id and respawn.position = notice.position
+          and respawn.change ->> 'type' = 'respawn_moved'
+        """,
+    ),
   ]
 }

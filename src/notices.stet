@@ -21,11 +21,18 @@ fn list_notices(player: SignedIn<Text>, paging: Paging) -> Page<Notice> {
   db.page<Notice>(rows, "id", paging.page())
 }
 
-data NewNotice is Row { account_id: Int, merger_id: Int, position: Int, world_id: Int }
+data NewNotice is Row {
+  account_id: Int,
+  merger_id: Int,
+  position: Int,
+  world_id: Int,
+  only_for_clan_id: Int?,
+}
 
 // Call this once everyone is in the world that stays open.
 pub fn send(operator: Operator, edit tx: Tx, merger_id: Int, world_id: Int, made: [Change]) {
   members = accounts_by_clan(operator, edit tx, world_id)
+  clan_by_sleeper = clans_of_sleepers(operator, edit tx, world_id)
   var notices = List<NewNotice>()
   for position, change in made {
     accounts: List<Int> = match change.audience() {
@@ -33,12 +40,38 @@ pub fn send(operator: Operator, edit tx: Tx, merger_id: Int, world_id: Int, made
       :clan(id) => members.get(id) else []
     }
 
+    only_for_clan_id = located_clan(change, clan_by_sleeper)
     for account_id in accounts {
-      notices.push(NewNotice { account_id, merger_id, position, world_id })
+      notices.push(NewNotice { account_id, merger_id, position, world_id, only_for_clan_id })
     }
   }
 
   _ = tx.insert_all(access.notices(operator), notices)
+}
+
+// Returns the clan that owns the base, if the change says where one went. Every case is listed, so
+// that a new one has to be considered.
+fn located_clan(change: Change, clan_by_sleeper: Map<Int, Int>) -> Int? {
+  match change {
+    :base_moved(move) => move.clan_id
+    :respawn_moved(move) => clan_by_sleeper[move.character_id]
+    :character_transferred(_) | :character_renamed(_) | :character_shelved(_) => none
+    :clan_renamed(_) | :base_dismantled(_) | :respawn_cleared(_) | :item_stored(_) => none
+  }
+}
+
+data SleeperClan is Row { id: Int, clan_id: Int }
+
+// For each character who has a bed, the clan whose base it's in.
+fn clans_of_sleepers(operator: Operator, edit tx: Tx, world_id: Int) -> Map<Int, Int> {
+  sleepers = tx.all<SleeperClan>("""
+    select sleeper.id, base.clan_id
+    from {access.characters(operator)} sleeper
+      join {access.beds(operator)} on bed.id = sleeper.bed_id
+      join {access.bases(operator)} on base.id = bed.base_id
+    where sleeper.world_id = {world_id}
+    """)
+  Map.of(sleepers, sleeper => (sleeper.id, sleeper.clan_id))
 }
 
 data Members is Row { clan_id: Int, account_ids: List<Int> }

@@ -13,6 +13,7 @@ pub data Squeeze {
   active_clan: Int,
   active: Int,
   chest: Int,
+  ore: Int,
   idle_clan: Int,
   idle: Int,
 }
@@ -28,7 +29,7 @@ pub fn add_squeeze(width: Int = 8, idle_x: Coordinate = 3, active_x: Coordinate 
   idle = add_base(idle_clan, full_height(idle_x, 3))
 
   (ash, chest) = (add_character(ann, quiet, "Ash", active_clan), add_chest(active))
-  _ = add_item(ash, "ore", chest)
+  ore = add_item(ash, "ore", chest)
   sleep_in(ash, created_id(admin().post("/bases/{active}/beds", `{"offset_x":1,"offset_y":1}`)))
-  Squeeze { quiet, busy, ann, ash, active_clan, active, chest, idle_clan, idle }
+  Squeeze { quiet, busy, ann, ash, active_clan, active, chest, ore, idle_clan, idle }
 }
