@@ -207,5 +207,9 @@ pub Migrations is db.Schema {
           and respawn.change ->> 'type' = 'respawn_moved'
         """,
     ),
+    db.step(
+      "add_world_pause",
+      "alter table world add column is_paused boolean not null default false",
+    ),
   ]
 }

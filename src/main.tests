@@ -45,6 +45,7 @@ fn set_up_player(name: Str) -> Customer {
       "/accounts/*",
       "/mergers/*",
       "POST /worlds",
+      "PUT /worlds/*",
       "POST /clans",
       "POST /characters",
       "PUT /characters/*",

@@ -46,7 +46,16 @@ fn Game.between(edit self, low: Int, high: Int) -> Int { low + @rng.below(high -
 pub fn Game.add_populated_world(edit self) {
   (width, height, character_limit) = (@between(6, 12), @between(4, 8), @between(1, 3))
   id = scenes.add_world(width, height, character_limit)
-  world = World { id, name: "Tundra", width, height, character_limit, merged_into: none }
+  world = World {
+    id,
+    name: "Tundra",
+    width,
+    height,
+    character_limit,
+    merged_into: none,
+    is_paused: false,
+  }
+
   @model.worlds[id] = world
   for _ in 0..3 { @add_clan(world) }
   for _ in 0..6 { @add_base(world) }

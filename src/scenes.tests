@@ -52,6 +52,14 @@ pub fn add_world(width: Int = 20, height: Int = 20, limit: Int = 2) -> Int {
   created_id(post_world("Tundra", width, height, limit))
 }
 
+pub fn put_paused(world: Int, is_paused: Bool) -> Reply {
+  admin().put("/worlds/{world}/paused", json.object().put("is_paused", is_paused).finish())
+}
+
+pub fn set_paused(world: Int, is_paused: Bool) {
+  expect put_paused(world, is_paused).status() == 204
+}
+
 pub fn post_clan(world: Int, name: Str) -> Reply {
   admin().post("/clans", json.object().put("world_id", world).put("name", name).finish())
 }

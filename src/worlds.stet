@@ -13,6 +13,7 @@ import ./grid { MapSide, MapSize }
 pub fn add_routes(edit router: http.Router<Text>) {
   router.read("GET /worlds", list_worlds)
   router.change("POST /worlds", create_world)
+  router.change("PUT /worlds/:id/paused", change_pause)
 }
 
 // How many characters one account may have in play in a world.
@@ -25,6 +26,7 @@ pub data World is Row {
   height: MapSide,
   character_limit: CharacterLimit,
   merged_into: Int?,
+  is_paused: Bool,
 }
 
 World is Json { writes_null = true }
@@ -61,4 +63,11 @@ fn create_world(operator: Operator, edit tx: Tx, new: NewWorld) -> Created<Added
     insert into {access.worlds(operator)} (name, width, height, character_limit)
     values ({new.name}, {new.width}, {new.height}, {new.character_limit}) returning id
     """)))
+}
+
+data Pause is Json { is_paused: Bool }
+
+fn change_pause(operator: Operator, edit tx: Tx, id: Int, pause: Pause) {
+  world = find_open(edit tx, id)
+  tx.save(access.worlds(operator), world, World { ..world, is_paused: pause.is_paused })
 }
