@@ -70,3 +70,28 @@ test "a pause comes after the 404 for what's another's, and before any other ref
     }
   })
 }
+
+test "a restore that races a pause is seen by the preview that follows, or else is refused" {
+  set_time_limit(5m)
+  head_start = 4ms * each(0..12) - 24ms  // The operator has this over the player.
+  with_server(() => {
+    Shelf { world, ann, ash, elm, .. } = add_shelf()
+    (other, _) = (add_world(limit: 1), add_item(elm, "bow"))
+    _ = add_character(ann, other, "Fir", day: 3)
+    set_paused(other, true)
+    (merger, restored) = tasks.all(
+      () => {
+        _ = tasks.sleep(1s)
+        set_paused(world, true)
+        add_merger(world, other)
+      },
+      () => {
+        _ = tasks.sleep(1s + head_start)
+        post_restore(ann, ash, in_place_of: elm)
+      },
+    )
+
+    expect restored.status() == 204 or conflict_code(restored) == "world_paused"
+    expect post_apply(merger).status() == 200
+  })
+}

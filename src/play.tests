@@ -150,12 +150,13 @@ fn Game.add_item(edit self, owner: Character, chest_id: Int?) {
 pub fn Game.play(edit self, turns: Int) {
   for _ in 0..turns {
     character = @pick(@model.characters.values()) else return
-    match @rng.below(12) {
+    match @rng.below(13) {
       0..=3 => @try_claim(character)
       4..=6 => @try_restore(character)
       7 | 8 => @report_activity(character)
       9 => @change_clan(character)
       10 => @remove_bed()
+      11 => @set_paused(character.world_id, not @is_paused(character.world_id))
       else => if not character.is_shelved { @settle_in(character) }
     }
   }
@@ -168,15 +169,27 @@ fn Game.pick_mostly<T: Copy + Owned>(edit self, choices: [T], is_likely: fn(T) -
   if @rng.below(4) == 0 { @pick(choices) } else { @pick(choices.filter(is_likely)) }
 }
 
+fn Game.is_paused(self, world_id: Int?) -> Bool {
+  world_id is some(id) and @model.worlds[id].is_paused
+}
+
+fn Game.set_paused(edit self, world_id: Int, is_paused: Bool) {
+  scenes.set_paused(world_id, is_paused)
+  @model.worlds[world_id].is_paused = is_paused
+}
+
 fn Game.try_claim(edit self, character: Character) {
   item = @pick_mostly(
     @model.items.values(),
     each => each.account_id == character.account_id and each.storage_world_id is not none,
   ) else return
 
-  status = scenes.post_claim(@players[character.account_id], item.id, character.id).status()
+  reply = scenes.post_claim(@players[character.account_id], item.id, character.id)
+  status = reply.status()
   if item.account_id != character.account_id {
     expect status == 404
+  } else if @is_paused(item.storage_world_id) or @is_paused(character.world_id) {
+    expect scenes.conflict_code(reply) == "world_paused"
   } else if character.is_shelved or item.storage_world_id != character.world_id {
     expect status == 409
   } else {
@@ -198,13 +211,16 @@ fn Game.try_restore(edit self, character: Character) {
     none => playing.size < @model.worlds[character.world_id].character_limit
   }
 
-  status = scenes.post_restore(@players[character.account_id], character.id, other?.id).status()
-  if character.is_shelved and has_room {
+  reply = scenes.post_restore(@players[character.account_id], character.id, other?.id)
+  status = reply.status()
+  is_stranger = other is some(leaving) and leaving.account_id != character.account_id
+  if @is_paused(character.world_id) or (not is_stranger and @is_paused(other?.world_id)) {
+    expect if is_stranger { status == 404 } else { scenes.conflict_code(reply) == "world_paused" }
+  } else if character.is_shelved and has_room {
     expect status == 204
     if other is some(leaving) { @model.shelve(leaving.id) }
     @model.characters[character.id].is_shelved = false
   } else {
-    is_stranger = other is some(leaving) and leaving.account_id != character.account_id
     expect status == if character.is_shelved and is_stranger { 404 } else { 409 }
   }
 }
@@ -235,6 +251,11 @@ pub fn Game.merge_two_worlds(edit self) {
   var open = @model.worlds.keys().filter(id => @model.worlds[id].merged_into is none)
   @rng.shuffle(edit open)
   (source, target) = (open[0], open[1])
+  is_routine = @rng.below(2) == 0
+  if is_routine {
+    for id in [source, target] { @set_paused(id, true) }
+  }
+
   after = @model.merged(source, target)
   reports = differences(@model, after)
 
@@ -243,8 +264,16 @@ pub fn Game.merge_two_worlds(edit self) {
   expect in_any_order(previewed) == in_any_order(reports.map(report => report.change))
   @expect_agreement()
 
+  // Whatever players try in two paused worlds, the preview stays good.
+  if is_routine {
+    for character in @model.characters.values().filter(each => open[..2].has(each.world_id)) {
+      if character.is_shelved { @try_restore(character) } else { @try_claim(character) }
+    }
+  }
+
   expect scenes.post_apply(merger_id).status() == 200
   @model = after
+  if is_routine { @set_paused(target, false) }
   for Report { change, account_ids } in reports {
     notice = Notice { merger_id, world_id: target, change }
     sent = Sent { notice, located_clan: @model.clan_located_by(change) }
