@@ -1,10 +1,12 @@
 // Who is calling, and which rows they may reach. A statement takes each table from one of these
 // functions, and the library adds the owner's condition, so a handler can't forget it.
 
+import error
 import json { Json }
 import keys
 import sql { Row }
 import server/auth
+import server/db { Tx }
 import server/http { MaybeStaff, SignedIn, Staff }
 import server/tables
 
@@ -152,15 +154,15 @@ pub fn visible_items(viewer: Viewer) -> sql.Rows<Items> {
   Items.readable(viewer.caller.owner())
 }
 
-pub fn own_characters(player: SignedIn<Text>) -> sql.Writable<Characters> {
-  Characters.writable(player.owner())
+pub fn own_characters(player: SignedIn<Text>) -> sql.Rows<Characters> {
+  Characters.readable(player.owner())
 }
 
-pub fn own_items(player: SignedIn<Text>) -> sql.Writable<Items> { Items.writable(player.owner()) }
+pub fn own_items(player: SignedIn<Text>) -> sql.Rows<Items> { Items.readable(player.owner()) }
 
 // One that says where a base went is hidden while the player has nobody in that base's clan.
 pub fn own_notices(player: SignedIn<Text>) -> sql.Rows<Notices> {
-  own = Characters.readable(player.owner())
+  own = own_characters(player)
   Notices.readable(player.owner()).where("""
     only_for_clan_id is null or only_for_clan_id in (select member.clan_id from {own} member)
     """)
@@ -172,4 +174,36 @@ pub fn noticed_changes(player: SignedIn<Text>) -> sql.Rows<MergerChanges> {
     .where(
       "(merger_id, position) in (select own.merger_id, own.position from {own_notices(player)} own)"
     )
+}
+
+// ## What players change
+
+pub data Belongings { characters: sql.Writable<Characters>, items: sql.Writable<Items> }
+
+// This is a player's only way to write, so no route can forget a pause. It takes the characters
+// that the request names, and the world whose storage it draws on.
+pub fn unless_paused(
+  player: SignedIn<Text>,
+  edit tx: Tx,
+  character_ids: [Int],
+  storage_world_id: Int? = none,
+) -> Belongings {
+  own = own_characters(player)
+  paused = tx.one<Int>("""
+    select id from {visible_worlds()} where is_paused and (id = {storage_world_id}
+      or id in (select named.world_id from {own} named where named.id = any({character_ids})))
+    limit 1
+    """)
+  if paused is not none {
+    for id in character_ids {
+      _ = error.found(tx.one<Int>("select id from {own} where id = {id}"))
+    }
+
+    fail error.conflict("That world is paused.", code: "world_paused")
+  }
+
+  Belongings {
+    characters: Characters.writable(player.owner()),
+    items: Items.writable(player.owner()),
+  }
 }

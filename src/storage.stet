@@ -4,7 +4,7 @@ import json { Json }
 import server/db { Page, Tx }
 import server/http { SignedIn }
 import server/verbs { Verbs }
-import ./access
+import ./access { Belongings }
 import ./api { InWorld, Paging }
 import ./characters { Character }
 import ./items { Item }
@@ -25,43 +25,36 @@ data Recipient is Json { character_id: Int }
 
 fn claim_item(player: SignedIn<Text>, edit tx: Tx, id: Int, recipient: Recipient) {
   item = error.found(tx.find<Item>(access.own_items(player), id))
+  own = access.unless_paused(player, edit tx, [recipient.character_id], item.storage_world_id)
   world_id = item.storage_world_id
     else fail error.conflict("That item isn't in storage.", code: "not_in_storage")
   character = find_in_play(player, edit tx, recipient.character_id, world_id)
-  tx.save(access.own_items(player), item, Item {
-    ..item,
-    character_id: character.id,
-    storage_world_id: none,
-  })
+  tx.save(own.items, item, Item { ..item, character_id: character.id, storage_world_id: none })
 }
 
 data Restoration is Json { in_place_of: Int? = none }
 
 // The database refuses this if it would take the account past the world's limit.
 fn restore_character(player: SignedIn<Text>, edit tx: Tx, id: Int, restoration: Restoration) {
-  own = access.own_characters(player)
-  character = error.found(tx.find<Character>(own, id))
+  character = error.found(tx.find<Character>(access.own_characters(player), id))
+  own = access.unless_paused(player, edit tx, [id, restoration.in_place_of else id])
   if not character.is_shelved {
     fail error.conflict("That character isn't shelved.", code: "not_shelved")
   }
 
   if restoration.in_place_of is some(other_id) {
-    shelve(player, edit tx, find_in_play(player, edit tx, other_id, character.world_id))
+    shelve(own, edit tx, find_in_play(player, edit tx, other_id, character.world_id))
   }
 
-  tx.save(own, character, Character { ..character, is_shelved: false })
+  tx.save(own.characters, character, Character { ..character, is_shelved: false })
 }
 
 // As in a merger, they lose their bed, and their inventory goes to storage.
-fn shelve(player: SignedIn<Text>, edit tx: Tx, character: Character) {
-  tx.save(access.own_characters(player), character, Character {
-    ..character,
-    is_shelved: true,
-    bed_id: none,
-  })
+fn shelve(own: Belongings, edit tx: Tx, character: Character) {
+  tx.save(own.characters, character, Character { ..character, is_shelved: true, bed_id: none })
 
   tx.execute("""
-    update {access.own_items(player)}
+    update {own.items}
     set character_id = null, storage_world_id = {character.world_id}
     where character_id = {character.id}
     """)
