@@ -7,8 +7,9 @@ The target keeps its map and its limit on characters. Each clash is won by the m
 then by whoever is in the target already, and then by whoever was added first.
 
 - **Ground.** A base that loses its ground, or is off the target's map, moves to the nearest free
-  ground with its chests and beds. If it fits nowhere it's dismantled: its items go to their owners'
-  storage, and its respawn points are cleared.
+  ground with its chests and beds. If there's none, it takes the nearest place where only less
+  recently active clans stand, and they move in their turn. If that fails too it's dismantled: its
+  items go to their owners' storage, and its respawn points are cleared.
 - **Names.** A character or a clan that loses its name gets its id added, as in `Ash#17`.
 - **Characters.** Those beyond their account's limit are shelved. Their inventory goes to storage,
   and their respawn point is cleared. The player can restore one in place of another.
@@ -21,9 +22,12 @@ listens on `HOST` and `PORT`, which are 127.0.0.1 and 8080 by default.
     export ADMIN_TOKEN=$(openssl rand -hex 16)
     kit/bin/with-database tmp/main &    # or set DATABASE_URL, and run tmp/main
 
-This merges two worlds, in each of which Ann has a character called Ash:
+To upgrade, stop every copy of the older build first. It would ignore pauses, and any notices that it
+sent meanwhile would be shown to a clan's former members.
 
-    api() { curl -s "127.0.0.1:8080$1" -H "Authorization: Bearer $TOKEN" ${2:+--json "$2"}; echo; }
+This adds two worlds, in each of which Ann has a character called Ash:
+
+    api() { curl -s "127.0.0.1:8080$1" -H "Authorization: Bearer $TOKEN" ${2:+--json "$2"} $3; echo; }
     TOKEN=$ADMIN_TOKEN
     api /worlds '{"name":"Quiet","width":500,"height":500,"character_limit":1}'
     api /worlds '{"name":"Busy","width":500,"height":500,"character_limit":1}'
@@ -31,9 +35,16 @@ This merges two worlds, in each of which Ann has a character called Ash:
     api /characters '{"account_id":2,"world_id":1,"name":"Ash","last_active_at":"2026-01-01T00:00:00Z"}'
     api /characters '{"account_id":2,"world_id":2,"name":"Ash","last_active_at":"2026-06-01T00:00:00Z"}'
     api /characters/1/items '{"kind":"axe"}'
+
+To merge them, pause both worlds, preview, apply, and then end the target's pause. A pause stops
+players' claims and restores. It doesn't stop the game servers' writes, so pause those too.
+
+    api /worlds/1/paused '{"is_paused":true}' -XPUT
+    api /worlds/2/paused '{"is_paused":true}' -XPUT
     api /mergers '{"source_world_id":1,"target_world_id":2}'
     api /mergers/1/changes
     api /mergers/1/apply '{}'
+    api /worlds/2/paused '{"is_paused":false}' -XPUT
 
 Ann then sees that her older Ash was renamed and shelved, and claims the axe for the other:
 
@@ -57,6 +68,7 @@ an `Idempotency-Key` header.
 | `POST /accounts` | `name, role` | The role is `player` or `operator` |
 | `POST /accounts/:id/token` | | Issues a token, and ends the last one. Even a repeat issues a new one |
 | `POST /worlds` | `name, width, height, character_limit` | A map's side is up to 65,536 cells |
+| `PUT /worlds/:id/paused` | `is_paused` | While it's true, players' claims and restores there get 409 `world_paused` |
 | `POST /clans` | `world_id, name` | Any name is up to 100 characters |
 | `POST /characters` | `account_id, world_id, clan_id?, name, last_active_at` | |
 | `PUT /characters/:id/activity` | `last_active_at` | |
@@ -69,11 +81,11 @@ an `Idempotency-Key` header.
 
 | For players | Query or body | What it does |
 |-|-|-|
-| `GET /notices` | | Lists what mergers changed for them and their clans |
+| `GET /notices` | | Lists what mergers changed for them and their clans. `base_moved` and `respawn_moved` are only shown while they have a character in that base's clan |
 | `GET /storage` | `world_id?` | Lists their items in storage |
 | `POST /storage/:id/claim` | `character_id` | Moves that item to the character's inventory |
 | `POST /characters/:id/restore` | `in_place_of?` | Takes a character off the shelf |
-| `GET /worlds` | | |
+| `GET /worlds` | | Lists the worlds, each with `is_paused` |
 | `GET /clans`, `/characters`, `/bases` | `world_id?` | Players see their own characters and their clans' bases, and operators see all |
 | `GET /items` | `chest_id?, character_id?` | Likewise |
 | `GET /bases/:id`, `/characters/:id/respawn` | | Shows where chests, beds and respawn points are on the map |
@@ -98,18 +110,24 @@ would take over a minute, pause the game servers of every world first, or their 
 merger from finishing. Large clans add to the time, since each member is told of each base: 1,000
 members with 1,000 bases to move take 22 s.
 
-Planning keeps one core busy, for up to about 8 s with 40,000 bases. `GET /healthz` answers 503
-meanwhile, so don't restart a server just because that fails.
+Planning keeps one core busy, for up to about 8 s with 40,000 bases, or 15 s if most are only a few
+cells a side and have to make way. `GET /healthz` answers 503 meanwhile, so don't restart a server
+just because that fails.
 
 ## What's proved, checked and tested
 
 **Proved of every merger's plan,** for any characters, clans, bases and beds with distinct ids
 (src/rules.stet states these, and `decide` in src/deciding.stet claims them):
 - No two bases overlap afterward, and each that's left is on the map at its full size.
-- A base that's on the map only loses its ground to an overlapping one that stays where it is, and
-  whose clan was active at least as recently. Every member counts toward that, shelved or not.
-- A base that can't stay goes to the nearest ground that's left by the bases that stay, and by those
-  whose clan was active at least as recently. It's only dismantled if they leave none.
+- A base that's on the map only loses its ground to one that ends up there, and whose clan was active
+  at least as recently. Every member counts toward that, shelved or not.
+- A base is only dismantled if clans that were active at least as recently end up on some of every
+  place where it could have gone.
+- When a base moves, every nearer place is in use: a clan that was active at least as recently ends
+  up there, or one that was no more recently active had built there.
+- Unless some base has to move and finds every place in use, nobody makes way. A base then only loses
+  its ground to one that stays where it is, and goes to the nearest ground that's left by the bases
+  that stay and by clans that were active at least as recently.
 - A respawn point is cleared if its character is shelved or its bed's base is dismantled. Any other
   is kept, and is shown to move exactly as its bed does.
 - Characters' names all end up different, and so do clans'. One is only lost to somebody who had it,
@@ -128,6 +146,8 @@ and its notices are only tested. So are these:
 - The preview lists everything in the plan, and everyone who's transferred.
 - Each notice goes to the right players.
 - A new name is the old one with its id added.
+- On a map that runs out of free ground, each base still takes any that's free before it displaces
+  anyone, and otherwise takes the nearest place that it may.
 - Planning finishes, without a panic. It's tried on crowded maps, with bases of every size.
 
 **Checked by the database on every write:** bases don't overlap, names are unique in their world,
@@ -136,16 +156,19 @@ exactly one place and is never deleted, and a chest can't be deleted while it ho
 
 **Only tested:**
 - The server agrees with a plain model (src/model.tests) through two mergers of generated worlds,
-  with claims, restores and other play around them. That compares every clan, character, base, item
-  and respawn point, the previews and each player's notices. It covers who wins a tie, too.
+  with claims, restores, pauses and other play around them. That compares every clan, character,
+  base, item and respawn point, the previews and each player's notices. It covers who wins a tie, too.
 - An item keeps its owner, kind and quantity, and isn't left on a shelved character or in a closed
   world. A character's bed is in their clan's base, and a saved base is on its map. The tests'
   database checks these at every commit (src/tripwires.tests), but the real one doesn't.
 - A merger or a restore is done whole or not at all, under simulated crashes and lost replies. For a
   merger, about half of the possible faults are tried.
 - An item is claimed once, and play that races a merger or a restore loses nothing. Whoever loses a
-  race for ground, a name, a place or an item gets the same reply as if they'd come later.
+  race for ground, a name, a place or an item gets the same reply as if they'd come later. With twelve
+  callers in such a race, none waits 2 s.
+- Nothing that a player sends makes the preview of two paused worlds stale, even if it races the
+  pause. A player's route can only get rows to write through the check for a pause (src/access.stet).
 - A merger that takes under a minute finishes while people play, in its worlds or in another.
-- Players can't see or change what's another's. Where a clan builds, what kind of item a player has,
-  and whom they've restored make no difference to an outsider's replies. NOTES.md says what a merger
-  and the ids do give away.
+- Players can't see or change what's another's. Where a clan builds, where a merger put its base,
+  what kind of item a player has, and whom they've restored make no difference to the replies of an
+  outsider, even a former member. NOTES.md says what a merger and the ids do give away.
