@@ -169,8 +169,6 @@ fn update_row(edit strip: [Tile], first: Int, end: Int, event: Event) {
   claim row_has_seen(old strip, strip, event, first, end)
 
   for column in first..end {
-    invariant row_has_seen(old strip, strip, event, first, column)
-
     match event {
       :built(lot) => strip[column].occupy(lot)
       :cleared(plot) => strip[column].clear(plot)

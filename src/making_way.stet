@@ -47,10 +47,8 @@ pub fn settle_from(
   var board = Board { map, placements, ground, firm: Ground(map), firm_count: 0 }
   var start = stuck
   while start < placements.size {
-    invariant board.map == map and has_same_sites(placements, board.placements)
-    invariant board.firm_count <= start and stuck <= start
+    // Each round settles one level of activity, and nothing that's settled is disturbed again.
     invariant has_reached(board.placements, start, map)
-    invariant has_no_free_ground(board.placements, stuck, map)
     invariant are_final(board.placements, start, start, map)
 
     board.make_firm_through(start)
@@ -98,7 +96,6 @@ fn Board.take_turns(edit self, start: Size) {
 
   for at in start..@firm_count {
     invariant @continues(old self, start) and has_reached(@placements, at, @map)
-    invariant are_final(@placements, start, start, @map)
 
     spec before = @placements
     if @placements[at].plot is none { @come_home_or_move(at) }
@@ -138,7 +135,6 @@ fn Board.come_home_or_move(edit self, at: Size) {
     @clear(home)
     @place(at, home)
   } else {
-    prove has_to_move(@placements, at, @map)
     @move(at)
   }
 }

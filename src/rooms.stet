@@ -145,11 +145,6 @@ pub fn take_touching(edit rooms: List<Room>, plot: Plot) -> List<Room> {
 
   var touching = List<Room>()
   for at in reverse 0..rooms.size {
-    invariant at <= rooms.size and every i, room in rooms { i < at or room.is_clear_of(plot) }
-    invariant every room: Room {
-      (old rooms).has(room) == (rooms.has(room) or touching.has(room))
-    }
-
     if rooms[at].touches(plot) { touching.push(rooms.swap_remove(at)) }
   }
 

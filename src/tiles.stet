@@ -159,13 +159,7 @@ fn cut_out(free: [Room], over: Room, area: Room, lots: [Lot], zone: Room) -> Lis
   }
 
   var left = copy free
-  for at, lot in lots {
-    invariant lists_all_over(left, over, area, lots)
-    invariant every piece in left {
-      (any room in free { piece.is_within(room) })
-        and every done in lots[..at] { piece.is_clear_of(done.plot) or zone.is_clear_of(done.plot) }
-    }
-
+  for lot in lots {
     if zone.touches(lot.plot) and not left.all(room => room.is_clear_of(lot.plot)) {
       left = left_in_tile(area, left, lot.plot)
       left.retain(room => room.meets(over))

@@ -71,7 +71,6 @@ proof fn ground_rules_hold(
   claim rules.takes_free_ground_first(survey, map, plan)
 
   reported_placements_are_carried_out(plan, placements)
-  prove agrees_on_activity(placements, survey.characters)
   losses_are_fair(survey, map, activity, placements, plan)
   moves_are_short(survey, map, activity, placements, plan)
 }

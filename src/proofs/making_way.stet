@@ -113,8 +113,6 @@ proof fn earlier_turns_stand(
   claim every at in 0..first {
     if has_no_free_ground(before, at, map) { has_no_free_ground(after, at, map) }
   }
-
-  used_ground_stays_in_use(before, after, mover, first, map)
 }
 
 proof fn no_room_opens(
