@@ -17,14 +17,14 @@ There are none.
 
 ## Other rules
 ### Ground
-- Bases are settled one at a time, in the order that wins a clash. A base on the map keeps its ground
-  unless one ahead of it ends up there. Say A overlaps B, B overlaps C, and they're in that order. B
-  has to move for A, so C stays.
+- Bases are settled one at a time, in the order that wins a clash. A base on the map keeps its
+  ground unless one ahead of it ends up there. Say A overlaps B, B overlaps C, and they're in that
+  order. B has to move for A, so C stays.
 - A base that has to move takes the nearest free ground, however far that is. If there's none, it
   takes the nearest place where only bases of strictly less recently active clans stand. Those move
   in their turn, by the same rules, and the ground that they leave is free at once.
-- If a base lost its ground to one that then has to make way, it gets that back in its own turn, from
-  any base behind it. Until then it stands nowhere, so one ahead of it may take that ground.
+- If a base lost its ground to one that then has to make way, it gets that back in its own turn,
+  from any base behind it. Until then it stands nowhere, so one ahead of it may take that ground.
 - A base is dismantled only if clans at least as recently active leave no room. So one that finds
   none looks again once every equally active clan's base has had its turn.
 - The map isn't otherwise repacked, so a clan's small base can take the only ground where its large
@@ -33,8 +33,8 @@ There are none.
   goes to the north and then the west.
 
 ### Pauses
-- A claim or a restore gets `world_paused` if its item's storage or a character that it names is in a
-  paused world. That comes before any other 409, and after the 404 for what isn't the caller's. It
+- A claim or a restore gets `world_paused` if its item's storage or a character that it names is in
+  a paused world. That comes before any other 409, and after the 404 for what isn't the caller's. It
   goes for an operator's own characters too.
 - A merger neither starts nor ends a pause, in either world.
 

@@ -22,12 +22,12 @@ listens on `HOST` and `PORT`, which are 127.0.0.1 and 8080 by default.
     export ADMIN_TOKEN=$(openssl rand -hex 16)
     kit/bin/with-database tmp/main &    # or set DATABASE_URL, and run tmp/main
 
-To upgrade, stop every copy of the older build first. It would ignore pauses, and any notices that it
-sent meanwhile would be shown to a clan's former members.
+To upgrade, stop every copy of the older build first. It would ignore pauses, and any notices that
+it sent meanwhile would be shown to a clan's former members.
 
 This adds two worlds, in each of which Ann has a character called Ash:
 
-    api() { curl -s "127.0.0.1:8080$1" -H "Authorization: Bearer $TOKEN" ${2:+--json "$2"} $3; echo; }
+    api() { curl -s $3 "127.0.0.1:8080$1" -H "Authorization: Bearer $TOKEN" ${2:+--json "$2"}; echo; }
     TOKEN=$ADMIN_TOKEN
     api /worlds '{"name":"Quiet","width":500,"height":500,"character_limit":1}'
     api /worlds '{"name":"Busy","width":500,"height":500,"character_limit":1}'
@@ -119,15 +119,15 @@ just because that fails.
 **Proved of every merger's plan,** for any characters, clans, bases and beds with distinct ids
 (src/rules.stet states these, and `decide` in src/deciding.stet claims them):
 - No two bases overlap afterward, and each that's left is on the map at its full size.
-- A base that's on the map only loses its ground to one that ends up there, and whose clan was active
-  at least as recently. Every member counts toward that, shelved or not.
+- A base that's on the map only loses its ground to one that ends up there, and whose clan was
+  active at least as recently. Every member counts toward that, shelved or not.
 - A base is only dismantled if clans that were active at least as recently end up on some of every
   place where it could have gone.
 - When a base moves, every nearer place is in use: a clan that was active at least as recently ends
   up there, or one that was no more recently active had built there.
-- Unless some base has to move and finds every place in use, nobody makes way. A base then only loses
-  its ground to one that stays where it is, and goes to the nearest ground that's left by the bases
-  that stay and by clans that were active at least as recently.
+- Unless some base has to move and finds every place in use, nobody makes way. A base then only
+  loses its ground to one that stays where it is, and goes to the nearest ground that's left by the
+  bases that stay and by clans that were active at least as recently.
 - A respawn point is cleared if its character is shelved or its bed's base is dismantled. Any other
   is kept, and is shown to move exactly as its bed does.
 - Characters' names all end up different, and so do clans'. One is only lost to somebody who had it,
@@ -157,17 +157,19 @@ exactly one place and is never deleted, and a chest can't be deleted while it ho
 **Only tested:**
 - The server agrees with a plain model (src/model.tests) through two mergers of generated worlds,
   with claims, restores, pauses and other play around them. That compares every clan, character,
-  base, item and respawn point, the previews and each player's notices. It covers who wins a tie, too.
+  base, item and respawn point, the previews and each player's notices. It covers who wins a tie,
+  too.
 - An item keeps its owner, kind and quantity, and isn't left on a shelved character or in a closed
   world. A character's bed is in their clan's base, and a saved base is on its map. The tests'
   database checks these at every commit (src/tripwires.tests), but the real one doesn't.
 - A merger or a restore is done whole or not at all, under simulated crashes and lost replies. For a
   merger, about half of the possible faults are tried.
 - An item is claimed once, and play that races a merger or a restore loses nothing. Whoever loses a
-  race for ground, a name, a place or an item gets the same reply as if they'd come later. With twelve
-  callers in such a race, none waits 2 s.
+  race for ground, a name, a place or an item gets the same reply as if they'd come later. With
+  twelve callers in such a race, none waits 2 s.
 - Nothing that a player sends makes the preview of two paused worlds stale, even if it races the
-  pause. A player's route can only get rows to write through the check for a pause (src/access.stet).
+  pause. A player's route can only get rows to write through the check for a pause
+  (src/access.stet).
 - A merger that takes under a minute finishes while people play, in its worlds or in another.
 - Players can't see or change what's another's. Where a clan builds, where a merger put its base,
   what kind of item a player has, and whom they've restored make no difference to the replies of an
