@@ -11,9 +11,17 @@ There are none.
 4. I respawn at my bed, wherever it has moved to, or else my respawn point is cleared.
 5. Nobody in my world has my character's name or my clan's. I have no more characters in play there
    than its limit, and a merger shelves none that there's room for.
-6. A merger does exactly what its preview showed, once, or it does nothing.
+6. An ordinary merger does exactly what its preview showed, once, or it does nothing.
 7. No other player can see or claim what's mine, and only my clan can see where its bases are.
 8. While both worlds are paused, nothing that a player sends makes their preview stale.
+9. A binding merger carries out exactly the decisions that it lists, and no play, even at the same
+   moment, can prevent that.
+10. Unless it's cancelled, only my own choices change what I was told will happen to my characters,
+    my clan and its bases.
+11. No other player is shown what's to happen to my characters, and only my clan can see where its
+    bases will be.
+
+For a binding merger, every rule counts activity as it stood when the merger was made.
 
 ## Other rules
 ### Ground
@@ -33,10 +41,21 @@ There are none.
   goes to the north and then the west.
 
 ### Pauses
-- A claim or a restore gets `world_paused` if its item's storage or a character that it names is in
-  a paused world. That comes before any other 409, and after the 404 for what isn't the caller's. It
-  goes for an operator's own characters too.
+- A claim, a restore or a choice gets `world_paused` if its item's storage or a character that it
+  names is in a paused world. That comes before any other 409, and after the 404 for what isn't the
+  caller's. It goes for an operator's own characters too.
 - A merger neither starts nor ends a pause, in either world.
+
+### Binding mergers
+- Ground, names and places are reserved from when the merger is made, even if it's never announced.
+- Ground that a base is to leave is free at once to builders in the other world.
+- A player may choose the name that their character is already to get, or another spelling of it.
+  A character who's to be shelved can be given a new name too, and keeping one doesn't alter a name.
+- A character who was added after the merger was made can be shelved in place of another.
+- A cancelled merger goes on listing its decisions as they last stood, and keeps its `announced_at`.
+  Players get no notice that it was cancelled.
+- Applying a merger that's already been applied gets 200, even while another is pending.
+- A `next` from a pending merger's changes gets 400 once it's applied, since the list is a new one.
 
 ### Notices
 - Notices about a clan or its bases go to those who are its members when the merger is applied.
@@ -67,3 +86,5 @@ There are none.
 - Every player can list the worlds and the clans.
 - A player can infer a little about others. Losing ground shows that another base stands there,
   losing a name shows that somebody has it, and gaps in ids show how many other rows there are.
+  Being refused a new name shows that somebody will have it, and `merger_pending` shows that a
+  merger is coming, even before it's announced.
