@@ -41,24 +41,29 @@ pub fn Change.audience(self) -> Audience {
 
 // Each list is in order of id, so two plans that decide the same things are equal.
 pub data Plan {
-  transferred: List<Affected>,
+  transferred: List<Affected> = [],
   renamed_characters: List<CharacterRename>,
   shelved: List<Affected>,
   renamed_clans: List<ClanRename>,
   moved_bases: List<BaseMove>,
   dismantled_bases: List<Dismantling>,
-  moved_respawns: List<RespawnMove>,
-  cleared_respawns: List<Affected>,
-  stored_items: List<StoredItem>,
+  moved_respawns: List<RespawnMove> = [],
+  cleared_respawns: List<Affected> = [],
+  stored_items: List<StoredItem> = [],
 }
 
-pub fn Plan.changes(self) -> List<Change> {
-  @transferred.map(each => Change.character_transferred(each))
-    + @renamed_characters.map(each => Change.character_renamed(each))
+// The plan's other changes follow from these, and from what's in the worlds.
+pub fn Plan.decisions(self) -> List<Change> {
+  @renamed_characters.map(each => Change.character_renamed(each))
     + @shelved.map(each => Change.character_shelved(each))
     + @renamed_clans.map(each => Change.clan_renamed(each))
     + @moved_bases.map(each => Change.base_moved(each))
     + @dismantled_bases.map(each => Change.base_dismantled(each))
+}
+
+pub fn Plan.changes(self) -> List<Change> {
+  @transferred.map(each => Change.character_transferred(each))
+    + @decisions()
     + @moved_respawns.map(each => Change.respawn_moved(each))
     + @cleared_respawns.map(each => Change.respawn_cleared(each))
     + @stored_items.map(each => Change.item_stored(each))

@@ -71,28 +71,34 @@ pub fn decide(pair: Pair, survey: Survey) -> Plan {
 
   everyone = survey.characters
   activity = activity_by_clan(everyone)
-  shelved = shelve(pair, everyone)
   placements = place_bases(pair, survey.bases, activity)
-  (moved_respawns, cleared_respawns) = follow_beds(survey.sleepers, placements, shelved)
-
-  plan = Plan {
-    transferred: everyone.filter(each => each.world_id == pair.source.id).map(affected),
+  decided = Plan {
     renamed_characters: rename_characters(pair, everyone),
-    shelved,
+    shelved: shelve(pair, everyone),
     renamed_clans: rename_clans(pair, survey.clans, activity),
     moved_bases: placements.filter_map(move_of).sorted_by(each => each.base_id),
     dismantled_bases: placements.filter_map(dismantling_of).sorted_by(each => each.base_id),
-    moved_respawns,
-    cleared_respawns,
-    stored_items: [],
   }
 
+  plan = follow(pair, survey, decided)
   proof if survey.has_distinct_ids() {
     reported_placements_are_carried_out(plan, placements)
     ground_rules_hold(survey, pair.target.map(), activity, placements, plan)
   }
 
   plan
+}
+
+// Adds the transfers and the respawn points that follow from a plan's decisions. Those may have
+// been made from an earlier survey.
+pub fn follow(pair: Pair, survey: Survey, decided: Plan) -> Plan {
+  claim rules.has_decisions_of(result, decided)
+  claim if survey.has_distinct_ids() { rules.has_respawns_follow_beds(survey, result) }
+
+  transferred = survey.characters.filter(each => each.world_id == pair.source.id).map(affected)
+  (moved_respawns, cleared_respawns) =
+    follow_beds(survey.sleepers, fates(survey.bases, decided), decided.shelved)
+  Plan { ..decided, transferred, moved_respawns, cleared_respawns }
 }
 
 // ## Characters
@@ -280,18 +286,31 @@ fn dismantling_of(placed: Placement) -> Dismantling? {
 
 // ## Respawn points
 
+// `plot` is where the base ends up, or none if it's dismantled.
+data Fate { base_id: Int, home: Plot, plot: Plot? }
+
+fn fates(bases: [Base], plan: Plan) -> List<Fate> {
+  moves = Map.of(plan.moved_bases, move => (move.base_id, move.to))
+  dismantled = Set.of(plan.dismantled_bases.map(each => each.base_id))
+  bases.map(base => Fate {
+    base_id: base.id,
+    home: base.plot,
+    plot: if dismantled.has(base.id) { none } else { some(moves.get(base.id) else base.plot) },
+  })
+}
+
 // Returns the respawn points that move, and those that are cleared.
 fn follow_beds(
   sleepers: [Sleeper],
-  placements: [Placement],
+  bases: [Fate],
   shelved: [Affected],
 ) -> (List<RespawnMove>, List<Affected>) {
-  claim if placements.all_distinct(each => each.site.standing.id)
+  claim if bases.all_distinct(each => each.base_id)
       and sleepers.all_distinct(each => each.character_id) {
-    all_follow_beds(sleepers, placements, shelved, result.0, result.1)
+    all_follow_beds(sleepers, bases, shelved, result.0, result.1)
   }
 
-  by_base = Map.of(placements, each => (each.site.standing.id, each))
+  by_base = Map.of(bases, each => (each.base_id, each))
   shelved_ids = Set.of(shelved.map(each => each.character_id))
   var moved = List<RespawnMove>(), cleared = List<Affected>()
   for at, sleeper in sleepers {
@@ -303,15 +322,15 @@ fn follow_beds(
       any done in sleepers[..at] { done.character_id == entry.character_id }
     }
 
-    invariant if placements.all_distinct(each => each.site.standing.id)
+    invariant if bases.all_distinct(each => each.base_id)
         and sleepers.all_distinct(each => each.character_id) {
-      all_follow_beds(sleepers[..at], placements, shelved, moved, cleared)
+      all_follow_beds(sleepers[..at], bases, shelved, moved, cleared)
     }
 
     Sleeper { account_id, character_id, base_id, offset } = sleeper
-    Placement { site, plot } = by_base.get(base_id) else panic("a bed is in its sleeper's world")
+    Fate { home, plot, .. } = by_base.get(base_id) else panic("a bed is in its sleeper's world")
     if plot is some(settled) and not shelved_ids.has(character_id) {
-      (from, to) = (site.home.cell_at(offset), settled.cell_at(offset))
+      (from, to) = (home.cell_at(offset), settled.cell_at(offset))
       if from != to {
         moved.push(RespawnMove { account_id, character_id, from, to })
       }

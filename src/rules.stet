@@ -17,6 +17,14 @@ pub spec fn lists_character(list: [Affected], id: Int) -> Bool {
   any each in list { each.character_id == id }
 }
 
+pub spec fn has_decisions_of(plan: Plan, decided: Plan) -> Bool {
+  plan.renamed_characters == decided.renamed_characters
+    and plan.shelved == decided.shelved
+    and plan.renamed_clans == decided.renamed_clans
+    and plan.moved_bases == decided.moved_bases
+    and plan.dismantled_bases == decided.dismantled_bases
+}
+
 // ## The shelf
 
 // Each account is left with as many in play as it had, or else with exactly the limit.

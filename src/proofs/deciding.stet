@@ -142,15 +142,15 @@ proof fn used_ground_is_in_use(
 
 spec fn all_follow_beds(
   sleepers: [Sleeper],
-  placements: [Placement],
+  bases: [Fate],
   shelved: [Affected],
   moved: [RespawnMove],
   cleared: [Affected],
 ) -> Bool {
   every sleeper in sleepers {
-    every placed in placements {
-      if placed.site.standing.id == sleeper.base_id {
-        rules.follows_bed(sleeper, placed.site.home, placed.plot, shelved, moved, cleared)
+    every base in bases {
+      if base.base_id == sleeper.base_id {
+        rules.follows_bed(sleeper, base.home, base.plot, shelved, moved, cleared)
       }
     }
   }
