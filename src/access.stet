@@ -103,6 +103,9 @@ MergerChanges is tables.Shared {
   fixed = ["change"]
 }
 
+pub type Decisions {}
+Decisions is tables.Shared { name = "decision" }
+
 pub type Notices {}
 
 Notices is tables.OfMember {
@@ -122,6 +125,7 @@ pub fn beds(_: Operator) -> All<Beds> { Beds.rows() }
 pub fn items(operator: Operator) -> All<Items> { Items.whole().for_staff(operator) }
 pub fn mergers(_: Operator) -> All<Mergers> { Mergers.rows() }
 pub fn merger_changes(_: Operator) -> All<MergerChanges> { MergerChanges.rows() }
+pub fn decisions(_: Operator) -> All<Decisions> { Decisions.rows() }
 pub fn notices(operator: Operator) -> All<Notices> { Notices.whole().for_staff(operator) }
 
 // ## What players reach

@@ -61,6 +61,33 @@ pub fn Plan.decisions(self) -> List<Change> {
     + @dismantled_bases.map(each => Change.base_dismantled(each))
 }
 
+// Returns a plan that has just the decisions among these changes.
+pub fn Plan.of_decisions(listed: [Change]) -> Plan {
+  Plan {
+    renamed_characters: listed.filter_map(change => if change is :character_renamed(each) {
+      each
+    } else {
+      none
+    }),
+    shelved: listed.filter_map(change => if change is :character_shelved(each) {
+      each
+    } else {
+      none
+    }),
+    renamed_clans: listed.filter_map(change => if change is :clan_renamed(each) {
+      each
+    } else {
+      none
+    }),
+    moved_bases: listed.filter_map(change => if change is :base_moved(each) { each } else { none }),
+    dismantled_bases: listed.filter_map(change => if change is :base_dismantled(each) {
+      each
+    } else {
+      none
+    }),
+  }
+}
+
 pub fn Plan.changes(self) -> List<Change> {
   @transferred.map(each => Change.character_transferred(each))
     + @decisions()

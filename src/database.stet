@@ -211,5 +211,30 @@ pub Migrations is db.Schema {
       "add_world_pause",
       "alter table world add column is_paused boolean not null default false",
     ),
+    // An older build would let play take what a binding merger has reserved.
+    db.step(
+      "add_merger_binding",
+      "alter table merger add column is_binding boolean not null default false",
+    ).block_rollback(),
+    // Play reads its world's row anyway, so it costs nothing to learn that no merger is pending.
+    db.step(
+      "add_world_pending_merger",
+      "alter table world add column pending_merger_id bigint references merger",
+    ),
+    // Decisions have no positions, because a player's choice can add one in the middle.
+    db.step(
+      "create_decision",
+      """
+        create type decision_kind as enum (
+          'character_renamed', 'character_shelved', 'clan_renamed', 'base_moved',
+          'base_dismantled');
+        create table decision (
+          merger_id bigint not null references merger,
+          kind decision_kind not null,
+          subject_id bigint not null,
+          change jsonb not null,
+          primary key (merger_id, kind, subject_id))
+        """,
+    ),
   ]
 }

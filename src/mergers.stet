@@ -1,4 +1,5 @@
-// An operator previews a merger, reads what it would change, and then applies it.
+// An operator previews a merger, reads what it would change, and then applies it. An ordinary
+// merger goes stale if play alters it. A binding one keeps its decisions, and play has to fit them.
 import error
 import json { Json }
 import sql { Row }
@@ -9,8 +10,9 @@ import server/verbs { Verbs }
 import ./access { Operator }
 import ./api { Paging }
 import ./applying
-import ./changes { Change }
+import ./changes { Change, Plan }
 import ./deciding { Pair }
+import ./decisions
 import ./notices
 import ./planning
 import ./worlds
@@ -34,6 +36,7 @@ data Merger is Row {
   id: Int,
   source_world_id: Int,
   target_world_id: Int,
+  is_binding: Bool,
   change_count: Int,
   previewed_at: Moment,
   applied_at: Moment?,
@@ -53,39 +56,76 @@ fn find(operator: Operator, edit tx: Tx, id: Int) -> Merger {
 
 fn list_changes(operator: Operator, edit tx: Tx, id: Int, paging: Paging) -> Page<Change> {
   merger = find(operator, edit tx, id)
+  if merger.is_binding and merger.applied_at is none {
+    return decisions.page(operator, edit tx, id, paging)
+  }
+
   rows = access.merger_changes(operator).where("merger_id = {merger.id}")
   page = tx.page<SavedChange>(rows, "position", paging.page())
   Page { items: page.items.map(saved => saved.change.value), next: page.next }
 }
 
-data NewMerger is Json { source_world_id: Int, target_world_id: Int }
+data NewMerger is Json { source_world_id: Int, target_world_id: Int, is_binding: Bool = false }
 
 fn preview(operator: Operator, edit tx: Tx, new: NewMerger) -> Created<Merger> {
   pair = open_pair(edit tx, new.source_world_id, new.target_world_id)
+  if new.is_binding { return Created(bind(operator, edit tx, pair)) }
+
   planned = planning.plan(operator, edit tx, pair).changes()
-  merger = row.required(tx.execute_one<Merger>("""
-    insert into {access.mergers(operator)} (source_world_id, target_world_id, change_count)
-    values ({pair.source.id}, {pair.target.id}, {planned.size}) returning *
-    """))
-
-  saved = List.filled_by(planned.size, position => {
-    SavedChange { merger_id: merger.id, position, change: json.AsText(planned[position]) }
-  })
-
-  _ = tx.insert_all(access.merger_changes(operator), saved)
+  merger = add(operator, edit tx, pair, planned.size, is_binding: false)
+  save_changes(operator, edit tx, merger.id, planned)
   Created(merger)
 }
 
-// Players go on playing after a preview, so the plan is made again from the worlds as they are now.
-// It's only carried out if it's the one that the operator saw.
+fn bind(operator: Operator, edit tx: Tx, pair: Pair) -> Merger {
+  check_no_pending_merger(pair)
+  decided = planning.decide(operator, edit tx, pair)
+  merger = add(operator, edit tx, pair, decided.size, is_binding: true)
+  decisions.save(operator, edit tx, merger.id, decided)
+  tx.execute("""
+    update {access.worlds(operator)} set pending_merger_id = {merger.id}
+    where id = any({pair.ids()})
+    """)
+  merger
+}
+
+fn add(operator: Operator, edit tx: Tx, pair: Pair, change_count: Int, is_binding: Bool) -> Merger {
+  row.required(tx.execute_one<Merger>("""
+    insert into {access.mergers(operator)}
+      (source_world_id, target_world_id, is_binding, change_count)
+    values ({pair.source.id}, {pair.target.id}, {is_binding}, {change_count}) returning *
+    """))
+}
+
+fn save_changes(operator: Operator, edit tx: Tx, merger_id: Int, listed: [Change]) {
+  saved = List.filled_by(listed.size, position => {
+    SavedChange { merger_id, position, change: json.AsText(listed[position]) }
+  })
+
+  _ = tx.insert_all(access.merger_changes(operator), saved)
+}
+
 fn apply(operator: Operator, edit tx: Tx, id: Int) -> Merger {
+  // An ordinary merger's plan is the one that was previewed. A binding one's follows from the
+  // decisions that it lists.
   claim before applying.apply(_, _, merged, applied) {
-    (any planning.plan(_, _, planned_for) returned made {
-      planned_for == merged and made == applied
-    })
-      and any previewed_changes(_, _, merger_id) returned shown {
-        merger_id == id and shown == applied.changes()
-      }
+    any find(_, _, found_id) returned found {
+      found_id == id
+        and if found.is_binding {
+          any decisions.read(_, _, merger_id) returned listed {
+            merger_id == id and any planning.follow(_, _, planned_for, given) returned made {
+              planned_for == merged and given == listed and made == applied
+            }
+          }
+        } else {
+          (any planning.plan(_, _, planned_for) returned made {
+            planned_for == merged and made == applied
+          })
+            and any previewed_changes(_, _, merger_id) returned shown {
+              merger_id == id and shown == applied.changes()
+            }
+        }
+    }
   }
 
   // The notices are made from the plan that was carried out.
@@ -101,19 +141,44 @@ fn apply(operator: Operator, edit tx: Tx, id: Int) -> Merger {
   if merger.applied_at is not none { return merger }
 
   pair = open_pair(edit tx, merger.source_world_id, merger.target_world_id)
-  plan = planning.plan(operator, edit tx, pair)
+  plan = if merger.is_binding {
+    planning.follow(operator, edit tx, pair, decisions.read(operator, edit tx, id))
+  } else {
+    plan_as_previewed(operator, edit tx, id, pair)
+  }
+
   planned = plan.changes()
-  if planned != previewed_changes(operator, edit tx, id) {
-    fail error.conflict("The worlds have changed. Preview the merger again.", code: "stale_preview")
+  if merger.is_binding {
+    release_worlds(operator, edit tx, id)
+    decisions.remove(operator, edit tx, id)
+    save_changes(operator, edit tx, id, planned)
   }
 
   applying.apply(operator, edit tx, pair, plan)
   notices.send(operator, edit tx, merger.id, pair.target.id, planned)
-  row.required(
-    tx.execute_one<Merger>(
-      "update {access.mergers(operator)} set applied_at = now() where id = {id} returning *"
-    )
-  )
+  row.required(tx.execute_one<Merger>("""
+    update {access.mergers(operator)} set applied_at = now(), change_count = {planned.size}
+    where id = {id} returning *
+    """))
+}
+
+// Players go on playing after a preview, so the plan is made again from the worlds as they are now.
+// It's only carried out if it's the one that the operator saw.
+fn plan_as_previewed(operator: Operator, edit tx: Tx, id: Int, pair: Pair) -> Plan {
+  check_no_pending_merger(pair)
+  plan = planning.plan(operator, edit tx, pair)
+  if plan.changes() != previewed_changes(operator, edit tx, id) {
+    fail error.conflict("The worlds have changed. Preview the merger again.", code: "stale_preview")
+  }
+
+  plan
+}
+
+fn release_worlds(operator: Operator, edit tx: Tx, merger_id: Int) {
+  tx.execute("""
+    update {access.worlds(operator)} set pending_merger_id = null
+    where pending_merger_id = {merger_id}
+    """)
 }
 
 fn previewed_changes(operator: Operator, edit tx: Tx, id: Int) -> List<Change> {
@@ -132,4 +197,9 @@ fn open_pair(edit tx: Tx, source_id: Int, target_id: Int) -> Pair {
     source: worlds.find_open(edit tx, source_id),
     target: worlds.find_open(edit tx, target_id),
   }
+}
+
+fn check_no_pending_merger(pair: Pair) {
+  pair.source.check_no_pending_merger()
+  pair.target.check_no_pending_merger()
 }

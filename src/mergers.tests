@@ -6,18 +6,12 @@ import ./changes {
 import ./clash { add_clash }
 import ./grid { Cell }
 import ./scenes {
-  add_base, add_character, add_clan, add_merger, add_player, add_world, admin, everything,
-  post_merger, square, test_keys, with_server,
+  add_base, add_character, add_clan, add_merger, add_player, add_world, admin, changes_of,
+  everything, post_merger, square, test_keys, with_server,
 }
 
 with scenarios
 with Keys, KeyChecks = test_keys()
-
-fn changes_of(merger: Int) -> List<Change> {
-  json.decode<List<Change>>(admin().get("/mergers/{merger}/changes").json_at("items")) catch _ {
-    panic("the reply is a list of changes")
-  }
-}
 
 test "a preview lists every change, and makes none" {
   with_server(() => {

@@ -6,18 +6,13 @@ import ./clash { add_clash }
 import ./database
 import ./main
 import ./scenes {
-  Player, add_character, add_merger, add_player, admin, column, merge, post_apply, put_clan,
+  add_character, add_merger, add_player, admin, column, kinds_told, merge, post_apply, put_clan,
   test_keys, with_server,
 }
 import ./squeeze { add_squeeze }
 
 with scenarios
 with Keys, KeyChecks = test_keys()
-
-fn kinds_told(player: Player) -> Text {
-  reply = player.client.get("/notices")
-  List.filled_by(reply.int_at("items.size"), i => reply.text_at("items.{i}.change.type")).join(" ")
-}
 
 test "players are told what moved of theirs and their clan's, once it has" {
   with_server(() => {

@@ -2,7 +2,7 @@
 import server/db { Tx }
 import ./access { Operator }
 import ./bases { Base }
-import ./changes { Affected, Dismantling, Plan, StoredItem }
+import ./changes { Affected, Change, Dismantling, Plan, StoredItem }
 import ./characters { Character }
 import ./clans { Clan }
 import ./deciding { Pair, Sleeper, Survey }
@@ -25,7 +25,43 @@ pub fn plan(operator: Operator, edit tx: Tx, pair: Pair) -> Plan {
     }
   }
 
-  decided = deciding.decide(pair, read_survey(operator, edit tx, pair))
+  with_items(operator, edit tx, deciding.decide(pair, read_survey(operator, edit tx, pair)))
+}
+
+// These are the decisions of that same plan. Its items aren't read.
+pub fn decide(operator: Operator, edit tx: Tx, pair: Pair) -> List<Change> {
+  claim if succeeds {
+    any deciding.decide(decided_for, _) returned decision {
+      decided_for == pair and result == decision.decisions()
+    }
+  }
+
+  deciding.decide(pair, read_survey(operator, edit tx, pair)).decisions()
+}
+
+// Plans all that follows from decisions that were made earlier, in the worlds as they are now.
+pub fn follow(operator: Operator, edit tx: Tx, pair: Pair, decided: [Change]) -> Plan {
+  claim if succeeds {
+    any deciding.follow(followed_for, _, given) returned followed {
+      followed_for == pair
+        and given == Plan.of_decisions(decided)
+        and result == Plan { ..followed, stored_items: result.stored_items }
+    }
+  }
+
+  claim if succeeds {
+    any items_to_store(_, _, shelved, dismantled) returned found {
+      shelved == result.shelved
+        and dismantled == result.dismantled_bases
+        and found == result.stored_items
+    }
+  }
+
+  survey = read_survey(operator, edit tx, pair)
+  with_items(operator, edit tx, deciding.follow(pair, survey, Plan.of_decisions(decided)))
+}
+
+fn with_items(operator: Operator, edit tx: Tx, take decided: Plan) -> Plan {
   stored_items = items_to_store(operator, edit tx, decided.shelved, decided.dismantled_bases)
   Plan { ..decided, stored_items }
 }

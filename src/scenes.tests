@@ -8,6 +8,7 @@ import time
 import server/db { Schema }
 import server/scenarios { Reply, TestClient, as_user }
 import server/test_db
+import ./changes { Change }
 import ./database
 import ./grid { BaseSide, Coordinate, Plot }
 import ./main
@@ -167,6 +168,25 @@ pub fn post_merger(source: Int, target: Int) -> Reply {
 }
 
 pub fn add_merger(source: Int, target: Int) -> Int { created_id(post_merger(source, target)) }
+
+pub fn post_binding(source: Int, target: Int) -> Reply {
+  body = json.object().put("source_world_id", source).put("target_world_id", target)
+  admin().post("/mergers", body.put("is_binding", true).finish())
+}
+
+pub fn add_binding(source: Int, target: Int) -> Int { created_id(post_binding(source, target)) }
+
+pub fn changes_of(merger: Int) -> List<Change> {
+  json.decode<List<Change>>(admin().get("/mergers/{merger}/changes").json_at("items")) catch _ {
+    panic("the reply is a list of changes")
+  }
+}
+
+// The type of each change in one of the player's lists, with spaces between.
+pub fn kinds_told(player: Player, path: Str = "/notices") -> Text {
+  reply = player.client.get(path)
+  List.filled_by(reply.int_at("items.size"), i => reply.text_at("items.{i}.change.type")).join(" ")
+}
 
 pub fn post_apply(merger: Int) -> Reply { admin().post("/mergers/{merger}/apply", "") }
 

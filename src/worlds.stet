@@ -27,15 +27,26 @@ pub data World is Row {
   character_limit: CharacterLimit,
   merged_into: Int?,
   is_paused: Bool,
+  pending_merger_id: Int? = none,  // A binding merger that has this as its source or its target.
 }
 
-World is Json { writes_null = true }
+// Players aren't shown a merger that hasn't been announced.
+World is Json {
+  writes_null = true
+  skip pending_merger_id
+}
 
 pub fn World.map(self) -> MapSize {
   // The rules for ground get the map from here too, so they wouldn't notice a wrong one.
   claim result.width == @width and result.height == @height
 
   MapSize { width: @width, height: @height }
+}
+
+pub fn World.check_no_pending_merger(self) {
+  if @pending_merger_id is not none {
+    fail error.conflict("That world has a merger pending.", code: "merger_pending")
+  }
 }
 
 pub fn find_open(edit tx: Tx, id: Int) -> World {

@@ -1,0 +1,55 @@
+// The decisions of a binding merger, which are saved from when it's made until it's applied.
+import json
+import sql { Row }
+import server/db { Page, Tx }
+import ./access { Operator }
+import ./api { Paging }
+import ./changes { Change }
+
+// The database sorts these in the order that a merger lists them.
+pub type Kind = character_renamed | character_shelved | clan_renamed | base_moved | base_dismantled
+pub Kind is Row
+
+// Its subject is the character, the clan or the base that it's about.
+pub data Decision is Row {
+  merger_id: Int,
+  kind: Kind,
+  subject_id: Int,
+  change: json.AsText<Change>,
+}
+
+pub fn Decision.new(merger_id: Int, change: Change) -> Decision {
+  (kind, subject_id) = match change {
+    :character_renamed(rename) => (Kind.character_renamed, rename.character_id)
+    :character_shelved(who) => (Kind.character_shelved, who.character_id)
+    :clan_renamed(rename) => (Kind.clan_renamed, rename.clan_id)
+    :base_moved(move) => (Kind.base_moved, move.base_id)
+    :base_dismantled(dismantling) => (Kind.base_dismantled, dismantling.base_id)
+    :character_transferred(_) | :respawn_moved(_) | :respawn_cleared(_) | :item_stored(_) =>
+      panic("that change isn't a decision")
+  }
+
+  Decision { merger_id, kind, subject_id, change: json.AsText(change) }
+}
+
+pub fn save(operator: Operator, edit tx: Tx, merger_id: Int, decided: [Change]) {
+  _ = tx.insert_all(access.decisions(operator), decided.map(change => Decision(merger_id, change)))
+}
+
+pub fn page(operator: Operator, edit tx: Tx, merger_id: Int, paging: Paging) -> Page<Change> {
+  rows = access.decisions(operator).where("merger_id = {merger_id}")
+  found = tx.page<Decision>(rows, "kind, subject_id", paging.page())
+  Page { items: found.items.map(decision => decision.change.value), next: found.next }
+}
+
+pub fn read(operator: Operator, edit tx: Tx, merger_id: Int) -> List<Change> {
+  saved = tx.all<json.AsText<Change>>("""
+    select change from {access.decisions(operator)} where merger_id = {merger_id}
+    order by kind, subject_id
+    """)
+  saved.map(change => change.value)
+}
+
+pub fn remove(operator: Operator, edit tx: Tx, merger_id: Int) {
+  tx.execute("delete from {access.decisions(operator)} where merger_id = {merger_id}")
+}
