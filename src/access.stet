@@ -133,6 +133,29 @@ pub fn notices(operator: Operator) -> All<Notices> { Notices.whole().for_staff(o
 pub fn visible_worlds() -> sql.Rows<Worlds> { Worlds.rows().read_only() }
 pub fn visible_clans() -> sql.Rows<Clans> { Clans.rows().read_only() }
 
+// The source and the target of a merger, while it's pending.
+pub fn worlds_in(merger_id: Int) -> sql.Rows<Worlds> {
+  visible_worlds().where("pending_merger_id = {merger_id}")
+}
+
+data NameHolder is Row { id: Int }
+
+// Whether any character will have this name after a pending merger. A name is only lost to somebody
+// who keeps it, so that includes every present name.
+pub fn is_character_name_reserved(edit tx: Tx, merger_id: Int, name_key: Str) -> Bool {
+  holders = Characters.whole().any_owner_read<NameHolder>(
+    "world_id in (select world.id from {worlds_in(merger_id)}) and name_key = {name_key}"
+  )
+  tx.one<Int>("""
+    select id from {holders}
+    union all
+    select subject_id from {Decisions.rows()}
+    where merger_id = {merger_id} and kind = 'character_renamed' and name_key = {name_key}
+    limit 1
+    """)
+    is not none
+}
+
 pub fn visible_characters(viewer: Viewer) -> sql.Rows<Characters> {
   if viewer.staff is some(operator) { return characters(operator).read_only() }
   Characters.readable(viewer.caller.owner())

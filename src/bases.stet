@@ -10,6 +10,7 @@ import ./access { Operator, Viewer }
 import ./api { Added, InWorld, Paging }
 import ./clans
 import ./grid { Offset, Plot }
+import ./reserving
 import ./worlds
 
 pub fn add_routes(edit router: http.Router<Text>) {
@@ -62,6 +63,7 @@ fn create_base(operator: Operator, edit tx: Tx, new: NewBase) -> Created<Added> 
     limit 1
     """)
   if in_the_way is not none { fail ground_taken() }
+  reserving.check_ground(operator, edit tx, world, plot)
 
   // Only the database's constraint sees a base that's being built at the same moment.
   wait_for_other_builders(edit tx, world.id)

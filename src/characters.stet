@@ -9,6 +9,7 @@ import server/verbs { Verbs }
 import ./access { Operator, Viewer }
 import ./api { Added, InWorld, Name, Paging }
 import ./clans
+import ./reserving
 import ./worlds
 
 pub fn add_routes(edit router: http.Router<Text>) {
@@ -69,6 +70,8 @@ fn create_character(operator: Operator, edit tx: Tx, new: NewCharacter) -> Creat
     tx.one<Int>("select id from {access.accounts(operator)} where id = {new.account_id}")
   )
   check_clan(edit tx, new.clan_id, world.id)
+  reserving.check_character_name(edit tx, world, new.name)
+  reserving.check_place(operator, edit tx, world, account_id)
 
   added = tx.execute_one<Added>("""
     insert into {access.characters(operator)}

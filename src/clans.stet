@@ -8,6 +8,7 @@ import server/http { Created, SignedIn }
 import server/verbs { Verbs }
 import ./access { Operator }
 import ./api { Added, InWorld, Name, Paging }
+import ./reserving
 import ./worlds
 
 pub fn add_routes(edit router: http.Router<Text>) {
@@ -27,6 +28,7 @@ data NewClan is Json { world_id: Int, name: Name }
 
 fn create_clan(operator: Operator, edit tx: Tx, new: NewClan) -> Created<Added> {
   world = worlds.find_open(edit tx, new.world_id)
+  reserving.check_clan_name(operator, edit tx, world, new.name)
   added = tx.execute_one<Added>("""
     insert into {access.clans(operator)} (world_id, name, name_key)
     values ({world.id}, {new.name}, {unicode.name_key(new.name)})

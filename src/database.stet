@@ -221,7 +221,8 @@ pub Migrations is db.Schema {
       "add_world_pending_merger",
       "alter table world add column pending_merger_id bigint references merger",
     ),
-    // Decisions have no positions, because a player's choice can add one in the middle.
+    // Decisions have no positions, because a player's choice can add one in the middle. The
+    // generated columns have the plot that a base is to move to.
     db.step(
       "create_decision",
       """
@@ -233,7 +234,14 @@ pub Migrations is db.Schema {
           kind decision_kind not null,
           subject_id bigint not null,
           change jsonb not null,
-          primary key (merger_id, kind, subject_id))
+          name_key text,
+          x bigint generated always as ((change -> 'to' ->> 'x')::bigint) stored,
+          y bigint generated always as ((change -> 'to' ->> 'y')::bigint) stored,
+          width bigint generated always as ((change -> 'to' ->> 'width')::bigint) stored,
+          height bigint generated always as ((change -> 'to' ->> 'height')::bigint) stored,
+          primary key (merger_id, kind, subject_id),
+          constraint new_names_differ unique (name_key, merger_id, kind));
+        create index decision_by_ground on decision (merger_id, x, y) where x is not null
         """,
     ),
   ]

@@ -1,6 +1,7 @@
 // The decisions of a binding merger, which are saved from when it's made until it's applied.
 import json
 import sql { Row }
+import unicode { name_key }
 import server/db { Page, Tx }
 import ./access { Operator }
 import ./api { Paging }
@@ -16,6 +17,7 @@ pub data Decision is Row {
   kind: Kind,
   subject_id: Int,
   change: json.AsText<Change>,
+  name_key: Text?,  // The name that it reserves, if any.
 }
 
 pub fn Decision.new(merger_id: Int, change: Change) -> Decision {
@@ -29,7 +31,19 @@ pub fn Decision.new(merger_id: Int, change: Change) -> Decision {
       panic("that change isn't a decision")
   }
 
-  Decision { merger_id, kind, subject_id, change: json.AsText(change) }
+  new_name: Str? = match change {
+    :character_renamed(rename) => rename.to
+    :clan_renamed(rename) => rename.to
+    else => none
+  }
+
+  Decision {
+    merger_id,
+    kind,
+    subject_id,
+    change: json.AsText(change),
+    name_key: new_name.map(name => name_key(name)),
+  }
 }
 
 pub fn save(operator: Operator, edit tx: Tx, merger_id: Int, decided: [Change]) {

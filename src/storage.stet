@@ -8,6 +8,7 @@ import ./access { Belongings }
 import ./api { InWorld, Paging }
 import ./characters { Character }
 import ./items { Item }
+import ./worlds
 
 pub fn add_routes(edit router: http.Router<Text>) {
   router.read("GET /storage", list_storage)
@@ -42,10 +43,10 @@ fn restore_character(player: SignedIn<Text>, edit tx: Tx, id: Int, restoration: 
     fail error.conflict("That character isn't shelved.", code: "not_shelved")
   }
 
-  if restoration.in_place_of is some(other_id) {
-    shelve(own, edit tx, find_in_play(player, edit tx, other_id, character.world_id))
-  }
-
+  leaving =
+    restoration.in_place_of.map(other => find_in_play(player, edit tx, other, character.world_id))
+  worlds.find_open(edit tx, character.world_id).check_no_pending_merger()
+  if leaving is some(other) { shelve(own, edit tx, other) }
   tx.save(own.characters, character, Character { ..character, is_shelved: false })
 }
 

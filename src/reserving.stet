@@ -1,0 +1,93 @@
+// Keeps play from taking the ground, the names and the places that a pending merger needs. Each
+// check passes at once in a world that has none pending.
+//
+// No constraint spans the two worlds, so these rely on transactions being serializable. That
+// doesn't cover a read through a GiST index, so don't use one here.
+import error
+import unicode { name_key }
+import server/db { Tx }
+import server/row
+import ./access { Operator }
+import ./api
+import ./grid { Plot, max_base_side }
+import ./worlds { World }
+
+pub fn check_ground(operator: Operator, edit tx: Tx, world: World, plot: Plot) {
+  merger_id = world.pending_merger_id else return
+  if not plot.is_on(target_of(operator, edit tx, merger_id).map())
+      or is_moved_to(operator, edit tx, merger_id, plot)
+      or is_stayed_on(operator, edit tx, merger_id, plot) {
+    fail error.conflict("A pending merger rules out that plot.", code: "ground_reserved")
+  }
+}
+
+fn is_moved_to(operator: Operator, edit tx: Tx, merger_id: Int, plot: Plot) -> Bool {
+  // The bound on x only narrows the search.
+  tx.one<Int>("""
+    select subject_id from {access.decisions(operator)}
+    where merger_id = {merger_id} and x > {plot.x - max_base_side}
+      and x < {plot.end_x()} and {plot.x} < x + width
+      and y < {plot.end_y()} and {plot.y} < y + height
+    limit 1
+    """)
+    is not none
+}
+
+fn is_stayed_on(operator: Operator, edit tx: Tx, merger_id: Int, plot: Plot) -> Bool {
+  overlapped = tx.all<Int>("""
+    select id from {access.bases(operator)}
+    where world_id in (select world.id from {access.worlds_in(merger_id)})
+      and x < {plot.end_x()} and {plot.x} < x + width
+      and y < {plot.end_y()} and {plot.y} < y + height
+    """)
+  leaving = tx.all<Int>("""
+    select subject_id from {access.decisions(operator)}
+    where merger_id = {merger_id} and kind in ('base_moved', 'base_dismantled')
+      and subject_id = any({overlapped})
+    """)
+  not Set.of(leaving).has_all(Set.of(overlapped))
+}
+
+// A name is only lost to a clan that keeps it, so every present name is still in use afterward.
+pub fn check_clan_name(operator: Operator, edit tx: Tx, world: World, name: Str) {
+  merger_id = world.pending_merger_id else return
+  holder = tx.one<Int>("""
+    select id from {access.clans(operator)}
+    where world_id in (select world.id from {access.worlds_in(merger_id)})
+      and name_key = {name_key(name)}
+    union all
+    select subject_id from {access.decisions(operator)}
+    where merger_id = {merger_id} and kind = 'clan_renamed' and name_key = {name_key(name)}
+    limit 1
+    """)
+  if holder is not none { fail api.name_taken() }
+}
+
+pub fn check_character_name(edit tx: Tx, world: World, name: Str) {
+  merger_id = world.pending_merger_id else return
+  if access.is_character_name_reserved(edit tx, merger_id, name_key(name)) { fail api.name_taken() }
+}
+
+// An account that has any characters to be shelved is left with exactly the limit, so those needn't
+// be subtracted.
+pub fn check_place(operator: Operator, edit tx: Tx, world: World, account_id: Int) {
+  merger_id = world.pending_merger_id else return
+  in_play = row.required(tx.one<Int>("""
+    select count(*) from {access.characters(operator)}
+    where account_id = {account_id} and not is_shelved
+      and world_id in (select world.id from {access.worlds_in(merger_id)})
+    """))
+  if in_play >= target_of(operator, edit tx, merger_id).character_limit {
+    fail error.conflict(
+      "That account would be over its limit after the merger.",
+      code: "merger_pending",
+    )
+  }
+}
+
+fn target_of(operator: Operator, edit tx: Tx, merger_id: Int) -> World {
+  row.required(tx.one<World>("""
+    select * from {access.worlds(operator)}
+    where id = (select merger.target_world_id from {access.mergers(operator)} where merger.id = {merger_id})
+    """))
+}
