@@ -1,14 +1,14 @@
-// Making and applying a binding merger.
+// Making, announcing, cancelling and applying a binding merger.
 import json
 import keys { KeyChecks }
-import server/scenarios
+import server/scenarios { wait }
 import ./changes { Affected, Change, StoredItem }
 import ./clash { add_clash }
 import ./pact { add_pact }
 import ./scenes {
-  add_binding, add_item, add_merger, add_world, admin, changes_of, column, conflict_code,
-  everything, kinds_told, merge, plot_of, post_apply, post_binding, put_activity, square, test_keys,
-  with_server,
+  add_base, add_character, announce, post_announce, post_cancel, add_binding, add_item, add_merger,
+  add_world, admin, changes_of, column, conflict_code, everything, kinds_told, merge, plot_of,
+  post_apply, post_binding, put_activity, square, test_keys, with_server,
 }
 
 with scenarios
@@ -80,5 +80,60 @@ test "other mergers of either world can be previewed, but have to wait for a pen
     expect post_apply(game.merger).status() == 200
     _ = add_binding(third, game.busy)
     expect post_apply(game.merger).status() == 200
+  })
+}
+
+test "players see where a world is going once that's announced, and until it has gone" {
+  with_server(() => {
+    game = add_pact()
+    expect column(game.bob.client, "/worlds", "merging_into") == "null null"
+    expect column(admin(), "/mergers", "announced_at") == "null"
+
+    announced = post_announce(game.merger)
+    expect announced.status() == 200 and announced.json_at("announced_at") != "null"
+    expect column(game.bob.client, "/worlds", "merging_into") == "{game.busy} null"
+    wait(1h)
+    expect post_announce(game.merger).body == announced.body
+
+    expect post_apply(game.merger).status() == 200
+    expect column(game.bob.client, "/worlds", "merging_into") == "null null"
+  })
+}
+
+test "cancelling a merger changes neither world, and frees what it reserved" {
+  is_announced = each(false, true)
+  with_server(() => {
+    game = add_pact()
+    before = everything()
+    if is_announced { announce(game.merger) }
+    cancelled = post_cancel(game.merger)
+    expect cancelled.status() == 200 and cancelled.json_at("cancelled_at") != "null"
+    expect everything() == before and changes_of(game.merger) == game.first_decisions()
+
+    _ = add_base(game.bears, square(7, 0, 2))
+    _ = add_character(game.cy, game.busy, "Ash#{game.ash}")
+    _ = add_character(game.bob, game.quiet, "Elm")
+    again = add_binding(game.quiet, game.busy)
+    expect conflict_code(post_cancel(game.merger)) == "not_pending"
+    expect post_apply(again).status() == 200
+  })
+}
+
+test "only a pending merger can be announced or cancelled, and a cancelled one can't be applied" {
+  with_server(() => {
+    game = add_pact()
+    (ordinary, cancelled) = (add_merger(game.quiet, game.busy), game.merger)
+    expect post_cancel(cancelled).status() == 200
+    expect conflict_code(post_apply(cancelled)) == "not_pending"
+    applied = add_binding(game.quiet, game.busy)
+    expect post_apply(applied).status() == 200
+
+    for merger in [ordinary, cancelled, applied] {
+      expect conflict_code(post_announce(merger)) == "not_pending"
+      expect conflict_code(post_cancel(merger)) == "not_pending"
+    }
+
+    expect conflict_code(post_apply(cancelled)) == "not_pending"
+    expect post_announce(99).status() == 404 and post_cancel(99).status() == 404
   })
 }

@@ -214,12 +214,24 @@ pub Migrations is db.Schema {
     // An older build would let play take what a binding merger has reserved.
     db.step(
       "add_merger_binding",
-      "alter table merger add column is_binding boolean not null default false",
+      """
+        alter table merger
+          add column is_binding boolean not null default false,
+          add column announced_at timestamptz,
+          add column cancelled_at timestamptz,
+          add constraint merger_ends_once check (applied_at is null or cancelled_at is null)
+        """,
     ).block_rollback(),
     // Play reads its world's row anyway, so it costs nothing to learn that no merger is pending.
     db.step(
       "add_world_pending_merger",
-      "alter table world add column pending_merger_id bigint references merger",
+      """
+        alter table world
+          add column pending_merger_id bigint references merger,
+          add column merging_into bigint references world,
+          add constraint merging_is_pending
+            check (merging_into is null or pending_merger_id is not null)
+        """,
     ),
     // Decisions have no positions, because a player's choice can add one in the middle. The
     // generated columns have the plot that a base is to move to.

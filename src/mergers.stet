@@ -24,6 +24,8 @@ pub fn add_routes(edit router: http.Router<Text>) {
   router.read("GET /mergers", list_mergers)
   router.query("GET /mergers/:id", find)
   router.query("GET /mergers/:id/changes", list_changes)
+  router.change("POST /mergers/:id/announce", announce)
+  router.change("POST /mergers/:id/cancel", cancel)
 
   // These work through two whole worlds.
   router.with(http.Options { time_limit: 5m, cpu: max_planning_time, memory: 1 << 30 }, group => {
@@ -39,10 +41,18 @@ data Merger is Row {
   is_binding: Bool,
   change_count: Int,
   previewed_at: Moment,
+  announced_at: Moment?,
   applied_at: Moment?,
+  cancelled_at: Moment?,
 }
 
 Merger is Json { writes_null = true }
+
+fn Merger.check_pending(self) {
+  if not @is_binding or @applied_at is not none or @cancelled_at is not none {
+    fail error.conflict("That merger isn't pending.", code: "not_pending")
+  }
+}
 
 data SavedChange is Row { merger_id: Int, position: Int, change: json.AsText<Change> }
 
@@ -105,6 +115,28 @@ fn save_changes(operator: Operator, edit tx: Tx, merger_id: Int, listed: [Change
   _ = tx.insert_all(access.merger_changes(operator), saved)
 }
 
+fn announce(operator: Operator, edit tx: Tx, id: Int) -> Merger {
+  merger = find(operator, edit tx, id)
+  merger.check_pending()
+  if merger.announced_at is not none { return merger }
+
+  tx.execute("""
+    update {access.worlds(operator)} set merging_into = {merger.target_world_id}
+    where id = {merger.source_world_id}
+    """)
+  row.required(tx.execute_one<Merger>("""
+    update {access.mergers(operator)} set announced_at = now() where id = {id} returning *
+    """))
+}
+
+fn cancel(operator: Operator, edit tx: Tx, id: Int) -> Merger {
+  find(operator, edit tx, id).check_pending()
+  release_worlds(operator, edit tx, id)
+  row.required(tx.execute_one<Merger>("""
+    update {access.mergers(operator)} set cancelled_at = now() where id = {id} returning *
+    """))
+}
+
 fn apply(operator: Operator, edit tx: Tx, id: Int) -> Merger {
   // An ordinary merger's plan is the one that was previewed. A binding one's follows from the
   // decisions that it lists.
@@ -139,6 +171,7 @@ fn apply(operator: Operator, edit tx: Tx, id: Int) -> Merger {
 
   merger = find(operator, edit tx, id)
   if merger.applied_at is not none { return merger }
+  if merger.is_binding { merger.check_pending() }
 
   pair = open_pair(edit tx, merger.source_world_id, merger.target_world_id)
   plan = if merger.is_binding {
@@ -174,9 +207,10 @@ fn plan_as_previewed(operator: Operator, edit tx: Tx, id: Int, pair: Pair) -> Pl
   plan
 }
 
+// This frees all that the merger reserved.
 fn release_worlds(operator: Operator, edit tx: Tx, merger_id: Int) {
   tx.execute("""
-    update {access.worlds(operator)} set pending_merger_id = null
+    update {access.worlds(operator)} set pending_merger_id = null, merging_into = null
     where pending_merger_id = {merger_id}
     """)
 }

@@ -54,6 +54,7 @@ pub fn Game.add_populated_world(edit self) {
     character_limit,
     merged_into: none,
     is_paused: false,
+    merging_into: none,
   }
 
   @model.worlds[id] = world

@@ -176,6 +176,10 @@ pub fn post_binding(source: Int, target: Int) -> Reply {
 
 pub fn add_binding(source: Int, target: Int) -> Int { created_id(post_binding(source, target)) }
 
+pub fn post_announce(merger: Int) -> Reply { admin().post("/mergers/{merger}/announce", "") }
+pub fn post_cancel(merger: Int) -> Reply { admin().post("/mergers/{merger}/cancel", "") }
+pub fn announce(merger: Int) { expect post_announce(merger).status() == 200 }
+
 pub fn changes_of(merger: Int) -> List<Change> {
   json.decode<List<Change>>(admin().get("/mergers/{merger}/changes").json_at("items")) catch _ {
     panic("the reply is a list of changes")

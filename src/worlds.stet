@@ -27,6 +27,7 @@ pub data World is Row {
   character_limit: CharacterLimit,
   merged_into: Int?,
   is_paused: Bool,
+  merging_into: Int?,              // The target of its pending merger, once that's announced.
   pending_merger_id: Int? = none,  // A binding merger that has this as its source or its target.
 }
 

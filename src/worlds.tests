@@ -13,7 +13,7 @@ test "players see the worlds that an operator adds" {
     _ = add_world(30, 20, limit: 3)
     expect add_player("ann").client.get("/worlds").json_at("items.0")
       == `{"id":1,"name":"Tundra","width":30,"height":20,"character_limit":3,"merged_into":null,`
-        + `"is_paused":false}`
+        + `"is_paused":false,"merging_into":null}`
   })
 }
 
