@@ -203,6 +203,24 @@ pub fn noticed_changes(player: SignedIn<Text>) -> sql.Rows<MergerChanges> {
     )
 }
 
+// Those of mergers that are pending and announced. Only their sources have a `merging_into`.
+fn announced_decisions() -> All<Decisions> {
+  Decisions.rows().where("""
+    merger_id in (
+      select source.pending_merger_id from {visible_worlds()} source
+      where source.merging_into is not null)
+    """)
+}
+
+// What's to happen to the player's characters, and to the clans where they have one now.
+pub fn upcoming_decisions(player: SignedIn<Text>) -> sql.Rows<Decisions> {
+  own = own_characters(player)
+  announced_decisions().read_only().where_any([
+    "account_id in (select member.account_id from {own} member)",
+    "clan_id in (select member.clan_id from {own} member)",
+  ])
+}
+
 // ## What players change
 
 pub data Belongings { characters: sql.Writable<Characters>, items: sql.Writable<Items> }

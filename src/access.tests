@@ -3,8 +3,8 @@ import server/scenarios { anonymous }
 import server/two_worlds
 import ./clash { add_clash }
 import ./scenes {
-  add_character, add_clan, add_player, add_world, merge, post_base, post_claim, post_item,
-  post_restore, put_clan, square, test_keys, with_server,
+  add_binding, announce, add_character, add_clan, add_player, add_world, merge, post_base,
+  post_claim, post_item, post_restore, put_clan, square, test_keys, with_server,
 }
 import ./squeeze { add_squeeze }
 
@@ -80,5 +80,24 @@ test "no refusal tells another player what's in storage or on the shelf" {
 
     _ = post_claim(game.bo, game.axe, game.bo_ash)
     _ = post_restore(game.bo, game.ann_elm, in_place_of: game.bo_ash)
+  })
+}
+
+test "a former member can't tell where a pending merger will put the clan's base" {
+  set_time_limit(5m)
+  two_worlds.run(with_server, runs => {
+    (game, bo) = (add_squeeze(width: 12, idle_x: 0, active_x: 20), add_player("bo"))
+    _ = add_character(bo, game.quiet, "Oak", game.active_clan)
+    _ = runs.secretly_either(
+      owner: bo.client,
+      outsiders: [game.ann.client],
+      () => post_base(game.idle_clan, square(3, 0, 1)),
+      () => post_base(game.idle_clan, square(11, 0, 1)),
+    )
+
+    merger = add_binding(game.quiet, game.busy)
+    expect put_clan(game.ash, none).status() == 204
+    announce(merger)
+    _ = (post_claim(game.ann, game.ore, game.ash), post_restore(game.ann, game.ash))
   })
 }

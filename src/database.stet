@@ -246,13 +246,18 @@ pub Migrations is db.Schema {
           kind decision_kind not null,
           subject_id bigint not null,
           change jsonb not null,
+          account_id bigint,
+          clan_id bigint,
           name_key text,
           x bigint generated always as ((change -> 'to' ->> 'x')::bigint) stored,
           y bigint generated always as ((change -> 'to' ->> 'y')::bigint) stored,
           width bigint generated always as ((change -> 'to' ->> 'width')::bigint) stored,
           height bigint generated always as ((change -> 'to' ->> 'height')::bigint) stored,
           primary key (merger_id, kind, subject_id),
+          constraint decision_has_one_audience check (num_nonnulls(account_id, clan_id) = 1),
           constraint new_names_differ unique (name_key, merger_id, kind));
+        create index decision_by_account on decision (account_id) where account_id is not null;
+        create index decision_by_clan on decision (clan_id) where clan_id is not null;
         create index decision_by_ground on decision (merger_id, x, y) where x is not null
         """,
     ),

@@ -1,11 +1,15 @@
 // The decisions of a binding merger, which are saved from when it's made until it's applied.
-import json
+import json { Json }
 import sql { Row }
 import unicode { name_key }
 import server/db { Page, Tx }
+import server/http { SignedIn }
+import server/verbs { Verbs }
 import ./access { Operator }
 import ./api { Paging }
 import ./changes { Change }
+
+pub fn add_routes(edit router: http.Router<Text>) { router.read("GET /upcoming", list_upcoming) }
 
 // The database sorts these in the order that a merger lists them.
 pub type Kind = character_renamed | character_shelved | clan_renamed | base_moved | base_dismantled
@@ -17,6 +21,8 @@ pub data Decision is Row {
   kind: Kind,
   subject_id: Int,
   change: json.AsText<Change>,
+  account_id: Int?,  // It's shown to either an account or a clan.
+  clan_id: Int?,
   name_key: Text?,  // The name that it reserves, if any.
 }
 
@@ -42,8 +48,19 @@ pub fn Decision.new(merger_id: Int, change: Change) -> Decision {
     kind,
     subject_id,
     change: json.AsText(change),
+    account_id: if change.audience() is :account(id) { id } else { none },
+    clan_id: if change.audience() is :clan(id) { id } else { none },
     name_key: new_name.map(name => name_key(name)),
   }
+}
+
+data Upcoming is Json { merger_id: Int, change: Change }
+
+fn list_upcoming(player: SignedIn<Text>, paging: Paging) -> Page<Upcoming> {
+  rows = access.upcoming_decisions(player)
+  found = db.page<Decision>(rows, "merger_id, kind, subject_id", paging.page())
+  items = found.items.map(each => Upcoming { merger_id: each.merger_id, change: each.change.value })
+  Page { items, next: found.next }
 }
 
 pub fn save(operator: Operator, edit tx: Tx, merger_id: Int, decided: [Change]) {

@@ -16,6 +16,7 @@ import ./bases
 import ./characters
 import ./clans
 import ./database
+import ./decisions
 import ./items
 import ./mergers
 import ./notices
@@ -42,6 +43,7 @@ fn add_routes(edit router: http.Router<Text>) {
   respawns.add_routes(edit router)
   items.add_routes(edit router)
   mergers.add_routes(edit router)
+  decisions.add_routes(edit router)
   notices.add_routes(edit router)
   storage.add_routes(edit router)
   router.health("/healthz", () => true)
