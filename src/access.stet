@@ -104,7 +104,11 @@ MergerChanges is tables.Shared {
 }
 
 pub type Decisions {}
-Decisions is tables.Shared { name = "decision" }
+
+Decisions is tables.Shared {
+  name = "decision"
+  fixed = ["merger_id", "kind", "account_id", "clan_id"]
+}
 
 pub type Notices {}
 
@@ -223,7 +227,11 @@ pub fn upcoming_decisions(player: SignedIn<Text>) -> sql.Rows<Decisions> {
 
 // ## What players change
 
-pub data Belongings { characters: sql.Writable<Characters>, items: sql.Writable<Items> }
+pub data Belongings {
+  characters: sql.Writable<Characters>,
+  items: sql.Writable<Items>,
+  decisions: All<Decisions>,
+}
 
 // This is a player's only way to write, so no route can forget a pause. It takes the characters
 // that the request names, and the world whose storage it draws on.
@@ -250,5 +258,7 @@ pub fn unless_paused(
   Belongings {
     characters: Characters.writable(player.owner()),
     items: Items.writable(player.owner()),
+    decisions: announced_decisions()
+      .where("account_id in (select member.account_id from {own} member)"),
   }
 }

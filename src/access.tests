@@ -2,14 +2,21 @@ import keys { KeyChecks }
 import server/scenarios { anonymous }
 import server/two_worlds
 import ./clash { add_clash }
+import ./pact { add_pact }
 import ./scenes {
-  add_binding, announce, add_character, add_clan, add_player, add_world, merge, post_base,
-  post_claim, post_item, post_restore, put_clan, square, test_keys, with_server,
+  Player, post_keep, put_new_name, add_binding, announce, add_character, add_clan, add_player,
+  add_world, merge, post_base, post_claim, post_item, post_restore, put_clan, square, test_keys,
+  with_server,
 }
 import ./squeeze { add_squeeze }
 
 with scenarios
 with Keys, KeyChecks = test_keys()
+
+// This gives two_worlds arguments for the routes, which it then varies.
+fn try_choices(player: Player, character: Int, other: Int) {
+  _ = (put_new_name(player, character, "Yew"), post_keep(player, character, other))
+}
 
 test "nobody outside a clan can tell where it builds, even a former member" {
   set_time_limit(5m)
@@ -28,6 +35,7 @@ test "nobody outside a clan can tell where it builds, even a former member" {
 
     _ = post_claim(game.ann, game.bow, game.ann_ash)
     _ = post_restore(game.ann, game.ann_elm, in_place_of: game.ann_ash)
+    try_choices(game.ann, game.ann_elm, game.ann_ash)
   })
 }
 
@@ -46,6 +54,7 @@ test "a former member can't tell where a merger put the clan's base" {
     merge(game.quiet, game.busy)
     expect put_clan(game.ash, none).status() == 204
     _ = (post_claim(game.ann, game.ore, game.ash), post_restore(game.ann, game.ash))
+    try_choices(game.ann, game.ash, game.ash)
   })
 }
 
@@ -64,6 +73,7 @@ test "a clanmate can't tell what a merger took from their shared chest to anothe
 
     merge(game.quiet, game.busy)
     _ = post_restore(di, fir, in_place_of: yew)
+    try_choices(di, fir, yew)
   })
 }
 
@@ -80,6 +90,7 @@ test "no refusal tells another player what's in storage or on the shelf" {
 
     _ = post_claim(game.bo, game.axe, game.bo_ash)
     _ = post_restore(game.bo, game.ann_elm, in_place_of: game.bo_ash)
+    try_choices(game.bo, game.ann_elm, game.bo_ash)
   })
 }
 
@@ -99,5 +110,25 @@ test "a former member can't tell where a pending merger will put the clan's base
     expect put_clan(game.ash, none).status() == 204
     announce(merger)
     _ = (post_claim(game.ann, game.ore, game.ash), post_restore(game.ann, game.ash))
+    try_choices(game.ann, game.ash, game.ash)
+  })
+}
+
+test "not even a clanmate can tell what a player has chosen" {
+  set_time_limit(5m)
+  two_worlds.run(with_server, runs => {
+    game = add_pact()
+    fir = add_character(game.cy, game.quiet, "Fir", game.wolves)
+    announce(game.merger)
+    _ = runs.secretly_either(
+      owner: game.ann.client,
+      outsiders: [game.cy.client],
+      () => put_new_name(game.ann, game.ash, "Rowan of the Vale"),
+      () => post_keep(game.ann, game.ash, game.elm),
+    )
+
+    _ = (post_claim(game.cy, game.axe, fir), post_restore(game.cy, game.ash, in_place_of: fir))
+    try_choices(game.cy, game.ash, fir)
+    try_choices(game.cy, fir, game.elm)
   })
 }

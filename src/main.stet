@@ -14,6 +14,7 @@ import ./accounts
 import ./applying
 import ./bases
 import ./characters
+import ./choices
 import ./clans
 import ./database
 import ./decisions
@@ -44,6 +45,7 @@ fn add_routes(edit router: http.Router<Text>) {
   items.add_routes(edit router)
   mergers.add_routes(edit router)
   decisions.add_routes(edit router)
+  choices.add_routes(edit router)
   notices.add_routes(edit router)
   storage.add_routes(edit router)
   router.health("/healthz", () => true)

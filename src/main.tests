@@ -3,8 +3,9 @@ import server/access_test { Customer }
 import server/request_search
 import server/scenarios
 import ./scenes {
-  add_base, add_bed, add_character, add_chest, add_clan, add_item, add_player, add_world, admin,
-  merge, post_claim, post_restore, sleep_in, square, test_keys, with_server,
+  Player, put_clan, put_activity, set_paused, post_cancel, add_binding, announce, post_keep,
+  put_new_name, add_base, add_bed, add_character, add_chest, add_clan, add_item, add_player,
+  add_world, admin, merge, post_claim, post_restore, sleep_in, square, test_keys, with_server,
 }
 
 with scenarios
@@ -34,7 +35,8 @@ fn set_up_player(name: Str) -> Customer {
 
   // This leaves the search an open world that has room for more characters.
   _ = add_character(player, add_world(limit: 3), "{name} 4")
-  for list in ["characters", "bases", "items", "storage", "notices"] {
+  set_up_choices(player, name)
+  for list in ["characters", "bases", "items", "storage", "notices", "upcoming"] {
     _ = player.client.get("/{list}?after={player.client.get("/{list}?limit=1").text_at("next")}")
   }
 
@@ -48,12 +50,31 @@ fn set_up_player(name: Str) -> Customer {
       "PUT /worlds/*",
       "POST /clans",
       "POST /characters",
-      "PUT /characters/*",
+      "PUT /characters/:id/activity",
+      "PUT /characters/:id/clan",
+      "PUT /characters/:id/respawn",
       "POST /characters/:id/items",
       "POST /bases/*",
       "/beds/*",
     ],
   }
+}
+
+// An announced merger of two more worlds is to rename one of the player's characters and shelve it.
+fn set_up_choices(player: Player, name: Str) {
+  (source, target) = (add_world(), add_world(limit: 1))
+  (loser, winner) =
+    (add_character(player, source, "{name} 5"), add_character(player, target, "{name} 5"))
+  announce(add_binding(source, target))
+  expect put_new_name(player, loser, "{name} 6").status() == 204
+  expect post_keep(player, loser, winner).status() == 204
+  expect post_keep(player, winner, loser).status() == 204
+
+  // Without these examples, the search spends most of its time on finding some.
+  expect put_clan(loser, none).status() == 204
+  expect put_activity(loser, "2027-02-09T00:00:00Z").status() == 204
+  set_paused(source, false)
+  expect post_cancel(add_binding(add_world(), add_world())).status() == 200
 }
 
 // This finds each route by itself, and fails if one player can see or change what's another's.

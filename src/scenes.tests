@@ -222,3 +222,12 @@ pub fn post_restore(player: Player, character: Int, in_place_of: Int? = none) ->
   body = json.object().put("in_place_of", in_place_of).finish()
   player.client.post("/characters/{character}/restore", body)
 }
+
+pub fn put_new_name(player: Player, character: Int, name: Str) -> Reply {
+  player.client.put("/characters/{character}/new_name", json.object().put("name", name).finish())
+}
+
+pub fn post_keep(player: Player, character: Int, in_place_of: Int) -> Reply {
+  body = json.object().put("in_place_of", in_place_of).finish()
+  player.client.post("/characters/{character}/keep", body)
+}
