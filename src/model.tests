@@ -164,6 +164,66 @@ fn Model.dismantle(edit self, base: Base) {
   @bases.retain((id, _) => id != base.id)
 }
 
+// ## Binding mergers
+
+pub data Pending {
+  merger_id: Int,
+  source: Int,
+  target: Int,
+  is_announced: Bool = false,
+  decisions: List<Change>,
+}
+
+pub fn Pending.involves(self, world_id: Int) -> Bool { world_id == @source or world_id == @target }
+
+// Where a change comes in a merger's list, if it's a decision.
+pub fn place_among_decisions(change: Change) -> (Int, Int)? {
+  match change {
+    :character_renamed(rename) => (0, rename.character_id)
+    :character_shelved(who) => (1, who.character_id)
+    :clan_renamed(rename) => (2, rename.clan_id)
+    :base_moved(move) => (3, move.base_id)
+    :base_dismantled(dismantling) => (4, dismantling.base_id)
+    else => none
+  }
+}
+
+pub fn Pending.listed(self) -> List<Change> {
+  @decisions.sorted_by(change => place_among_decisions(change) else panic("it's a decision"))
+}
+
+// The game as it would be if the merger were applied now.
+pub fn Model.afterward(self, pending: Pending) -> Model {
+  var after = copy self
+  after.move_everything(pending.source, pending.target)
+  for decision in pending.decisions {
+    match decision {
+      :character_renamed(rename) => after.characters[rename.character_id].name = rename.to
+      :character_shelved(who) => after.shelve(who.character_id)
+      :clan_renamed(rename) => after.clans[rename.clan_id].name = rename.to
+      :base_moved(move) => after.bases[move.base_id].plot = move.to
+      :base_dismantled(dismantling) => after.dismantle(copy after.bases[dismantling.base_id])
+      else => panic("that isn't a decision")
+    }
+  }
+
+  after.worlds[pending.source].merging_into = none
+  after
+}
+
+pub fn Model.concerns(self, account_id: Int, decision: Change) -> Bool {
+  @characters.values().any(
+    each => each.account_id == account_id and match decision {
+      :character_renamed(rename) => each.id == rename.character_id
+      :character_shelved(who) => each.id == who.character_id
+      :clan_renamed(rename) => each.clan_id == rename.clan_id
+      :base_moved(move) => each.clan_id == @bases[move.base_id].clan_id
+      :base_dismantled(dismantling) => each.clan_id == @bases[dismantling.base_id].clan_id
+      else => false
+    }
+  )
+}
+
 // ## What a merger has to report
 
 // A change, and the accounts that have to be told of it.

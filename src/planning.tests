@@ -143,6 +143,24 @@ test "mergers, previews, notices and the play between them agree with a plain mo
   })
 }
 
+test "binding mergers, and the play and choices while they're pending, agree with that model" (
+  seed: u64,
+  cancels_first: Bool,
+) {
+  set_time_limit(10m)
+  with_server(() => {
+    var game = Game(seed)
+    for _ in 0..3 { game.add_populated_world() }
+    for round in 0..2 {
+      game.bind_two_worlds()
+      game.play_while_pending(12)
+      game.announce()
+      for _ in 0..2 { game.play_while_pending(30) }
+      if round == 0 and cancels_first { game.cancel() } else { game.apply_pending() }
+    }
+  })
+}
+
 test "the longest names can clash too" {
   // Each of these takes four bytes, and twelve once it's split up to be compared.
   name = "\u{1d160}".repeat(100)
