@@ -1,9 +1,10 @@
 // Mergers that take a long time, while people play. A slow database stands in for large worlds.
+import json
 import keys { KeyChecks }
 import tasks
-import server/scenarios { TestClient, set_peer }
+import server/scenarios { Reply, TestClient, set_peer }
 import ./clash { Clash, add_clash }
-import ./scenes { add_character, add_merger, add_world, admin, test_keys, with_server }
+import ./scenes { created_id, add_character, add_merger, add_world, admin, test_keys, with_server }
 
 with scenarios
 with Keys, KeyChecks = test_keys()
@@ -23,7 +24,7 @@ fn play_once(play: Play, game: Clash, abroad: Int) {
   }
 }
 
-fn patient() -> TestClient { admin().with_timeout(10m) }
+fn patient() -> TestClient { admin().with_timeout(1h) }
 
 fn report_activity(character: Int) {
   body = `{"last_active_at":"2027-02-01T00:00:00Z"}`
@@ -39,6 +40,24 @@ type Progress { has_finished: Bool = false }
 fn Progress.finish(edit self) { @has_finished = true }
 fn Progress.is_done(self) -> Bool { @has_finished }
 
+// Sends an operator's request, and plays until it's answered.
+fn send_during(play: Play, game: Clash, abroad: Int, path: Str, body: Str = "") -> Reply {
+  with Merging = Progress {} {
+    (reply, _) = tasks.all(
+      () => {
+        answer = patient().post(path, body)
+        Merging.finish()
+        answer
+      },
+      () => {
+        while not Merging.is_done() { play_once(play, game, abroad) }
+      },
+    )
+
+    reply
+  }
+}
+
 test "a merger that takes under a minute finishes during play, and none of that is refused" {
   set_time_limit(5m)
   (duration, play) = (each(5s, 20s, 50s), each(Play.all))
@@ -47,16 +66,19 @@ test "a merger that takes under a minute finishes during play, and none of that 
     abroad = add_character(game.bo, add_world(), "Yew")
     merger = add_merger(game.quiet, game.busy)
     set_peer("sql", :slow(duration / round_trips))
-    with Merging = Progress {} {
-      _ = tasks.all(
-        () => {
-          expect patient().post("/mergers/{merger}/apply", "").status() == 200
-          Merging.finish()
-        },
-        () => {
-          while not Merging.is_done() { play_once(play, game, abroad) }
-        },
-      )
-    }
+    expect send_during(play, game, abroad, "/mergers/{merger}/apply").status() == 200
+  })
+}
+
+test "play can't keep a binding merger from being made or applied, even if that takes minutes" {
+  set_time_limit(5m)
+  (duration, play) = (each(5s, 50s, 90s, 3m), each(Play.all))
+  with_server(() => {
+    game = add_clash()
+    abroad = add_character(game.bo, add_world(), "Yew")
+    set_peer("sql", :slow(duration / round_trips))
+    body = json.object().put("source_world_id", game.quiet).put("target_world_id", game.busy)
+    made = send_during(play, game, abroad, "/mergers", body.put("is_binding", true).finish())
+    expect send_during(play, game, abroad, "/mergers/{created_id(made)}/apply").status() == 200
   })
 }

@@ -28,9 +28,9 @@ import ./worlds
 // No other route carries out a plan, so none can skip the comparison with its preview.
 claim never uses applying.apply except [mergers.apply]
 
-// A merger of live worlds conflicts with their players' writes, so those have to wait for it. One
-// that takes longer than this can lose to them on every try.
-const max_write_pause = 1m
+// A merger of live worlds conflicts with their players' writes, so those have to wait for it. If
+// they stopped waiting sooner than this, it could lose to them on every try.
+const max_write_pause = mergers.max_try_time
 
 // A write only waits for half of its request's time, and then goes ahead.
 const time_limit = 2 * max_write_pause + 30s

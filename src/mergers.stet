@@ -20,6 +20,12 @@ import ./worlds
 // How long planning may compute without a pause. Its transaction is idle meanwhile.
 pub const max_planning_time = 30s
 
+// How long one try at making or applying a merger may take.
+pub const max_try_time = 5m
+
+// Play can spoil several whole tries before it's made to wait.
+const time_limit = 5 * max_try_time
+
 pub fn add_routes(edit router: http.Router<Text>) {
   router.read("GET /mergers", list_mergers)
   router.query("GET /mergers/:id", find)
@@ -28,7 +34,7 @@ pub fn add_routes(edit router: http.Router<Text>) {
   router.change("POST /mergers/:id/cancel", cancel)
 
   // These work through two whole worlds.
-  router.with(http.Options { time_limit: 5m, cpu: max_planning_time, memory: 1 << 30 }, group => {
+  router.with(http.Options { time_limit, cpu: max_planning_time, memory: 1 << 30 }, group => {
     group.change("POST /mergers", preview)
     group.change("POST /mergers/:id/apply", apply)
   })
