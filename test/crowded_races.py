@@ -108,8 +108,51 @@ def race_for_the_rest():
             assert race(requests).count("ok") == 1
 
 
+def expect_one_winner(requests, refusal):
+    outcomes = race(requests)
+    assert outcomes.count("ok") == 1 and outcomes.count(refusal) == CALLERS - 1, outcomes
+
+
+def race_across_a_pending_merger():
+    """The admin has one character in the target, and twelve who are to be renamed and shelved."""
+    worlds = [add("/worlds", name="Fen", width=999, height=9, character_limit=limit)
+              for limit in (CALLERS, 1)]
+    clans = [add("/clans", world_id=world, name=f"clan {world}") for world in worlds]
+    losers = [call(*join(1, worlds[0], f"Ash {i}"))["id"] for i in range(CALLERS)]
+    staying = call(*join(1, worlds[1], "Elm"))["id"]
+    for i in range(CALLERS):
+        call(*join(add("/accounts", name="player", role="player"), worlds[1], f"Ash {i}"))
+    merger = add("/mergers", source_world_id=worlds[0], target_world_id=worlds[1], is_binding=True)
+    call("POST", f"/mergers/{merger}/announce")
+
+    for turn in range(ROUNDS // 8):
+        # Whoever builds in the winner's own world is told that the ground is taken.
+        outcomes = race([build(clans[i % 2], 10 * turn, 0, 8, 8) for i in range(CALLERS)])
+        assert sorted(outcomes) == ["ground_reserved"] * 6 + ["ground_taken"] * 5 + ["ok"], outcomes
+
+        accounts = [add("/accounts", name="player", role="player") for _ in range(CALLERS + 1)]
+        name, either = f"Yew {turn}", list(zip(range(CALLERS), itertools.cycle(worlds)))
+        choices = [("PUT", f"/characters/{each}/new_name", {"name": name}) for each in losers]
+        joins = [join(accounts[i], world, name) for i, world in either]
+        expect_one_winner(choices[:8] + joins[:4], "name_taken")
+        expect_one_winner([("POST", "/clans", {"world_id": world, "name": name})
+                           for _, world in either], "name_taken")
+        expect_one_winner([join(accounts[-1], world, f"Fir {turn} {i}") for i, world in either],
+                          "merger_pending")
+
+        keeps = [("POST", f"/characters/{each}/keep", {"in_place_of": staying}) for each in losers]
+        expect_one_winner(keeps, "no_choice")
+        upcoming = [each["change"] for each in call("GET", "/upcoming?limit=99")["items"]]
+        shelved = {each["character_id"] for each in upcoming if each["type"] == "character_shelved"}
+        [spared] = set(losers) - shelved
+        call("POST", f"/characters/{staying}/keep", {"in_place_of": spared})
+
+    call("POST", f"/mergers/{merger}/apply")
+
+
 with running_server():
     race_for_the_rest()
+    race_across_a_pending_merger()
     tundra = add("/worlds", name="Tundra", width=65_536, height=65_536, character_limit=1)
     rivals = [add("/clans", world_id=tundra, name=f"clan {i}") for i in range(CALLERS)]
     race_for_ground_of_their_own(rivals)
