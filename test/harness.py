@@ -14,9 +14,9 @@ def sql(statements):
     return subprocess.check_output(command, input=statements, text=True).strip()
 
 
-def call(method, path, body=None):
+def call(method, path, body=None, token=TOKEN):
     """Raises an error unless the reply is a success."""
-    headers = {"authorization": f"Bearer {TOKEN}", "content-type": "application/json"}
+    headers = {"authorization": f"Bearer {token}", "content-type": "application/json"}
     data = json.dumps(body).encode() if body else None
     request = urllib.request.Request(os.environ["URL"] + path, data, headers, method=method)
     with urllib.request.urlopen(request, timeout=300) as reply:
