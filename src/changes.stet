@@ -52,8 +52,36 @@ pub data Plan {
   stored_items: List<StoredItem> = [],
 }
 
+pub spec fn Plan.decides(self, change: Change) -> Bool {
+  match change {
+    :character_renamed(rename) => @renamed_characters.has(rename)
+    :character_shelved(who) => @shelved.has(who)
+    :clan_renamed(rename) => @renamed_clans.has(rename)
+    :base_moved(move) => @moved_bases.has(move)
+    :base_dismantled(dismantling) => @dismantled_bases.has(dismantling)
+    else => false
+  }
+}
+
+spec fn Change.is_decision(self) -> Bool {
+  self is :character_renamed(_)
+    | :character_shelved(_)
+    | :clan_renamed(_)
+    | :base_moved(_)
+    | :base_dismantled(_)
+}
+
+// It has every decision in the list, and no other.
+pub spec fn Plan.decides_just(self, listed: [Change]) -> Bool {
+  every change: Change {
+    @decides(change) == (change.is_decision() and listed.has(change))
+  }
+}
+
 // The plan's other changes follow from these, and from what's in the worlds.
 pub fn Plan.decisions(self) -> List<Change> {
+  claim every change: Change { result.has(change) == @decides(change) }
+
   @renamed_characters.map(each => Change.character_renamed(each))
     + @shelved.map(each => Change.character_shelved(each))
     + @renamed_clans.map(each => Change.clan_renamed(each))
@@ -63,6 +91,8 @@ pub fn Plan.decisions(self) -> List<Change> {
 
 // Returns a plan that has just the decisions among these changes.
 pub fn Plan.of_decisions(listed: [Change]) -> Plan {
+  claim result.decides_just(listed)
+
   Plan {
     renamed_characters: listed.filter_map(change => if change is :character_renamed(each) {
       each

@@ -93,6 +93,7 @@ pub fn decide(pair: Pair, survey: Survey) -> Plan {
 // been made from an earlier survey.
 pub fn follow(pair: Pair, survey: Survey, decided: Plan) -> Plan {
   claim rules.has_decisions_of(result, decided)
+  claim rules.transfers_the_source(survey.characters, pair.source.id, result.transferred)
   claim if survey.has_distinct_ids() { rules.has_respawns_follow_beds(survey, result) }
 
   transferred = survey.characters.filter(each => each.world_id == pair.source.id).map(affected)
@@ -290,13 +291,40 @@ fn dismantling_of(placed: Placement) -> Dismantling? {
 data Fate { base_id: Int, home: Plot, plot: Plot? }
 
 fn fates(bases: [Base], plan: Plan) -> List<Fate> {
-  moves = Map.of(plan.moved_bases, move => (move.base_id, move.to))
+  claim result.size == bases.size
+  claim every at, base in bases {
+    result[at] == Fate {
+      base_id: base.id,
+      home: base.plot,
+      plot: rules.plot_after(plan, base.id, base.plot),
+    }
+  }
+
+  moves = destinations(plan.moved_bases)
   dismantled = Set.of(plan.dismantled_bases.map(each => each.base_id))
   bases.map(base => Fate {
     base_id: base.id,
     home: base.plot,
     plot: if dismantled.has(base.id) { none } else { some(moves.get(base.id) else base.plot) },
   })
+}
+
+// By base. As in the rules, its first move would count if it had several.
+fn destinations(moves: [BaseMove]) -> Map<Int, Plot> {
+  claim every id: Int {
+    result.get(id) == moves.first_where(each => each.base_id == id)?.to
+  }
+
+  var by_base = Map<Int, Plot>()
+  for at, move in moves {
+    invariant every id: Int {
+      by_base.get(id) == moves[..at].first_where(each => each.base_id == id)?.to
+    }
+
+    if not by_base.has(move.base_id) { by_base[move.base_id] = move.to }
+  }
+
+  by_base
 }
 
 // Returns the respawn points that move, and those that are cleared.

@@ -94,6 +94,15 @@ fn preview(operator: Operator, edit tx: Tx, new: NewMerger) -> Created<Merger> {
 }
 
 fn bind(operator: Operator, edit tx: Tx, pair: Pair) -> Merger {
+  // It lists the decisions that an ordinary preview would, so those keep the same rules.
+  claim if succeeds {
+    any decisions.save(_, _, merger_id, saved) returned _ {
+      merger_id == result.id and any planning.decide(_, _, planned_for) returned made {
+        planned_for == pair and made == saved
+      }
+    }
+  }
+
   check_no_pending_merger(pair)
   decided = planning.decide(operator, edit tx, pair)
   merger = add(operator, edit tx, pair, decided.size, is_binding: true)
@@ -164,6 +173,14 @@ fn apply(operator: Operator, edit tx: Tx, id: Int) -> Merger {
             }
         }
     }
+  }
+
+  // What a binding merger lists afterward is that same plan.
+  claim before applying.apply(_, _, _, applied) {
+    (any find(_, _, found_id) returned found { found_id == id and not found.is_binding })
+      or any save_changes(_, _, merger_id, saved) returned _ {
+        merger_id == id and saved == applied.changes()
+      }
   }
 
   // The notices are made from the plan that was carried out.

@@ -41,6 +41,9 @@ pub fn decide(operator: Operator, edit tx: Tx, pair: Pair) -> List<Change> {
 
 // Plans all that follows from decisions that were made earlier, in the worlds as they are now.
 pub fn follow(operator: Operator, edit tx: Tx, pair: Pair, decided: [Change]) -> Plan {
+  // Whatever has happened in the worlds, no decision is added, dropped or altered.
+  claim if succeeds { result.decides_just(decided) }
+
   claim if succeeds {
     any deciding.follow(followed_for, _, given) returned followed {
       followed_for == pair

@@ -25,6 +25,17 @@ pub spec fn has_decisions_of(plan: Plan, decided: Plan) -> Bool {
     and plan.dismantled_bases == decided.dismantled_bases
 }
 
+pub spec fn transfers_the_source(
+  everyone: [Character],
+  source_id: Int,
+  transferred: [Affected],
+) -> Bool {
+  every entry: Affected {
+    transferred.has(entry)
+      == any each in everyone { each.world_id == source_id and is_about(entry, each) }
+  }
+}
+
 // ## The shelf
 
 // Each account is left with as many in play as it had, or else with exactly the limit.
