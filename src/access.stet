@@ -219,10 +219,10 @@ fn announced_decisions() -> All<Decisions> {
 // What's to happen to the player's characters, and to the clans where they have one now.
 pub fn upcoming_decisions(player: SignedIn<Text>) -> sql.Rows<Decisions> {
   own = own_characters(player)
-  announced_decisions().read_only().where_any([
-    "account_id in (select member.account_id from {own} member)",
-    "clan_id in (select member.clan_id from {own} member)",
-  ])
+  announced_decisions().read_only().where("""
+    account_id = any(array(select member.account_id from {own} member))
+      or clan_id = any(array(select member.clan_id from {own} member))
+    """)
 }
 
 // ## What players change
