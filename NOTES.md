@@ -48,7 +48,7 @@ For a binding merger, every rule counts activity as it stood when the merger was
 
 ### Binding mergers
 - Ground, names and places are reserved from when the merger is made, even if it's never announced.
-- Ground that a base is to leave is free at once to builders in the other world.
+- Builders in the other world may take ground that a base is to leave, if none is to move there.
 - A player may choose the name that their character is already to get, or another spelling of it.
   A character who's to be shelved can be given a new name too, and keeping one doesn't alter a name.
 - A character who was added after the merger was made can be shelved in place of another.

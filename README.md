@@ -22,8 +22,8 @@ listens on `HOST` and `PORT`, which are 127.0.0.1 and 8080 by default.
     export ADMIN_TOKEN=$(openssl rand -hex 16)
     kit/bin/with-database tmp/main &    # or set DATABASE_URL, and run tmp/main
 
-To upgrade, stop every copy of the older build first. It would ignore pauses, and any notices that
-it sent meanwhile would be shown to a clan's former members.
+To upgrade, stop every copy of the older build first. It would let play take what a binding merger
+has reserved, and it can't be started again afterward.
 
 This adds two worlds, in each of which Ann has a character called Ash:
 
@@ -36,8 +36,44 @@ This adds two worlds, in each of which Ann has a character called Ash:
     api /characters '{"account_id":2,"world_id":2,"name":"Ash","last_active_at":"2026-06-01T00:00:00Z"}'
     api /characters/1/items '{"kind":"axe"}'
 
-To merge them, pause both worlds, preview, apply, and then end the target's pause. A pause stops
-players' claims and restores. It doesn't stop the game servers' writes, so pause those too.
+### Merging with notice
+
+Make a *binding* merger, review it, and announce it. It's *pending* until you apply it, or cancel it
+with `POST /mergers/1/cancel`.
+
+    api /mergers '{"source_world_id":1,"target_world_id":2,"is_binding":true}'
+    api /mergers/1/changes
+    api /mergers/1/announce '{}'
+
+Ann sees that her older Ash is to be renamed and shelved. She picks the name, and has the other one
+shelved instead:
+
+    TOKEN=$(api /accounts/2/token '{}' | cut -d'"' -f4)
+    api /upcoming
+    api /characters/1/new_name '{"name":"Rowan"}' -XPUT
+    api /characters/1/keep '{"in_place_of":2}'
+
+On the day, apply it. That's never stale, and needs no pause.
+
+    TOKEN=$ADMIN_TOKEN
+    api /mergers/1/apply '{}'
+
+A pending merger lists just its *decisions*: who's renamed or shelved, and which bases are moved or
+dismantled. They go by activity as it stood when the merger was made, and only players' choices
+alter them. Transfers, respawn points and stored items are worked out at the apply, and the merger
+then lists those too. Meanwhile play goes on in both worlds, apart from these 409s:
+
+| Code | For |
+|-|-|
+| `ground_reserved` | A new base that's off the target's map, or overlaps where a base will stand afterward |
+| `name_taken` | A new character, a new clan or a chosen name, if another will have that name afterward |
+| `merger_pending` | A new character who'd put their account over the target's limit, any restore, and binding or applying another merger of either world |
+
+### Merging at once
+
+An ordinary merger goes stale if play alters it. So pause both worlds, preview, apply, and then end
+the target's pause. A pause stops players' claims, restores and choices. It doesn't stop the game
+servers' writes, so pause those too. This starts from the same two worlds, before any merger:
 
     api /worlds/1/paused '{"is_paused":true}' -XPUT
     api /worlds/2/paused '{"is_paused":true}' -XPUT
@@ -62,13 +98,15 @@ an `Idempotency-Key` header.
 
 | For operators and game servers | Body | What it does |
 |-|-|-|
-| `POST /mergers` | `source_world_id, target_world_id` | Previews a merger, and changes neither world |
-| `GET /mergers`, `/mergers/:id`, `/mergers/:id/changes` | | Shows mergers, and all that one would do or did |
-| `POST /mergers/:id/apply` | | Carries it out once, and closes the source. It's 409 `stale_preview` if play has since altered what it would do |
+| `POST /mergers` | `source_world_id, target_world_id, is_binding?` | Previews a merger, and changes nothing in either world. A binding one reserves what it needs |
+| `GET /mergers`, `/mergers/:id`, `/mergers/:id/changes` | | Shows mergers, and all that one would do or did. A pending one lists just its decisions |
+| `POST /mergers/:id/announce` | | Shows a pending merger to players, and lets them choose. Any other gets 409 `not_pending` |
+| `POST /mergers/:id/cancel` | | Frees all that a pending merger reserved. Any other gets 409 `not_pending` |
+| `POST /mergers/:id/apply` | | Carries it out once, and closes the source. An ordinary one gets 409 `stale_preview` if play has since altered what it would do, and a cancelled one `not_pending` |
 | `POST /accounts` | `name, role` | The role is `player` or `operator` |
 | `POST /accounts/:id/token` | | Issues a token, and ends the last one. Even a repeat issues a new one |
 | `POST /worlds` | `name, width, height, character_limit` | A map's side is up to 65,536 cells |
-| `PUT /worlds/:id/paused` | `is_paused` | While it's true, players' claims and restores there get 409 `world_paused` |
+| `PUT /worlds/:id/paused` | `is_paused` | While it's true, players' claims, restores and choices there get 409 `world_paused` |
 | `POST /clans` | `world_id, name` | Any name is up to 100 characters |
 | `POST /characters` | `account_id, world_id, clan_id?, name, last_active_at` | |
 | `PUT /characters/:id/activity` | `last_active_at` | |
@@ -81,11 +119,14 @@ an `Idempotency-Key` header.
 
 | For players | Query or body | What it does |
 |-|-|-|
+| `GET /upcoming` | | Lists announced mergers' decisions about their characters and their present clans, as `merger_id` and `change` |
+| `PUT /characters/:id/new_name` | `name` | Chooses what a character who's to be renamed will be called. Any other gets 409 `no_choice` |
+| `POST /characters/:id/keep` | `in_place_of` | Spares a character who's to be shelved, in place of one who was to stay in play. Otherwise it's 409 `no_choice` |
 | `GET /notices` | | Lists what mergers changed for them and their clans. `base_moved` and `respawn_moved` are only shown while they have a character in that base's clan |
 | `GET /storage` | `world_id?` | Lists their items in storage |
 | `POST /storage/:id/claim` | `character_id` | Moves that item to the character's inventory |
 | `POST /characters/:id/restore` | `in_place_of?` | Takes a character off the shelf |
-| `GET /worlds` | | Lists the worlds, each with `is_paused` |
+| `GET /worlds` | | Lists the worlds, each with `is_paused`. An announced merger's source has its target as `merging_into` |
 | `GET /clans`, `/characters`, `/bases` | `world_id?` | Players see their own characters and their clans' bases, and operators see all |
 | `GET /items` | `chest_id?, character_id?` | Likewise |
 | `GET /bases/:id`, `/characters/:id/respawn` | | Shows where chests, beds and respawn points are on the map |
@@ -96,19 +137,22 @@ A change's `type` is `character_transferred`, `character_renamed`, `character_sh
 
 ## Large worlds
 
-A merger is one transaction. Writes in any world may wait for it, at worst for a little over a
-minute, or get a 503 with `Retry-After`, so game servers should retry. These were measured while
-people played in both worlds, with more players giving the longer times:
+A merger is one transaction. Writes in any world may wait for as long as one try at it takes, or
+get a 503 with `Retry-After`, so game servers should retry. These were measured while people played
+in both worlds, with more players giving the longer times. A binding merger takes about as long.
 
 | Characters | Bases | Items | Preview | Apply | Memory |
 |-:|-:|-:|-:|-:|-:|
 | 10,000 | 4,000 | 100,000 | 0.7 s | 4 s | 40 MB |
 | 100,000 | 40,000 | 1,000,000 | 6 to 16 s | 40 to 70 s | 220 MB |
 
-During play an apply may need several tries, and at the larger size each takes about 25 s. If one
-would take over a minute, pause the game servers of every world first, or their writes can keep the
-merger from finishing. Large clans add to the time, since each member is told of each base: 1,000
-members with 1,000 bases to move take 22 s.
+During play an apply may need several tries, and at the larger size each takes 25 to 40 s. If one
+would take over five minutes, pause the game servers of every world first, or their writes can keep
+the merger from finishing. Large clans add to the time, since each member is told of each base:
+1,000 members with 1,000 bases to move take 22 s.
+
+While a merger of the larger size is pending, a new base takes about 25 ms. Other play, choices and
+`/upcoming` take about 5 ms or less.
 
 Planning keeps one core busy, for up to about 8 s with 40,000 bases, or 15 s if most are only a few
 cells a side and have to make way. `GET /healthz` answers 503 meanwhile, so don't restart a server
@@ -117,7 +161,8 @@ just because that fails.
 ## What's proved, checked and tested
 
 **Proved of every merger's plan,** for any characters, clans, bases and beds with distinct ids
-(src/rules.stet states these, and `decide` in src/deciding.stet claims them):
+(src/rules.stet states these, and `decide` in src/deciding.stet claims them). For a binding merger,
+that's its plan when it's made, before any play or choices:
 - No two bases overlap afterward, and each that's left is on the map at its full size.
 - A base that's on the map only loses its ground to one that ends up there, and whose clan was
   active at least as recently. Every member counts toward that, shelved or not.
@@ -135,14 +180,20 @@ just because that fails.
 - An account has exactly as many characters shelved as it's over the limit. They were in play, and
   it keeps nobody in play who was less recently active.
 
-**Proved of the steps around that plan:**
+**Proved of the plan that a binding merger is applied with,** whatever is in the worlds by then:
+- It has every decision that was read from the merger's list, and no other.
+- It transfers just the source's characters, and respawn points follow their beds as above.
+
+**Proved of the steps around either plan:**
 - It stores just the items that were found on the characters that it shelves and in the bases that
   it dismantles. The step that stores them runs before any base is deleted.
-- Only `POST /mergers/:id/apply` carries a plan out, and only after checking that its changes equal
-  the saved preview's. The notices are then made from those same changes.
+- Only `POST /mergers/:id/apply` carries a plan out. For an ordinary merger, it first checks that
+  the plan's changes equal the saved preview's. For a binding one, it saves them as the merger's
+  list. The notices are then made from those same changes.
 
-No SQL is proved, so reading the right worlds, finding those items, and saving the plan, its preview
-and its notices are only tested. So are these:
+No SQL is proved, so reading the right worlds, finding those items, and saving the plan, its
+  preview,
+its decisions and its notices are only tested. So are these:
 - The preview lists everything in the plan, and everyone who's transferred.
 - Each notice goes to the right players.
 - A new name is the old one with its id added.
@@ -152,25 +203,31 @@ and its notices are only tested. So are these:
 
 **Checked by the database on every write:** bases don't overlap, names are unique in their world,
 accounts keep to the limit, a character's bed exists, and a shelved character has none. An item has
-exactly one place and is never deleted, and a chest can't be deleted while it holds one.
+exactly one place and is never deleted, and a chest can't be deleted while it holds one. No
+two characters, or two clans, are to get the same new name from a pending merger.
 
 **Only tested:**
 - The server agrees with a plain model (src/model.tests) through two mergers of generated worlds,
   with claims, restores, pauses and other play around them. That compares every clan, character,
   base, item and respawn point, the previews and each player's notices. It covers who wins a tie,
-  too.
+  too. Another run does the same for binding mergers, with choices, refusals and `/upcoming`.
+- Play and choices leave room for a pending merger's decisions, and a player's choices alter only
+  their own. That's also tried with play that races other play, or the making or the applying of the
+  merger.
 - An item keeps its owner, kind and quantity, and isn't left on a shelved character or in a closed
   world. A character's bed is in their clan's base, and a saved base is on its map. The tests'
   database checks these at every commit (src/tripwires.tests), but the real one doesn't.
 - A merger or a restore is done whole or not at all, under simulated crashes and lost replies. For a
-  merger, about half of the possible faults are tried.
+  merger, only some of the possible faults are tried.
 - An item is claimed once, and play that races a merger or a restore loses nothing. Whoever loses a
   race for ground, a name, a place or an item gets the same reply as if they'd come later. With
   twelve callers in such a race, none waits 2 s.
 - Nothing that a player sends makes the preview of two paused worlds stale, even if it races the
   pause. A player's route can only get rows to write through the check for a pause
   (src/access.stet).
-- A merger that takes under a minute finishes while people play, in its worlds or in another.
-- Players can't see or change what's another's. Where a clan builds, where a merger put its base,
-  what kind of item a player has, and whom they've restored make no difference to the replies of an
-  outsider, even a former member. NOTES.md says what a merger and the ids do give away.
+- A merger finishes while people play, in its worlds or in another. That's tried with ordinary ones
+  that take up to 50 s, and binding ones that take up to three minutes.
+- Players can't see or change what's another's. Where a clan builds, where a merger put or will put
+  its base, what kind of item a player has, whom they've restored and what they've chosen make no
+  difference to the replies of an outsider, even a former member. NOTES.md says what a merger, a
+  refused name and the ids do give away.

@@ -88,6 +88,7 @@ pub fn check_place(operator: Operator, edit tx: Tx, world: World, account_id: In
 fn target_of(operator: Operator, edit tx: Tx, merger_id: Int) -> World {
   row.required(tx.one<World>("""
     select * from {access.worlds(operator)}
-    where id = (select merger.target_world_id from {access.mergers(operator)} where merger.id = {merger_id})
+    where id = (
+      select merger.target_world_id from {access.mergers(operator)} where merger.id = {merger_id})
     """))
 }
