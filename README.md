@@ -192,8 +192,7 @@ that's its plan when it's made, before any play or choices:
   list. The notices are then made from those same changes.
 
 No SQL is proved, so reading the right worlds, finding those items, and saving the plan, its
-  preview,
-its decisions and its notices are only tested. So are these:
+preview, its decisions and its notices are only tested. So are these:
 - The preview lists everything in the plan, and everyone who's transferred.
 - Each notice goes to the right players.
 - A new name is the old one with its id added.
