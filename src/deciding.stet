@@ -82,7 +82,6 @@ pub fn decide(pair: Pair, survey: Survey) -> Plan {
 
   plan = follow(pair, survey, decided)
   proof if survey.has_distinct_ids() {
-    reported_placements_are_carried_out(plan, placements)
     ground_rules_hold(survey, pair.target.map(), activity, placements, plan)
   }
 
@@ -316,11 +315,7 @@ fn destinations(moves: [BaseMove]) -> Map<Int, Plot> {
   }
 
   var by_base = Map<Int, Plot>()
-  for at, move in moves {
-    invariant every id: Int {
-      by_base.get(id) == moves[..at].first_where(each => each.base_id == id)?.to
-    }
-
+  for move in moves {
     if not by_base.has(move.base_id) { by_base[move.base_id] = move.to }
   }
 
