@@ -9,6 +9,7 @@ import server/auth
 import server/db { Tx }
 import server/http { MaybeStaff, SignedIn, Staff }
 import server/tables
+import ./decisions { Decision }
 
 // ## Callers
 
@@ -207,22 +208,23 @@ pub fn noticed_changes(player: SignedIn<Text>) -> sql.Rows<MergerChanges> {
     )
 }
 
-// Those of mergers that are pending and announced. Only their sources have a `merging_into`.
-fn announced_decisions() -> All<Decisions> {
-  Decisions.rows().where("""
-    merger_id in (
-      select source.pending_merger_id from {visible_worlds()} source
-      where source.merging_into is not null)
-    """)
-}
+// The source of each merger that's pending and announced.
+fn announced_sources() -> sql.Rows<Worlds> { visible_worlds().where("merging_into is not null") }
 
 // What's to happen to the player's characters, and to the clans where they have one now.
-pub fn upcoming_decisions(player: SignedIn<Text>) -> sql.Rows<Decisions> {
+pub fn upcoming_decisions(player: SignedIn<Text>) -> sql.Rows<Decision> {
   own = own_characters(player)
-  announced_decisions().read_only().where("""
-    account_id = any(array(select member.account_id from {own} member))
-      or clan_id = any(array(select member.clan_id from {own} member))
-    """)
+
+  // The offset has Postgres find the player's rows first. Until it has statistics on a new merger,
+  // it would otherwise go through all of that merger's.
+  """
+    select * from (
+      select * from {Decisions.rows()}
+      where account_id = any(array(select member.account_id from {own} member))
+        or clan_id = any(array(select member.clan_id from {own} member))
+      offset 0) concerning
+    where merger_id in (select source.pending_merger_id from {announced_sources()} source)
+    """
 }
 
 // ## What players change
@@ -258,7 +260,9 @@ pub fn unless_paused(
   Belongings {
     characters: Characters.writable(player.owner()),
     items: Items.writable(player.owner()),
-    decisions: announced_decisions()
-      .where("account_id in (select member.account_id from {own} member)"),
+    decisions: Decisions.rows().where("""
+      account_id in (select member.account_id from {own} member)
+        and merger_id in (select source.pending_merger_id from {announced_sources()} source)
+      """),
   }
 }

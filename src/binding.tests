@@ -59,6 +59,7 @@ test "with no play, a binding merger does just what an ordinary one would" {
     }
 
     expect post_apply(merger).status() == 200 and changes_of(merger) == previewed
+    expect admin().get("/mergers/{merger}/changes?after={after}").status() == 400
   })
 }
 

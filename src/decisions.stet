@@ -57,9 +57,7 @@ pub fn Decision.new(merger_id: Int, change: Change) -> Decision {
 data Upcoming is Json { merger_id: Int, change: Change }
 
 fn list_upcoming(player: SignedIn<Text>, paging: Paging) -> Page<Upcoming> {
-  // The offset hides the page's order from Postgres. Until it has statistics on a new merger, it
-  // would otherwise go through everyone's decisions in that order.
-  rows: sql.Rows<Decision> = "select * from {access.upcoming_decisions(player)} offset 0"
+  rows = access.upcoming_decisions(player)
   found = db.page<Decision>(rows, "merger_id, kind, subject_id", paging.page())
   items = found.items.map(each => Upcoming { merger_id: each.merger_id, change: each.change.value })
   Page { items, next: found.next }
