@@ -1,7 +1,10 @@
 # Notes
 
 ## Open questions about the spec
-There are none.
+- Should a base be removable while a pending merger is to move or dismantle it? The ticket for
+  `DELETE /bases/:id` makes no exception, but rules 9 and 10 say that play can't prevent or change a
+  decision. So that removal is refused, and the base keeps its ground until it's reported again
+  after the merger. To allow it, those two rules would need an exception that drops the decision.
 
 ## What must always hold
 1. No other base overlaps mine, and mine is on the map.
@@ -20,6 +23,9 @@ There are none.
     my clan and its bases.
 11. No other player is shown what's to happen to my characters, and only my clan can see where its
     bases will be.
+12. Only an operator can remove a base.
+13. Removing a base leaves every other base standing where it was, with its chests and beds.
+14. A base that's been removed takes no ground from anyone in a merger that's made afterward.
 
 For a binding merger, every rule counts activity as it stood when the merger was made.
 
@@ -39,6 +45,16 @@ For a binding merger, every rule counts activity as it stood when the merger was
   one would fit.
 - Bases may touch. They keep their size and aren't turned. Distance is a straight line, and a tie
   goes to the north and then the west.
+
+### Removing a base
+- The items in its chests go to their owners' storage in its world, and respawn points at its beds
+  are cleared. Nobody gets a notice of either.
+- If a pending merger is to move or dismantle it, the removal gets `merger_pending`, even before
+  that's announced. It can be sent again once the merger is applied or cancelled.
+- Any other base can be removed while a merger is pending. That alters no decision, so a base that
+  was to move or be dismantled for its sake still is, and builders may take the ground.
+- Saved previews, applied and cancelled mergers, and notices go on naming a removed base.
+- Its id isn't used again, and nor are its chests' or its beds'.
 
 ### Pauses
 - A claim, a restore or a choice gets `world_paused` if its item's storage or a character that it
