@@ -114,6 +114,7 @@ an `Idempotency-Key` header.
 | `PUT /characters/:id/respawn` | `bed_id`, or null | |
 | `POST /characters/:id/items` | `kind, quantity?, chest_id?` | Puts a new item in their inventory, or in their clan's chest |
 | `POST /bases` | `clan_id, plot: {x, y, width, height}` | A base's side is up to 256 cells |
+| `DELETE /bases/:id` | | Removes a base with its chests and beds, and frees its ground. Items in those chests go to their owners' storage, and respawn points at those beds are cleared |
 | `POST /bases/:id/chests`, `/bases/:id/beds` | `offset_x, offset_y` | The offset is from the base's north-west cell |
 | `DELETE /beds/:id` | | |
 

@@ -17,6 +17,7 @@ pub fn add_routes(edit router: http.Router<Text>) {
   router.read("GET /bases", list_bases)
   router.query("GET /bases/:id", show_base)
   router.change("POST /bases", create_base)
+  router.change("DELETE /bases/:id", remove_base)
   router.change("POST /bases/:id/chests", create_chest)
   router.change("POST /bases/:id/beds", create_bed)
 }
@@ -86,6 +87,16 @@ fn wait_for_other_builders(edit tx: Tx, world_id: Int) {
 
 fn ground_taken() -> error.Error {
   error.conflict("Another base is there.", code: "ground_taken")
+}
+
+// Foreign keys delete its chests and beds, and clear the respawn points at those.
+fn remove_base(operator: Operator, edit tx: Tx, id: Int) {
+  base = error.found(tx.find<Base>(access.bases(operator), id))
+  tx.execute("""
+    update {access.items(operator)} set chest_id = null, storage_world_id = {base.world_id}
+    where chest_id in (select chest.id from {access.chests(operator)} where chest.base_id = {id})
+    """)
+  tx.delete(access.bases(operator), base)
 }
 
 fn create_chest(operator: Operator, edit tx: Tx, id: Int, offset: Offset) -> Created<Added> {

@@ -55,6 +55,7 @@ fn set_up_player(name: Str) -> Customer {
       "PUT /characters/:id/respawn",
       "POST /characters/:id/items",
       "POST /bases/*",
+      "DELETE /bases/:id",
       "/beds/*",
     ],
   }

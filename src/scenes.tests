@@ -116,6 +116,9 @@ pub fn post_base(clan: Int, plot: Plot) -> Reply {
 
 pub fn add_base(clan: Int, plot: Plot) -> Int { created_id(post_base(clan, plot)) }
 
+pub fn delete_base(base: Int) -> Reply { admin().delete("/bases/{base}") }
+pub fn remove_base(base: Int) { expect delete_base(base).status() == 204 }
+
 pub fn plot_of(base: Int) -> Plot? {
   reply = admin().get("/bases/{base}")
   if reply.status() == 404 { return none }

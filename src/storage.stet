@@ -1,4 +1,4 @@
-// Players get back what a merger set aside: items in storage, and characters on the shelf.
+// Players get back what was set aside: items in storage, and characters on the shelf.
 import error
 import json { Json }
 import server/db { Page, Tx }

@@ -1,0 +1,195 @@
+// Removing a base that's been torn down.
+import keys { KeyChecks }
+import server/scenarios { anonymous }
+import ./changes { Affected, BaseMove, Change }
+import ./grid { Plot }
+import ./scenes {
+  Player, add_base, add_bed, add_character, add_chest, add_clan, add_item, add_merger, add_player,
+  add_world, admin, changes_of, column, conflict_code, delete_base, everything, kinds_told, plot_of,
+  post_apply, post_base, post_claim, post_item, put_clan, put_respawn, remove_base, respawn_point,
+  set_paused, sleep_in, square, test_keys, with_server,
+}
+
+with scenarios
+with Keys, KeyChecks = test_keys()
+
+data Home { id: Int, chest: Int, bed: Int }
+
+fn add_home(clan: Int, plot: Plot) -> Home {
+  id = add_base(clan, plot)
+  Home { id, chest: add_chest(id), bed: add_bed(id) }
+}
+
+data Town {
+  quiet: Int,
+  busy: Int,
+  ann: Player,
+  bob: Player,
+  ash: Int,
+  elm: Int,
+  wolves: Int,
+  bears: Int,
+  den: Int,
+  cave: Home,
+  lodge: Home,
+}
+
+// The busy world is 12 by 4. Bob's Bears have a cave at its west end, and a lodge beside that.
+// Ann's Wolves are less recently active, and their den in the quiet world is on the cave's ground.
+fn add_town() -> Town {
+  (quiet, busy) = (add_world(40, 40, limit: 1), add_world(12, 4, limit: 1))
+  (ann, bob) = (add_player("ann"), add_player("bob"))
+  (wolves, bears) = (add_clan(quiet, "Wolves"), add_clan(busy, "Bears"))
+  ash = add_character(ann, quiet, "Ash", wolves, day: 1)
+  elm = add_character(bob, busy, "Elm", bears, day: 2)
+  den = add_base(wolves, square(0, 0, 4))
+  (cave, lodge) = (add_home(bears, square(0, 0, 4)), add_home(bears, square(4, 0, 4)))
+  Town { quiet, busy, ann, bob, ash, elm, wolves, bears, den, cave, lodge }
+}
+
+fn Town.transfer(self) -> Change {
+  :character_transferred(Affected { account_id: @ann.id, character_id: @ash })
+}
+
+fn Town.den_move(self) -> Change {
+  :base_moved(BaseMove {
+    clan_id: @wolves,
+    base_id: @den,
+    from: square(0, 0, 4),
+    to: square(8, 0, 4),
+  })
+}
+
+// The status and the body from each route that can name a base, a chest or a bed.
+fn Town.replies_about(self, home: Home) -> List<(Int, Text)> {
+  offset = `{"offset_x":0,"offset_y":0}`
+  [
+    admin().get("/bases/{home.id}"),
+    @bob.client.get("/bases/{home.id}"),
+    admin().post("/bases/{home.id}/chests", offset),
+    admin().post("/bases/{home.id}/beds", offset),
+    post_item(@elm, "ore", home.chest),
+    put_respawn(@elm, home.bed),
+    admin().delete("/beds/{home.bed}"),
+    delete_base(home.id),
+  ].map(reply => (reply.status(), reply.body))
+}
+
+test "a removed base, its chests and its beds are like ones that never existed" {
+  with_server(() => {
+    town = add_town()
+    lodge = town.bob.client.get("/bases/{town.lodge.id}").body
+    remove_base(town.cave.id)
+
+    replies = town.replies_about(town.cave)
+    expect replies.all(reply => reply.0 == 404)
+    expect replies == town.replies_about(Home { id: 99, chest: 99, bed: 99 })
+    expect column(town.bob.client, "/bases", "id") == "{town.lodge.id}"
+    expect town.bob.client.get("/bases/{town.lodge.id}").body == lodge
+  })
+}
+
+test "a removed base's ground is free at once, but its ids aren't used again" {
+  with_server(() => {
+    town = add_town()
+    expect conflict_code(post_base(town.bears, square(1, 1, 2))) == "ground_taken"
+    remove_base(town.cave.id)
+
+    hut = add_base(town.bears, square(1, 1, 2))
+    shown = admin().get("/bases/{hut}")
+    expect hut != town.cave.id and shown.json_at("chests") == "[]" and shown.json_at("beds") == "[]"
+    expect conflict_code(post_base(town.bears, Plot { x: 3, y: 0, width: 2, height: 1 }))
+      == "ground_taken"
+
+    newest = add_home(town.bears, square(8, 0, 4))
+    remove_base(newest.id)
+    next = add_home(town.bears, square(8, 0, 4))
+    expect next.id > newest.id and next.chest > newest.chest and next.bed > newest.bed
+  })
+}
+
+test "only an operator can remove a base, and can repeat that under the same key" {
+  with_server(() => {
+    town = add_town()
+    (path, before) = ("/bases/{town.cave.id}", everything())
+    for player in [town.bob, town.ann] { expect player.client.delete(path).status() == 403 }
+    expect anonymous().delete(path).status() == 401
+    expect everything() == before
+
+    game_server = admin().with_header("idempotency-key", "the cave was raided")
+    for _ in 0..2 { expect game_server.delete(path).status() == 204 }
+    expect plot_of(town.cave.id) is none
+  })
+}
+
+test "a removed base takes no ground in a later merger" {
+  with_server(() => {
+    town = add_town()
+    stale = add_merger(town.quiet, town.busy)
+    expect changes_of(stale) == [town.transfer(), town.den_move()]
+    remove_base(town.cave.id)
+    expect conflict_code(post_apply(stale)) == "stale_preview"
+
+    fresh = add_merger(town.quiet, town.busy)
+    expect changes_of(fresh) == [town.transfer()]
+    expect post_apply(fresh).status() == 200 and plot_of(town.den) == square(0, 0, 4)
+    expect admin().get("/bases/{town.den}").int_at("base.world_id") == town.busy
+  })
+}
+
+test "a clan outlasts its last base, which can be removed during a pause" {
+  with_server(() => {
+    town = add_town()
+    set_paused(town.busy, true)
+    for home in [town.cave, town.lodge] { remove_base(home.id) }
+
+    bob = town.bob.client
+    expect column(bob, "/clans?world_id={town.busy}", "id") == "{town.bears}"
+    expect column(bob, "/characters", "clan_id") == "{town.bears}"
+    expect column(bob, "/characters", "is_shelved") == "false"
+    for list in ["/bases", "/notices"] { expect bob.get(list).int_at("items.size") == 0 }
+  })
+}
+
+test "an applied merger's list and its notices outlast a base that it moved" {
+  with_server(() => {
+    town = add_town()
+    merger = add_merger(town.quiet, town.busy)
+    expect post_apply(merger).status() == 200 and plot_of(town.den) == square(8, 0, 4)
+    notices = town.ann.client.get("/notices").body
+    remove_base(town.den)
+
+    expect changes_of(merger) == [town.transfer(), town.den_move()]
+    expect kinds_told(town.ann) == "character_transferred base_moved"
+    expect town.ann.client.get("/notices").body == notices
+    expect post_base(town.bears, square(8, 0, 4)).status() == 201
+  })
+}
+
+test "a removed base's items go to their own owners' storage, and its sleepers lose their beds" {
+  with_server(() => {
+    (town, cy, di) = (add_town(), add_player("cy"), add_player("di"))
+    (bob, elm) = (town.bob, town.elm)
+    (fir, yew) = (
+      add_character(cy, town.busy, "Fir", town.bears),
+      add_character(di, town.busy, "Yew", town.bears),
+    )
+    sleep_in(elm, town.cave.bed)
+    sleep_in(fir, town.lodge.bed)
+    ore = add_item(elm, "ore", town.cave.chest)
+    gold = add_item(yew, "gold", add_chest(town.cave.id))
+    (axe, salt) = (add_item(elm, "axe"), add_item(elm, "salt", town.lodge.chest))
+    expect put_clan(yew, none).status() == 204
+    remove_base(town.cave.id)
+
+    expect column(bob.client, "/storage?world_id={town.busy}", "id") == "{ore}"
+    expect column(di.client, "/storage?world_id={town.busy}", "id") == "{gold}"
+    expect column(admin(), "/items?character_id={elm}", "id") == "{axe}"
+    expect column(admin(), "/items?chest_id={town.lodge.chest}", "id") == "{salt}"
+    expect column(admin(), "/items?chest_id={town.cave.chest}", "id") == ""
+    expect respawn_point(bob, elm) is none and respawn_point(cy, fir) == (5, 2)
+    expect column(bob.client, "/characters", "bed_id") == "null"
+    for player in [bob, cy, di] { expect kinds_told(player) == "" }
+    expect post_claim(di, gold, yew).status() == 204
+  })
+}
