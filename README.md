@@ -67,7 +67,10 @@ then lists those too. Meanwhile play goes on in both worlds, apart from these 40
 |-|-|
 | `ground_reserved` | A new base that's off the target's map, or overlaps where a base will stand afterward |
 | `name_taken` | A new character, a new clan or a chosen name, if another will have that name afterward |
-| `merger_pending` | A new character who'd put their account over the target's limit, any restore, and binding or applying another merger of either world |
+| `merger_pending` | A new character who'd put their account over the target's limit, any restore, removing a base that's to be moved or dismantled, and binding or applying another merger of either world |
+
+A game server whose removal is refused has to send it again once the merger is applied or cancelled.
+Until then that base keeps its ground, and its chests keep their items.
 
 ### Merging at once
 
@@ -114,7 +117,7 @@ an `Idempotency-Key` header.
 | `PUT /characters/:id/respawn` | `bed_id`, or null | |
 | `POST /characters/:id/items` | `kind, quantity?, chest_id?` | Puts a new item in their inventory, or in their clan's chest |
 | `POST /bases` | `clan_id, plot: {x, y, width, height}` | A base's side is up to 256 cells |
-| `DELETE /bases/:id` | | Removes a base with its chests and beds, and frees its ground. Items in those chests go to their owners' storage, and respawn points at those beds are cleared |
+| `DELETE /bases/:id` | | Removes a base with its chests and beds, and frees its ground. Items in those chests go to their owners' storage, and respawn points at those beds are cleared. If a pending merger is to move or dismantle it, that's 409 `merger_pending` |
 | `POST /bases/:id/chests`, `/bases/:id/beds` | `offset_x, offset_y` | The offset is from the base's north-west cell |
 | `DELETE /beds/:id` | | |
 

@@ -92,6 +92,8 @@ fn ground_taken() -> error.Error {
 // Foreign keys delete its chests and beds, and clear the respawn points at those.
 fn remove_base(operator: Operator, edit tx: Tx, id: Int) {
   base = error.found(tx.find<Base>(access.bases(operator), id))
+  reserving.check_removal(operator, edit tx, worlds.find_open(edit tx, base.world_id), id)
+
   tx.execute("""
     update {access.items(operator)} set chest_id = null, storage_world_id = {base.world_id}
     where chest_id in (select chest.id from {access.chests(operator)} where chest.base_id = {id})

@@ -2,12 +2,14 @@
 import keys { KeyChecks }
 import server/scenarios { anonymous }
 import ./changes { Affected, BaseMove, Change }
+import ./clash { add_clash }
 import ./grid { Plot }
 import ./scenes {
-  Player, add_base, add_bed, add_character, add_chest, add_clan, add_item, add_merger, add_player,
-  add_world, admin, changes_of, column, conflict_code, delete_base, everything, kinds_told, plot_of,
-  post_apply, post_base, post_claim, post_item, put_clan, put_respawn, remove_base, respawn_point,
-  set_paused, sleep_in, square, test_keys, with_server,
+  Player, add_base, add_bed, add_binding, add_character, add_chest, add_clan, add_item, add_merger,
+  add_player, add_world, admin, announce, changes_of, column, conflict_code, delete_base,
+  everything, kinds_told, plot_of, post_apply, post_base, post_cancel, post_claim, post_item,
+  put_activity, put_clan, put_respawn, remove_base, respawn_point, set_paused, sleep_in, square,
+  test_keys, with_server,
 }
 
 with scenarios
@@ -191,5 +193,63 @@ test "a removed base's items go to their own owners' storage, and its sleepers l
     expect column(bob.client, "/characters", "bed_id") == "null"
     for player in [bob, cy, di] { expect kinds_told(player) == "" }
     expect post_claim(di, gold, yew).status() == 204
+  })
+}
+
+test "a base that a pending merger is to move or dismantle can't be removed until that has ended" {
+  (is_announced, is_cancelled) = (each(false, true), each(false, true))
+  with_server(() => {
+    game = add_clash()
+    merger = add_binding(game.quiet, game.busy)
+    if is_announced { announce(merger) }
+    (before, listed) = (everything(), changes_of(merger))
+    (moved, dismantled) = (game.ann_base, game.cy_base)
+    game_server = admin().with_header("idempotency-key", "Ann's base has decayed")
+    expect conflict_code(game_server.delete("/bases/{moved}")) == "merger_pending"
+    expect conflict_code(delete_base(dismantled)) == "merger_pending"
+    expect everything() == before and changes_of(merger) == listed
+
+    ended = if is_cancelled { post_cancel(merger) } else { post_apply(merger) }
+    expect ended.status() == 200
+    listed_at_end = changes_of(merger)
+    expect game_server.delete("/bases/{moved}").status() == 204
+    expect delete_base(dismantled).status() == if is_cancelled { 204 } else { 404 }
+    expect changes_of(merger) == listed_at_end
+    world = if is_cancelled { game.quiet } else { game.busy }
+    expect column(game.cy.client, "/storage?world_id={world}", "id") == "{game.gold}"
+  })
+}
+
+test "any other base can be removed while a merger is pending, which alters no decision" {
+  with_server(() => {
+    town = add_town()
+    merger = add_binding(town.quiet, town.busy)
+    announce(merger)
+    for home in [town.cave, town.lodge] { remove_base(home.id) }
+    expect changes_of(merger) == [town.den_move()]
+    expect kinds_told(town.ann, "/upcoming") == "base_moved"
+
+    // Their ground is free in both worlds.
+    hut = add_base(town.bears, square(0, 0, 4))
+    lair = add_home(town.wolves, square(4, 0, 4))
+    sleep_in(town.ash, lair.bed)
+    ore = add_item(town.ash, "ore", lair.chest)
+    remove_base(lair.id)
+
+    expect post_apply(merger).status() == 200
+    expect changes_of(merger) == [town.transfer(), town.den_move()]
+    expect plot_of(town.den) == square(8, 0, 4) and plot_of(hut) == square(0, 0, 4)
+    expect post_claim(town.ann, ore, town.ash).status() == 204
+  })
+}
+
+test "a base in the target is kept for a pending merger just as one in the source is" {
+  with_server(() => {
+    town = add_town()
+    expect put_activity(town.ash, "2027-02-09T00:00:00Z").status() == 204
+    merger = add_binding(town.quiet, town.busy)
+    expect conflict_code(delete_base(town.cave.id)) == "merger_pending"
+    remove_base(town.den)
+    expect post_apply(merger).status() == 200 and plot_of(town.cave.id) == square(8, 0, 4)
   })
 }

@@ -1,5 +1,5 @@
-// Keeps play from taking the ground, the names and the places that a pending merger needs. Each
-// check passes at once in a world that has none pending.
+// Keeps play from taking the ground, the bases, the names and the places that a pending merger
+// needs. Each check passes at once in a world that has none pending.
 //
 // No constraint spans the two worlds, so these rely on transactions being serializable. That
 // doesn't cover a read through a GiST index, so don't use one here.
@@ -40,12 +40,27 @@ fn is_stayed_on(operator: Operator, edit tx: Tx, merger_id: Int, plot: Plot) -> 
       and x < {plot.end_x()} and {plot.x} < x + width
       and y < {plot.end_y()} and {plot.y} < y + height
     """)
-  leaving = tx.all<Int>("""
+  not leaving_among(operator, edit tx, merger_id, overlapped).has_all(Set.of(overlapped))
+}
+
+// The merger couldn't carry out its decision about a base that had gone.
+pub fn check_removal(operator: Operator, edit tx: Tx, world: World, base_id: Int) {
+  merger_id = world.pending_merger_id else return
+  if leaving_among(operator, edit tx, merger_id, [base_id]).has(base_id) {
+    fail error.conflict(
+      "A pending merger is to move or dismantle that base.",
+      code: "merger_pending",
+    )
+  }
+}
+
+// Returns those that the merger is to move or dismantle.
+fn leaving_among(operator: Operator, edit tx: Tx, merger_id: Int, base_ids: [Int]) -> Set<Int> {
+  Set.of(tx.all<Int>("""
     select subject_id from {access.decisions(operator)}
     where merger_id = {merger_id} and kind in ('base_moved', 'base_dismantled')
-      and subject_id = any({overlapped})
-    """)
-  not Set.of(leaving).has_all(Set.of(overlapped))
+      and subject_id = any({base_ids})
+    """))
 }
 
 // A name is only lost to a clan that keeps it, so every present name is still in use afterward.
