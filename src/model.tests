@@ -153,7 +153,8 @@ fn Model.settle_ground(edit self, world: World, strongest_first: [Base]) {
   }
 }
 
-fn Model.dismantle(edit self, base: Base) {
+// A base that's removed goes in the same way.
+pub fn Model.dismantle(edit self, base: Base) {
   for chest in @base_of_chest.keys().filter(id => @base_of_chest[id] == base.id) {
     @store(base.world_id, item => item.chest_id == chest)
   }

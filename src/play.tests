@@ -2,7 +2,7 @@
 // and there are few names, days and players, so that most mergers have clashes and ties.
 import json { Json }
 import random
-import server/scenarios { TestClient }
+import server/scenarios { Reply, TestClient }
 import ./bases { Base }
 import ./changes { Affected, Change, CharacterRename }
 import ./characters { Character }
@@ -213,13 +213,14 @@ fn Game.add_item(edit self, owner: Character, chest_id: Int?) {
 pub fn Game.play(edit self, turns: Int) {
   for _ in 0..turns {
     character = @pick(@model.characters.values()) else return
-    match @rng.below(13) {
+    match @rng.below(14) {
       0..=3 => @try_claim(character)
       4..=6 => @try_restore(character)
       7 | 8 => @report_activity(character)
       9 => @change_clan(character)
       10 => @remove_bed()
       11 => @set_paused(character.world_id, not @is_paused(character.world_id))
+      12 => @try_remove_base()
       else => if not character.is_shelved { @settle_in(character) }
     }
   }
@@ -310,6 +311,29 @@ fn Game.remove_bed(edit self) {
   @model.remove_bed(bed)
 }
 
+fn Game.try_remove_base(edit self) {
+  base = @pick(@model.bases.values()) else return
+  reply = scenes.delete_base(base.id)
+  if @outlook(base.world_id) is some((_, after)) and after.bases.get(base.id)?.plot != base.plot {
+    expect scenes.conflict_code(reply) == "merger_pending"
+    return
+  }
+
+  expect reply.status() == 204
+  @model.dismantle(base)
+  for id, _ in @model.bases {
+    shown = admin().get("/bases/{id}")
+    expect ids_at(shown, "chests")
+      == @model.base_of_chest.keys().filter(chest => @model.base_of_chest[chest] == id)
+    expect ids_at(shown, "beds")
+      == @model.base_of_bed.keys().filter(bed => @model.base_of_bed[bed] == id)
+  }
+}
+
+fn ids_at(reply: Reply, field: Str) -> List<Int> {
+  List.filled_by(reply.int_at("{field}.size"), i => reply.int_at("{field}.{i}.id"))
+}
+
 // ## Binding mergers
 
 pub fn Game.bind_two_worlds(edit self) {
@@ -336,12 +360,13 @@ pub fn Game.announce(edit self) {
 pub fn Game.play_while_pending(edit self, turns: Int) {
   for _ in 0..turns {
     world = @pick(@model.worlds.values().filter(each => each.merged_into is none)) else return
-    match @rng.below(10) {
+    match @rng.below(11) {
       0 => @add_clan(world)
       1 | 2 => @add_base(world)
       3 | 4 => @add_character(world)
       5 | 6 => @try_new_name()
       7 | 8 => @try_keep()
+      9 => @try_remove_base()
       else => @set_paused(world.id, false)
     }
   }
