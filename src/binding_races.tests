@@ -1,26 +1,17 @@
 // Play that comes at the same moment as other play, or as the making or the applying of a binding
 // merger.
 import keys { KeyChecks }
-import tasks
 import server/scenarios { Reply, kill, start }
 import ./pact { Pact, add_pact, add_pact_after }
 import ./scenes {
-  Player, kinds_told, add_character, add_merger, add_player, add_world, admin, announce, changes_of,
-  column, conflict_code, created_id, everything, plot_of, post_apply, post_base, post_binding,
-  post_cancel, post_character, post_clan, post_item, post_keep, put_new_name, square, test_keys,
-  with_server,
+  Player, add_character, add_merger, add_player, add_world, admin, announce, changes_of, column,
+  conflict_code, created_id, everything, kinds_told, plot_of, post_apply, post_base, post_binding,
+  post_cancel, post_character, post_clan, post_item, post_keep, put_new_name, race, square,
+  test_keys, with_server,
 }
 
 with scenarios
 with Keys, KeyChecks = test_keys()
-
-// Caller 0 has the head start, which may be negative.
-fn race(head_start: Duration, send: fn(Int) -> Reply) -> List<Reply> {
-  tasks.map_index(2, caller => {
-    _ = tasks.sleep(1s + head_start * caller)
-    send(caller)
-  })
-}
 
 fn expect_kept_its_word(merger: Int) {
   listed = changes_of(merger)

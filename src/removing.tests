@@ -6,10 +6,10 @@ import ./clash { add_clash }
 import ./grid { Plot }
 import ./scenes {
   Player, add_base, add_bed, add_binding, add_character, add_chest, add_clan, add_item, add_merger,
-  add_player, add_world, admin, announce, changes_of, column, conflict_code, delete_base,
-  everything, kinds_told, plot_of, post_apply, post_base, post_cancel, post_claim, post_item,
-  put_activity, put_clan, put_respawn, remove_base, respawn_point, set_paused, sleep_in, square,
-  test_keys, with_server,
+  add_player, add_world, admin, announce, changes_of, column, conflict_code, created_id,
+  delete_base, everything, kinds_told, plot_of, post_apply, post_base, post_binding, post_cancel,
+  post_claim, post_item, put_activity, put_clan, put_respawn, race, remove_base, respawn_point,
+  set_paused, sleep_in, square, test_keys, with_server,
 }
 
 with scenarios
@@ -251,5 +251,105 @@ test "a base in the target is kept for a pending merger just as one in the sourc
     expect conflict_code(delete_base(town.cave.id)) == "merger_pending"
     remove_base(town.den)
     expect post_apply(merger).status() == 200 and plot_of(town.cave.id) == square(8, 0, 4)
+  })
+}
+
+// ## Races and faults
+
+type Visitor = stores_item | adds_chest | adds_bed | sleeps | removes_it_too
+
+test "what races a removal goes with the base or to storage, or else finds nothing there" {
+  set_time_limit(5m)
+  (visitor, head_start) = (each(Visitor.all), 2ms * each(-4..5))
+  with_server(() => {
+    town = add_town()
+    (cave, offset) = (town.cave, `{"offset_x":1,"offset_y":1}`)
+    replies = race(head_start, caller => {
+      if caller == 0 { return delete_base(cave.id) }
+      match visitor {
+        :stores_item => post_item(town.elm, "ore", cave.chest)
+        :adds_chest => admin().post("/bases/{cave.id}/chests", offset)
+        :adds_bed => admin().post("/bases/{cave.id}/beds", offset)
+        :sleeps => put_respawn(town.elm, cave.bed)
+        :removes_it_too => delete_base(cave.id)
+      }
+    })
+
+    statuses = replies.map(reply => reply.status())
+    if visitor == :removes_it_too {
+      expect statuses.sorted() == [204, 404]
+    } else {
+      expect statuses[0] == 204 and statuses[1] is 201 | 204 | 404
+    }
+
+    stored = if visitor == :stores_item and statuses[1] == 201 { 1 } else { 0 }
+    for list in ["/items", "/storage"] {
+      expect town.bob.client.get(list).int_at("items.size") == stored
+    }
+
+    expect plot_of(cave.id) is none and column(town.bob.client, "/characters", "bed_id") == "null"
+  })
+}
+
+test "a removal that races the making of a binding merger is planned for, or else is refused" {
+  set_time_limit(5m)
+  head_start = 4ms * each(-2..24)
+  with_server(() => {
+    town = add_town()
+    replies = race(head_start, caller => {
+      if caller == 0 { post_binding(town.quiet, town.busy) } else { delete_base(town.den) }
+    })
+
+    merger = created_id(replies[0])
+    is_removed = replies[1].status() == 204
+    if not is_removed { expect conflict_code(replies[1]) == "merger_pending" }
+    expect changes_of(merger) == if is_removed { [] } else { [town.den_move()] }
+    expect post_apply(merger).status() == 200
+    expect plot_of(town.den) == if is_removed { none } else { some(square(8, 0, 4)) }
+  })
+}
+
+test "a removal that races an apply leaves its items in a world that's open" {
+  set_time_limit(5m)
+  (is_binding, head_start) = (each(false, true), 6ms * each(-2..12))
+  with_server(() => {
+    town = add_town()
+    lair = add_home(town.wolves, square(8, 0, 4))
+    remove_base(town.den)
+    sleep_in(town.ash, lair.bed)
+    ore = add_item(town.ash, "ore", lair.chest)
+    merger = if is_binding {
+      add_binding(town.quiet, town.busy)
+    } else {
+      add_merger(town.quiet, town.busy)
+    }
+
+    replies = race(head_start, caller => if caller == 0 {
+      post_apply(merger)
+    } else {
+      delete_base(lair.id)
+    })
+
+    expect replies.map(reply => reply.status()) == [200, 204]
+    expect changes_of(merger) == [town.transfer()] and plot_of(lair.id) is none
+    expect column(town.ann.client, "/storage?world_id={town.busy}", "id") == "{ore}"
+  })
+}
+
+test "whatever fails, a base is removed whole or not at all" {
+  set_time_limit(5m)
+  with_server(() => {
+    town = add_town()
+    sleep_in(town.elm, town.cave.bed)
+    ore = add_item(town.elm, "ore", town.cave.chest)
+    before = everything()
+    reply = simulate(() => delete_base(town.cave.id))
+    if plot_of(town.cave.id) is not none {
+      expect reply.end is not :status(204) and everything() == before
+      remove_base(town.cave.id)
+    }
+
+    expect column(town.bob.client, "/storage", "id") == "{ore}"
+    expect respawn_point(town.bob, town.elm) is none
   })
 }

@@ -36,10 +36,12 @@ fn set_respawn(operator: Operator, edit tx: Tx, id: Int, chosen: ChosenBed) {
   character = characters.find(operator, edit tx, id)
   if bed_id is some(bed) {
     character.check_in_play()
+
+    // Removing a base locks its beds and then their sleepers, so the other order could deadlock.
     character.check_member_of(error.found(tx.one<Int>("""
       select base.clan_id
       from {access.beds(operator)} join {access.bases(operator)} on base.id = bed.base_id
-      where bed.id = {bed}
+      where bed.id = {bed} for key share of bed
       """)))
   }
 

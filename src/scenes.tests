@@ -4,6 +4,7 @@ import error
 import json
 import keys { FakeKeys }
 import sql
+import tasks
 import time
 import server/db { Schema }
 import server/scenarios { Reply, TestClient, as_user }
@@ -34,6 +35,14 @@ pub fn admin() -> TestClient { with_token("admin", admin_token) }
 pub fn created_id(reply: Reply) -> Int {
   expect reply.status() == 201
   reply.int_at("id")
+}
+
+// Caller 0 has the head start, which may be negative.
+pub fn race(head_start: Duration, send: fn(Int) -> Reply) -> List<Reply> {
+  tasks.map_index(2, caller => {
+    _ = tasks.sleep(1s + head_start * caller)
+    send(caller)
+  })
 }
 
 pub data Player { id: Int, client: TestClient }

@@ -19,7 +19,7 @@ def add(path, **body):
     return call("POST", path, body)["id"]
 
 
-def race(requests):
+def race(requests, refusal=409):
     """Sends the requests together, and returns each one's outcome: "ok", or its conflict's code."""
     start = threading.Barrier(len(requests))
 
@@ -29,7 +29,7 @@ def race(requests):
             call(*request)
             return "ok"
         except urllib.error.HTTPError as reply:
-            assert reply.code == 409, f"{request} got {reply.code}"
+            assert reply.code == refusal, f"{request} got {reply.code}"
             return json.load(reply).get("code")
 
     began = time.monotonic()
@@ -150,7 +150,36 @@ def race_across_a_pending_merger():
     call("POST", f"/mergers/{merger}/apply")
 
 
+def race_with_a_removal():
+    """Two callers remove a base, while the others put things in it and change beds there."""
+    world = add("/worlds", name="Moor", width=9, height=9, character_limit=2)
+    clan, cell = add("/clans", world_id=world, name="Owls"), {"offset_x": 0, "offset_y": 0}
+    members = [call(*join(1, world, name))["id"] for name in ("Ash", "Elm")]
+    for member in members:
+        call("PUT", f"/characters/{member}/clan", {"clan_id": clan})
+
+    accepted = 0
+    for _ in range(ROUNDS // 2):
+        base = f"/bases/{call(*build(clan, 0, 0, 8, 8))['id']}"
+        chest = add(f"{base}/chests", **cell)
+        old_bed, new_bed = add(f"{base}/beds", **cell), add(f"{base}/beds", **cell)
+        for member in members:
+            call("PUT", f"/characters/{member}/respawn", {"bed_id": old_bed})
+        outcomes = race(
+            [("DELETE", base)] * 2
+            + [("POST", f"/characters/{members[0]}/items", {"kind": "ore", "chest_id": chest})] * 5
+            + [("PUT", f"/characters/{member}/respawn", {"bed_id": new_bed}) for member in members]
+            + [("POST", f"{base}/chests", cell), ("POST", f"{base}/beds", cell),
+               ("DELETE", f"/beds/{old_bed}")],
+            refusal=404)
+        assert outcomes[:2].count("ok") == 1, outcomes
+        accepted += outcomes[2:7].count("ok")
+        assert sql(f"select count(*) from item where storage_world_id = {world}") == str(accepted)
+        assert sql(f"select count(bed_id) from game_character where world_id = {world}") == "0"
+
+
 with running_server():
+    race_with_a_removal()
     race_for_the_rest()
     race_across_a_pending_merger()
     tundra = add("/worlds", name="Tundra", width=65_536, height=65_536, character_limit=1)
