@@ -156,7 +156,8 @@ the merger from finishing. Large clans add to the time, since each member is tol
 1,000 members with 1,000 bases to move take 22 s.
 
 While a merger of the larger size is pending, a new base takes about 25 ms. Other play, choices and
-`/upcoming` take about 5 ms or less.
+`/upcoming` take about 5 ms or less. So does removing a base, though one with 32,768 each of chests,
+beds and items takes about 1 s.
 
 Planning keeps one core busy, for up to about 8 s with 40,000 bases, or 15 s if most are only a few
 cells a side and have to make way. `GET /healthz` answers 503 meanwhile, so don't restart a server
@@ -225,6 +226,10 @@ two characters, or two clans, are to get the same new name from a pending merger
 - An item is claimed once, and play that races a merger or a restore loses nothing. Whoever loses a
   race for ground, a name, a place or an item gets the same reply as if they'd come later. With
   twelve callers in such a race, none waits 2 s.
+- Only an operator can remove a base. That leaves every other base as it was, puts the items from
+  its chests in their owners' storage, and frees its ground for builders and later mergers. It's
+  done whole or not at all under faults, and is tried in races with play in that base, and with the
+  making and the applying of a merger. The model's play removes bases too.
 - Nothing that a player sends makes the preview of two paused worlds stale, even if it races the
   pause. A player's route can only get rows to write through the check for a pause
   (src/access.stet).
