@@ -165,19 +165,24 @@ just because that fails.
 
 ## What's proved, checked and tested
 
-**Proved of every merger's plan,** for any characters, clans, bases and beds with distinct ids
-(src/rules.stet states these, and `decide` in src/deciding.stet claims them). For a binding merger,
-that's its plan when it's made, before any play or choices:
+A merger reads both worlds, works out a *plan* of what to change, and then writes that to the
+database. The proofs cover the plan, and the order of some steps around it. No SQL is proved, so the
+reading and the writing are only tested.
+
+**Proved of every merger's plan when it's made** (src/rules.stet states these, and `decide` in
+src/deciding.stet claims them). They assume only that ids are distinct. A clan was last active when
+any of its members last was, shelved or not.
 - No two bases overlap afterward, and each that's left is on the map at its full size.
 - A base that's on the map only loses its ground to one that ends up there, and whose clan was
-  active at least as recently. Every member counts toward that, shelved or not.
-- A base is only dismantled if clans that were active at least as recently end up on some of every
-  place where it could have gone.
-- When a base moves, every nearer place is in use: a clan that was active at least as recently ends
-  up there, or one that was no more recently active had built there.
-- Unless some base has to move and finds every place in use, nobody makes way. A base then only
-  loses its ground to one that stays where it is, and goes to the nearest ground that's left by the
-  bases that stay and by clans that were active at least as recently.
+  active at least as recently.
+- A base is only dismantled if, wherever it could have gone, a clan that was active at least as
+  recently ends up in its way.
+- A base that moves passes over no nearer place, unless that's *in use*. A place is in use if a clan
+  that was active at least as recently ends up there, or if one that was no more recently active
+  had built there.
+- If every base that has to move has some place that isn't in use, nobody makes way. A base then
+  only loses its ground to one that stays put. It goes to the nearest ground that's left by those
+  that stay, and by clans that were active at least as recently.
 - A respawn point is cleared if its character is shelved or its bed's base is dismantled. Any other
   is kept, and is shown to move exactly as its bed does.
 - Characters' names all end up different, and so do clans'. One is only lost to somebody who had it,
@@ -185,36 +190,45 @@ that's its plan when it's made, before any play or choices:
 - An account has exactly as many characters shelved as it's over the limit. They were in play, and
   it keeps nobody in play who was less recently active.
 
-**Proved of the plan that a binding merger is applied with,** whatever is in the worlds by then:
+**Proved of a binding merger's plan when it's applied,** after any play and choices:
 - It has every decision that was read from the merger's list, and no other.
-- It transfers just the source's characters, and respawn points follow their beds as above.
+- It lists just the source's characters as transferred, and respawn points follow their beds as
+  above.
 
-**Proved of the steps around either plan:**
-- It stores just the items that were found on the characters that it shelves and in the bases that
-  it dismantles. The step that stores them runs before any base is deleted.
+The rules for ground, names and the limit aren't proved again at that point. That play and choices
+leave room for the decisions is only tested, though the database refuses an overlap, a duplicate
+name or an account that's over its limit.
+
+**Proved of applying either kind:**
+- The plan stores just the items that were found on the characters that it shelves and in the bases
+  that it dismantles. The step that stores them runs before any base is deleted.
 - Only `POST /mergers/:id/apply` carries a plan out. For an ordinary merger, it first checks that
   the plan's changes equal the saved preview's. For a binding one, it saves them as the merger's
   list. The notices are then made from those same changes.
 
-No SQL is proved, so reading the right worlds, finding those items, and saving the plan, its
-preview, its decisions and its notices are only tested. So are these:
-- The preview lists everything in the plan, and everyone who's transferred.
-- Each notice goes to the right players.
+**The rest of a merger is only tested:**
+- It reads the right worlds, and finds all the items that have to be stored.
+- The worlds end up as the plan says, with everything in the source moved to the target.
+- Its preview or list shows everything in the plan and everyone who's transferred, and is saved and
+  read back unchanged.
+- Each change is told to the right players.
+- A tie goes to the target's resident, and then to whoever was added first.
 - A new name is the old one with its id added.
-- On a map that runs out of free ground, each base still takes any that's free before it displaces
-  anyone, and otherwise takes the nearest place that it may.
-- Planning finishes, without a panic. It's tried on crowded maps, with bases of every size.
+- Even when some base finds no free ground or is too large for the map, each takes any that's free
+  before it displaces anyone, and otherwise takes the nearest place that it may.
+- Planning finishes, without a panic. It's tried on crowded maps, with bases of every size. But it's
+  stopped after 30 s of CPU time, and some maps with 40,000 bases need more (see REVIEWS.md).
 
 **Checked by the database on every write:** bases don't overlap, names are unique in their world,
 accounts keep to the limit, a character's bed exists, and a shelved character has none. An item has
 exactly one place and is never deleted, and a chest can't be deleted while it holds one. No
 two characters, or two clans, are to get the same new name from a pending merger.
 
-**Only tested:**
+**What else is only tested:**
 - The server agrees with a plain model (src/model.tests) through two mergers of generated worlds,
   with claims, restores, pauses and other play around them. That compares every clan, character,
-  base, item and respawn point, the previews and each player's notices. It covers who wins a tie,
-  too. Another run does the same for binding mergers, with choices, refusals and `/upcoming`.
+  base, item and respawn point, the previews and each player's notices. Another run does the same
+  for binding mergers, with choices, refusals and `/upcoming`.
 - Play and choices leave room for a pending merger's decisions, and a player's choices alter only
   their own. That's also tried with play that races other play, or the making or the applying of the
   merger.
