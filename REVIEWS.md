@@ -62,3 +62,71 @@ NOTES.md or README.md allows each of these, and each was seen. They could still 
    `not_in_storage`, and only the base's removal or dismantling sends the item to storage.
 7. **Nobody in either world can restore a character while a merger is pending,** even one that
    hasn't been announced, and even by a swap that leaves as many in play.
+
+## 2027-01-08, of 2041f47
+
+This looked where the review above didn't. One more bug was found, in the memory that an apply
+needs. Nothing that was tried lost data or left a merger half done. The code hasn't changed since
+that review, so its bug and its questions are still open.
+
+### What was tried
+
+All of it was in the built program, on Postgres 15 and four cores. The largest worlds were loaded
+by SQL.
+
+- 1,355 random mergers on maps of 255 to 65,536 cells a side, with many ties, against a separate
+  model of NOTES.md's rules for ground. Every base agreed, of which 12,659 moved and 4,237 were
+  dismantled.
+- Upgrading from c09acf1 and 92de3cd, with applied mergers, former members, saved previews and used
+  idempotency keys. Players' lists were the same as on a new installation.
+- Ending or cancelling an apply's database connection at four points, hanging up on an apply and
+  then cancelling the merger, and making one merger six times at once under one key.
+- Applies under 200 writers, or while one player sent choices on 200 connections. Also five mergers
+  in a row, four at once, and one on a database that had only just been filled through the API.
+- Every allowed character in an item's kind, through a merger to its notices and storage, and 5,703
+  pairs of spellings of a clan's name.
+- The lists after a large merger, a player with 20,000 notices, an account with 20,000 characters,
+  larger clans and more stored items than before, and README.md's two walk-throughs.
+
+### Bugs
+
+**1. A large merger can be made and announced, and then can't be applied, because the apply runs out
+of memory.** Play after the announcement can bring that about.
+
+- **Input.** Add two worlds of 4,000 by 4,000, each with one clan of one member. The target's member
+  is the more recently active. In each world, build 5,000 bases of 8 by 8, at (32 i, 32 j) for i
+  from 0 to 99 and j from 0 to 49. Make a binding merger, which lists 5,000 moves, and announce it.
+  Add 4,999 characters to the source's clan, each with a new account and name. All get 201. Then
+  send `POST /mergers/1/apply`.
+- **Right answer.** 200, with the worlds merged. Rule 9 says that no play can prevent a binding
+  merger. README.md sets no limit on a clan, and says only that large ones "add to the time".
+- **What it did.** In under 2 s it answered 500, "this needs more than a request's memory limit of
+  1073741824 bytes", on all three tries. The merger stayed pending. Once it was cancelled, an
+  ordinary preview got 201, and its apply got the same 500. So these worlds can't be merged.
+- **It happens with many clans too.** With 100,000 characters in 40 clans, and 20,000 bases of which
+  half had to move, both kinds of merger failed three times out of three. README.md gives 220 MB
+  for that many characters and twice the bases. In 50 clans they were merged, in 439 s and about
+  970 MB. The failures had 25 million notices to send, and that success had 20 million.
+- **It happens with no clans, if an ordinary merger stores enough items.** Each of 50,000 accounts
+  had one character shelved. With 3,000,000 items of `iron ore` on those, the preview got 201 and
+  the apply got that 500. So did 1,000,000 items whose kind was 100 Japanese characters. 2,000,000
+  of `iron ore` were stored in 70 s and 1.1 GB, and a binding merger stored the 3,000,000.
+
+These worlds are allowed but unusual: it takes clans with thousands of members and hundreds of bases
+to move, or a million or more items going to storage. A failed apply changed nothing.
+
+### For the owner to decide
+
+NOTES.md or README.md allows each of these, and each was seen. They could still do harm.
+
+1. **Replacing a leaked `ADMIN_TOKEN` doesn't lock its holder out.** A token that it had issued for
+   account 1 still worked afterward, as did one for an operator that it had added. No route lists
+   the accounts, so such an operator can only be found in the database or the log.
+2. **Putting off a merger by cancelling it loses players' choices, and they aren't told.** Ann kept
+   Ash in place of Elm, and Bob chose the name Rowan. The merger was cancelled, and another of the
+   same worlds was announced and applied. Ash was shelved, and Bob's character became `Ash#3`.
+3. **A character in play can lose their name to one whom the same merger shelves.** Bob's Ash, in
+   the world that stays open, became `Ash#3` for the sake of Ann's Ash, who went on the shelf.
+4. **During play, a merger is much slower just after a large one.** Worlds of 10,000 characters took
+   3 s to apply. Straight after a merger of 100,000 they took 60 s, on both runs, and some writes
+   waited 15 s. README.md says that an apply may need several tries, but its table gives 4 s.
