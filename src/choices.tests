@@ -59,6 +59,46 @@ test "a new name follows the usual rules, and can be chosen again or respelled" 
   })
 }
 
+test "a player can't choose a name that has an invisible character" {
+  with_server(() => {
+    game = add_pact()
+    announce(game.merger)
+    expect put_new_name(game.ann, game.ash, "Rowan").status() == 204
+    for name in [
+      "Ash\u{200b}",
+      "Ash\u{2060}",
+      "Ash\u{fe0f}",
+      "Ash\u{e0020}",
+      "A\u{ad}sh",
+      "A\u{200d}sh",
+      "\u{200b}",
+      "\u{3164}",
+    ] {
+      expect put_new_name(game.ann, game.ash, name).status() == 400
+      expect game.ann.client.get("/upcoming").text_at("items.0.change.to") == "Rowan"
+    }
+
+    for name in ["Ash Tree", "灰", "Zoe\u{308}", "\u{410}sh"] {
+      expect put_new_name(game.ann, game.ash, name).status() == 204
+    }
+
+    _ = add_character(game.cy, game.busy, "Fir\u{200b}")
+  })
+}
+
+test "a game server's invisible character stays in a new name, which the player can't choose" {
+  with_server(() => {
+    (ann, quiet, busy) = (add_player("ann"), add_world(), add_world())
+    fir = add_character(ann, quiet, "Fir\u{200b}")
+    _ = (add_character(ann, busy, "Fir\u{200b}"), add_character(add_player("bob"), busy, "Fir"))
+    merger = add_binding(quiet, busy)
+    announce(merger)
+    expect put_new_name(ann, fir, "Fir\u{200b}#{fir}").status() == 400
+    expect post_apply(merger).status() == 200
+    expect ann.client.get("/characters").text_at("items.0.name") == "Fir\u{200b}#{fir}"
+  })
+}
+
 test "only a character who was to stay in play in that merger can be shelved instead" {
   with_server(() => {
     (ann, first, quiet, busy) =
