@@ -65,8 +65,9 @@ For a binding merger, every rule counts activity as it stood when the merger was
 ### Binding mergers
 - Ground, names and places are reserved from when the merger is made, even if it's never announced.
 - Builders in the other world may take ground that a base is to leave, if none is to move there.
-- A player may choose the name that their character is already to get, or another spelling of it.
-  A character who's to be shelved can be given a new name too, and keeping one doesn't alter a name.
+- A player may choose the name that their character is already to get, or another spelling of it,
+  unless it has a default ignorable character. A character who's to be shelved can be given a new
+  name too, and keeping one doesn't alter a name.
 - A character who was added after the merger was made can be shelved in place of another.
 - A cancelled merger goes on listing its decisions as they last stood, and keeps its `announced_at`.
   Players get no notice that it was cancelled.
@@ -86,7 +87,7 @@ For a binding merger, every rule counts activity as it stood when the merger was
 - Names clash if they differ only in case, or in how an accent was typed. A new name that somebody
   already has gets the id again, as in `Ash#2#2`, and it may be longer than 100 characters.
 - Names that only look alike don't clash, such as `Ash` with and without a zero-width space, or
-  Turkish `IŞIK` and `Işık`. A name can be wholly invisible.
+  Turkish `IŞIK` and `Işık`. A name that a game server sends can be wholly invisible.
 - A preview is kept for ever, even if it's stale.
 - Activity only moves forward. A time before 1970, or over a minute in the future, is refused.
 - A shelved character keeps their name and clan, and doesn't count toward the limit. They can't

@@ -72,6 +72,11 @@ then lists those too. Meanwhile play goes on in both worlds, apart from these 40
 A game server whose removal is refused has to send it again once the merger is applied or cancelled.
 Until then that base keeps its ground, and its chests keep their items.
 
+A chosen name gets 400 if it has a character that Unicode calls default ignorable, such as a
+zero-width space, a joiner or a variation selector. Visible look-alikes, such as a Cyrillic А, still
+pass, and so do blanks that Unicode doesn't call that, such as the empty Braille pattern. Names that
+game servers send may have any of these.
+
 ### Merging at once
 
 An ordinary merger goes stale if play alters it. So pause both worlds, preview, apply, and then end

@@ -18,7 +18,11 @@ pub fn add_routes(edit router: http.Router<Text>) {
   router.change("POST /characters/:id/keep", keep_character)
 }
 
-data NewName is Json { name: Name }
+// An invisible character would let a player pose as another, or show no name at all.
+type ChosenName = Name
+  where not it.char_list().any(unicode.is_default_ignorable), "can't have an invisible character"
+
+data NewName is Json { name: ChosenName }
 
 fn choose_name(player: SignedIn<Text>, edit tx: Tx, id: Int, chosen: NewName) {
   _ = error.found(tx.find<Character>(access.own_characters(player), id))
