@@ -1,6 +1,7 @@
+import json
 import keys
-import server/scenarios { anonymous }
-import ./scenes { add_player, admin, test_keys, with_server }
+import server/scenarios { TestClient, anonymous, start }
+import ./scenes { add_player, admin, column, created_id, test_keys, with_server, with_token }
 
 with scenarios
 with Keys, keys.KeyChecks = test_keys()
@@ -12,5 +13,53 @@ test "only operators hand out tokens, and a new token ends the last one" {
     expect ann.client.post("/accounts/{ann.id}/token", "").status() == 403
     expect admin().post("/accounts/{ann.id}/token", "").status() == 201
     expect ann.client.get("/worlds").status() == 401
+  })
+}
+
+fn add_operator(name: Str) -> Int {
+  body = json.object().put("name", name).put("role", "operator").finish()
+  created_id(admin().post("/accounts", body))
+}
+
+fn issue_token(operator: TestClient, account: Int) -> TestClient {
+  with_token("account {account}", operator.post("/accounts/{account}/token", "").text_at("token"))
+}
+
+test "only operators list the accounts, and each has just its id, name and role" {
+  with_server(() => {
+    ann = add_player("ann")
+    spy = issue_token(admin(), add_operator("spy"))
+    _ = issue_token(admin(), 1)
+    expect spy.get("/accounts").json_at("items")
+      == `[{"id":1,"name":"admin","role":"operator"},{"id":2,"name":"ann","role":"player"},`
+        + `{"id":3,"name":"spy","role":"operator"}]`
+
+    expect column(admin(), "/accounts?limit=2", "id") == "1 2"
+    next = admin().get("/accounts?limit=2").text_at("next")
+    expect column(admin(), "/accounts?limit=2&after={next}", "id") == "3"
+    expect column(admin(), "/accounts?role=operator", "id") == "1 3"
+    expect column(admin(), "/accounts?role=player", "id") == "2"
+    expect admin().get("/accounts?role=king").status() == 400
+    expect ann.client.get("/accounts").status() == 403
+    expect anonymous().get("/accounts").status() == 401
+  })
+}
+
+test "README.md's steps after a leak end every operator's token, and no player's" {
+  with_server(() => {
+    ann = add_player("ann")
+    leaked = [admin(), issue_token(admin(), 1), issue_token(admin(), add_operator("spy"))]
+
+    new_token = "the admin's token after the leak"
+    Keys.put("ADMIN_TOKEN", new_token.bytes)
+    start([])
+    owner = with_token("owner", new_token)
+    operators = owner.get("/accounts?role=operator")
+    for i in 0..operators.int_at("items.size") {
+      _ = issue_token(owner, operators.int_at("items.{i}.id"))
+    }
+
+    for intruder in leaked { expect intruder.get("/worlds").status() == 401 }
+    expect ann.client.get("/worlds").status() == 200
   })
 }
