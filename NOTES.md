@@ -1,10 +1,7 @@
 # Notes
 
 ## Open questions about the spec
-- Should a base be removable while a pending merger is to move or dismantle it? The ticket for
-  `DELETE /bases/:id` makes no exception, but rules 9 and 10 say that play can't prevent or change a
-  decision. So that removal is refused, and the base keeps its ground until it's reported again
-  after the merger. To allow it, those two rules would need an exception that drops the decision.
+None.
 
 ## What must always hold
 1. No other base overlaps mine, and mine is on the map.
