@@ -23,6 +23,7 @@ None.
 12. Only an operator can remove a base.
 13. Removing a base leaves every other base standing where it was, with its chests and beds.
 14. A base that's been removed takes no ground from anyone in a merger that's made afterward.
+15. Only an operator can list the accounts, and that list never shows a token.
 
 For a binding merger, every rule counts activity as it stood when the merger was made.
 

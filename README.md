@@ -97,6 +97,21 @@ Ann then sees that her older Ash was renamed and shelved, and claims the axe for
     api /storage
     api /storage/1/claim '{"character_id":2}'
 
+### If ADMIN_TOKEN leaks
+
+Replacing it doesn't end the tokens that it issued, and any operator's token can issue more. So:
+
+1. Stop every copy of the service. Start one with a new `ADMIN_TOKEN`, where only you can reach it,
+   so that the intruder can't undo the next steps as you take them.
+2. List the operators with `GET /accounts?role=operator`, following `next` to the last page.
+3. Send `POST /accounts/:id/token` for every one of them, including account 1. That ends its last
+   token. Hand the new ones to your own staff and game servers, and throw the others away.
+4. Start every copy with the new `ADMIN_TOKEN`.
+
+Players' tokens go on working, and so does any that the intruder issued for a player. That will have
+ended the player's own, so issue another to anyone who's been signed out, and for any account in
+`GET /accounts?role=player` that you don't know.
+
 ## Routes
 
 Every call needs a bearer token, apart from `GET /healthz`. Bodies are JSON, and `?` marks what's
@@ -111,6 +126,7 @@ an `Idempotency-Key` header.
 | `POST /mergers/:id/announce` | | Shows a pending merger to players, and lets them choose. Any other gets 409 `not_pending` |
 | `POST /mergers/:id/cancel` | | Frees all that a pending merger reserved. Any other gets 409 `not_pending` |
 | `POST /mergers/:id/apply` | | Carries it out once, and closes the source. An ordinary one gets 409 `stale_preview` if play has since altered what it would do, and a cancelled one `not_pending` |
+| `GET /accounts` | `role?`, in the query | Lists each account's `id`, `name` and `role`, in order of id |
 | `POST /accounts` | `name, role` | The role is `player` or `operator` |
 | `POST /accounts/:id/token` | | Issues a token, and ends the last one. Even a repeat issues a new one |
 | `POST /worlds` | `name, width, height, character_limit` | A map's side is up to 65,536 cells |
@@ -254,6 +270,8 @@ two characters, or two clans, are to get the same new name from a pending merger
   (src/access.stet).
 - A merger finishes while people play, in its worlds or in another. That's tried with ordinary ones
   that take up to 50 s, and binding ones that take up to three minutes.
+- Only an operator can list the accounts, and each has just its id, name and role. The steps after a
+  leak end the old `ADMIN_TOKEN` and every operator's token.
 - Players can't see or change what's another's. Where a clan builds, where a merger put or will put
   its base, what kind of item a player has, whom they've restored and what they've chosen make no
   difference to the replies of an outsider, even a former member. NOTES.md says what a merger, a

@@ -1,18 +1,29 @@
-// Operators add accounts, and hand out their tokens.
+// Operators add and list accounts, and hand out their tokens.
 import json { Json }
+import sql { Row }
 import server/auth
-import server/db { Tx }
+import server/db { Page, Tx }
 import server/http { Created }
 import server/row
 import server/verbs { Verbs }
 import ./access { Operator, Role }
-import ./api { Added, Name }
+import ./api { Added, Name, Paging }
 
 pub fn add_routes(edit router: http.Router<Text>) {
+  router.read("GET /accounts", list_accounts)
   router.change("POST /accounts", create_account)
 
   // A token is never stored, so a retry can't be sent the same one. It gets a new one.
   router.change("POST /accounts/:id/token", replace_token, key: :ignored)
+}
+
+data Account is Json, Row { id: Int, name: Text, role: Role }
+data Filter is http.Query { role: Role? = none }
+
+fn list_accounts(operator: Operator, filter: Filter, paging: Paging) -> Page<Account> {
+  var rows = access.accounts(operator)
+  if filter.role is some(role) { rows = rows.where("role = {role}") }
+  db.page<Account>(rows, "id", paging.page())
 }
 
 data NewAccount is Json { name: Name, role: Role }
