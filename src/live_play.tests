@@ -82,3 +82,25 @@ test "play can't keep a binding merger from being made or applied, even if that 
     expect send_during(play, game, abroad, "/mergers/{created_id(made)}/apply").status() == 200
   })
 }
+
+// Returns how long it took to make a binding merger of new worlds and apply it, during play there.
+fn time_merger(duration: Duration, play: Play) -> Duration {
+  set_peer("sql", :ok)
+  game = add_clash()
+  abroad = add_character(game.bo, add_world(), "Yew")
+  set_peer("sql", :slow(duration / round_trips))
+  began = Clock.monotonic()
+  body = json.object().put("source_world_id", game.quiet).put("target_world_id", game.busy)
+  made = send_during(play, game, abroad, "/mergers", body.put("is_binding", true).finish())
+  expect send_during(play, game, abroad, "/mergers/{created_id(made)}/apply").status() == 200
+  Clock.monotonic() - began
+}
+
+test "a small merger takes about as long just after a large one" {
+  set_time_limit(5m)
+  with_server(() => {
+    usual = time_merger(1s, :active_in_source)
+    _ = time_merger(30s, :active_in_source)
+    expect time_merger(1s, :active_in_source) < 2 * usual
+  })
+}
