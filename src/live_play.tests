@@ -104,3 +104,15 @@ test "a small merger takes about as long just after a large one" {
     expect time_merger(1s, :active_in_source) < 2 * usual
   })
 }
+
+test "no merger is slowed by those before it, whatever their sizes and the play" {
+  set_time_limit(5m)
+  (earlier, later, play) = (each(1s, 3m), each(1s, 10s), each(Play.all))
+  with_server(() => {
+    usual = time_merger(later, play)
+    for duration in [earlier, later, later] {
+      taken = time_merger(duration, play)
+      expect duration != later or taken < 2 * usual
+    }
+  })
+}
