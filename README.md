@@ -162,8 +162,9 @@ A change's `type` is `character_transferred`, `character_renamed`, `character_sh
 
 ## Large worlds
 
-A merger is one transaction. Writes in any world may wait for as long as one try at it takes, or
-get a 503 with `Retry-After`, so game servers should retry. These were measured while people played
+A merger is one transaction. Writes in every world wait while one is applied or a binding one is
+made, and mergers take turns. Reads go on. A write that has waited about ten minutes gets a 503 with
+`Retry-After`, so game servers should retry. A merger uses one connection beyond `SQL_POOL`. These were measured while people played
 in both worlds, with more players giving the longer times. A binding merger takes about as long.
 
 | Characters | Bases | Items | Preview | Apply | Memory |
@@ -171,9 +172,7 @@ in both worlds, with more players giving the longer times. A binding merger take
 | 10,000 | 4,000 | 100,000 | 0.7 s | 4 s | 40 MB |
 | 100,000 | 40,000 | 1,000,000 | 6 to 16 s | 40 to 70 s | 220 MB |
 
-During play an apply may need several tries, and at the larger size each takes 25 to 40 s. If one
-would take over five minutes, pause the game servers of every world first, or their writes can keep
-the merger from finishing. Large clans add to the time, since each member is told of each base:
+Large clans add to the time, since each member is told of each base:
 1,000 members with 1,000 bases to move take 22 s.
 
 While a merger of the larger size is pending, a new base takes about 25 ms. Other play, choices and
@@ -269,7 +268,8 @@ two characters, or two clans, are to get the same new name from a pending merger
   pause. A player's route can only get rows to write through the check for a pause
   (src/access.stet).
 - A merger finishes while people play, in its worlds or in another. That's tried with ordinary ones
-  that take up to 50 s, and binding ones that take up to three minutes.
+  that take up to 50 s, and binding ones that take up to three minutes. One takes about as long
+  as usual just after a larger one, and reads don't wait for it.
 - Only an operator can list the accounts, and each has just its id, name and role. The steps after a
   leak end the old `ADMIN_TOKEN` and every operator's token.
 - Players can't see or change what's another's. Where a clan builds, where a merger put or will put

@@ -8,3 +8,6 @@ limits src/main.stet
   // One file says which rows a statement can reach. Plain SQL can reach any (stet doc POSTGRES).
   only src/access may use server/tables
   nobody may use db.unchecked
+
+  // A route that writes is added by src/turns, so that it waits for a merger.
+  nobody may use verbs.Verbs.change

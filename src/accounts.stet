@@ -8,13 +8,14 @@ import server/row
 import server/verbs { Verbs }
 import ./access { Operator, Role }
 import ./api { Added, Name, Paging }
+import ./turns
 
 pub fn add_routes(edit router: http.Router<Text>) {
   router.read("GET /accounts", list_accounts)
-  router.change("POST /accounts", create_account)
+  turns.add_write(edit router, "POST /accounts", create_account)
 
   // A token is never stored, so a retry can't be sent the same one. It gets a new one.
-  router.change("POST /accounts/:id/token", replace_token, key: :ignored)
+  turns.add_write(edit router, "POST /accounts/:id/token", replace_token, key: :ignored)
 }
 
 data Account is Json, Row { id: Int, name: Text, role: Role }

@@ -11,15 +11,16 @@ import ./api { Added, InWorld, Paging }
 import ./clans
 import ./grid { Offset, Plot }
 import ./reserving
+import ./turns
 import ./worlds
 
 pub fn add_routes(edit router: http.Router<Text>) {
   router.read("GET /bases", list_bases)
   router.query("GET /bases/:id", show_base)
-  router.change("POST /bases", create_base)
-  router.change("DELETE /bases/:id", remove_base)
-  router.change("POST /bases/:id/chests", create_chest)
-  router.change("POST /bases/:id/beds", create_bed)
+  turns.add_write(edit router, "POST /bases", create_base)
+  turns.add_write(edit router, "DELETE /bases/:id", remove_base)
+  turns.add_write(edit router, "POST /bases/:id/chests", create_chest)
+  turns.add_write(edit router, "POST /bases/:id/beds", create_bed)
 }
 
 pub data Base is Json, Row { id: Int, world_id: Int, clan_id: Int, plot: Plot }

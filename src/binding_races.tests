@@ -103,7 +103,7 @@ test "play that races the making of a binding merger is planned for, or else is 
   with_server(() => {
     (game, third) = (add_pact(), add_world())
     expect post_cancel(game.merger).status() == 200
-    _ = add_character(game.cy, third, "Ash")
+    _ = add_character(game.cy, third, "Ash#{game.ash}")
     ordinary = add_merger(third, game.busy)
     replies = race(head_start, caller => {
       if caller == 0 { return post_binding(game.quiet, game.busy) }

@@ -10,13 +10,14 @@ import ./access { Operator, Viewer }
 import ./api { Added, InWorld, Name, Paging }
 import ./clans
 import ./reserving
+import ./turns
 import ./worlds
 
 pub fn add_routes(edit router: http.Router<Text>) {
   router.read("GET /characters", list_characters)
-  router.change("POST /characters", create_character)
-  router.change("PUT /characters/:id/activity", record_activity)
-  router.change("PUT /characters/:id/clan", set_clan)
+  turns.add_write(edit router, "POST /characters", create_character)
+  turns.add_write(edit router, "PUT /characters/:id/activity", record_activity)
+  turns.add_write(edit router, "PUT /characters/:id/clan", set_clan)
 }
 
 pub data Character is Row {

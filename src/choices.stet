@@ -5,17 +5,17 @@ import json { Json }
 import unicode
 import server/db { Tx }
 import server/http { SignedIn }
-import server/verbs { Verbs }
 import ./access { Belongings }
 import ./api { Name }
 import ./changes { Affected, CharacterRename }
 import ./characters { Character }
 import ./decisions { Decision, Kind }
+import ./turns
 import ./worlds
 
 pub fn add_routes(edit router: http.Router<Text>) {
-  router.change("PUT /characters/:id/new_name", choose_name)
-  router.change("POST /characters/:id/keep", keep_character)
+  turns.add_write(edit router, "PUT /characters/:id/new_name", choose_name)
+  turns.add_write(edit router, "POST /characters/:id/keep", keep_character)
 }
 
 // An invisible character would let a player pose as another, or show no name at all.

@@ -9,11 +9,12 @@ import server/verbs { Verbs }
 import ./access { Operator }
 import ./api { Added, InWorld, Name, Paging }
 import ./reserving
+import ./turns
 import ./worlds
 
 pub fn add_routes(edit router: http.Router<Text>) {
   router.read("GET /clans", list_clans)
-  router.change("POST /clans", create_clan)
+  turns.add_write(edit router, "POST /clans", create_clan)
 }
 
 pub data Clan is Json, Row { id: Int, world_id: Int, name: Text }

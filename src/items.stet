@@ -10,10 +10,11 @@ import server/verbs { Verbs }
 import ./access { Operator, Viewer }
 import ./api { Added, Name, Paging }
 import ./characters
+import ./turns
 
 pub fn add_routes(edit router: http.Router<Text>) {
   router.read("GET /items", list_items)
-  router.change("POST /characters/:id/items", create_item)
+  turns.add_write(edit router, "POST /characters/:id/items", create_item)
 }
 
 pub data Item is Json, Row {

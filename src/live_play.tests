@@ -116,3 +116,34 @@ test "no merger is slowed by those before it, whatever their sizes and the play"
     }
   })
 }
+
+test "a merger that's repeated under one key is made once" {
+  with_server(() => {
+    game = add_clash()
+    body = json.object().put("source_world_id", game.quiet).put("target_world_id", game.busy)
+    (operator, binding) =
+      (admin().with_header("idempotency-key", "tonight"), body.put("is_binding", true).finish())
+    ids = tasks.map_index(3, _ => created_id(operator.post("/mergers", binding)))
+    expect ids == [1, 1, 1]
+    expect operator.post("/mergers/1/apply", "").text_at("code") == "key_reused"
+  })
+}
+
+test "reads don't wait for a merger, however many writes do" {
+  set_time_limit(2m)
+  with_server(() => {
+    game = add_clash()
+    merger = add_merger(game.quiet, game.busy)
+    set_peer("sql", :slow(1s))
+    _ = tasks.map_index(22, caller => {
+      _ = tasks.sleep(if caller == 0 { 0s } else if caller < 21 { 10s } else { 20s })
+      if caller == 0 {
+        expect patient().post("/mergers/{merger}/apply", "").status() == 200
+      } else if caller < 21 {
+        find_item(game.ann_ash)
+      } else {
+        expect patient().get("/mergers/{merger}").json_at("applied_at") == "null"
+      }
+    })
+  })
+}

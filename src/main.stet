@@ -9,6 +9,7 @@ import system
 import server/config
 import server/db { Db, Tx }
 import server/http
+import server/kept_replies
 import ./access { Role }
 import ./accounts
 import ./applying
@@ -28,14 +29,16 @@ import ./worlds
 // No other route carries out a plan, so none can skip the comparison with its preview.
 claim never uses applying.apply except [mergers.apply]
 
-// A merger of live worlds conflicts with their players' writes, so those have to wait for it. If
-// they stopped waiting sooner than this, it could lose to them on every try.
+// Writes wait for a merger by the lock in src/turns. If that's lost, or an ordinary preview keeps
+// conflicting, the library makes them wait instead, for up to this long.
 const max_write_pause = mergers.max_try_time
 
-// A write only waits for half of its request's time, and then goes ahead.
+// The library only makes a write wait for half of its request's time.
 const time_limit = 2 * max_write_pause + 30s
 
-fn add_routes(edit router: http.Router<Text>) {
+fn add_routes(edit router: http.Router<Text>, opened: db.Database) {
+  from opened
+
   accounts.add_routes(edit router)
   worlds.add_routes(edit router)
   clans.add_routes(edit router)
@@ -43,11 +46,12 @@ fn add_routes(edit router: http.Router<Text>) {
   bases.add_routes(edit router)
   respawns.add_routes(edit router)
   items.add_routes(edit router)
-  mergers.add_routes(edit router)
+  mergers.add_routes(edit router, opened)
   decisions.add_routes(edit router)
   choices.add_routes(edit router)
   notices.add_routes(edit router)
   storage.add_routes(edit router)
+  kept_replies.delete_when_expired(edit router)
   router.health("/healthz", () => true)
 }
 
@@ -83,7 +87,7 @@ fn main() {
         http_config,
         request => access.sign_in(request, admin_token),
         http.json_errors,
-        router => router.with(http.Options { time_limit }, add_routes),
+        router => router.with(http.Options { time_limit }, group => add_routes(edit group, opened)),
       )
     }
   })

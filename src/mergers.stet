@@ -15,6 +15,7 @@ import ./deciding { Pair }
 import ./decisions
 import ./notices
 import ./planning
+import ./turns
 import ./worlds
 
 // How long planning may compute without a pause. Its transaction is idle meanwhile.
@@ -23,20 +24,28 @@ pub const max_planning_time = 30s
 // How long one try at making or applying a merger may take.
 pub const max_try_time = 5m
 
-// Play can spoil several whole tries before it's made to wait.
+// This covers the wait for other mergers, and any tries that conflict.
 const time_limit = 5 * max_try_time
 
-pub fn add_routes(edit router: http.Router<Text>) {
+pub fn add_routes(edit router: http.Router<Text>, database: db.Database) {
+  from database
+
   router.read("GET /mergers", list_mergers)
   router.query("GET /mergers/:id", find)
   router.query("GET /mergers/:id/changes", list_changes)
-  router.change("POST /mergers/:id/announce", announce)
-  router.change("POST /mergers/:id/cancel", cancel)
+  turns.add_write(edit router, "POST /mergers/:id/announce", announce)
+  turns.add_write(edit router, "POST /mergers/:id/cancel", cancel)
 
   // These work through two whole worlds.
   router.with(http.Options { time_limit, cpu: max_planning_time, memory: 1 << 30 }, group => {
-    group.change("POST /mergers", preview)
-    group.change("POST /mergers/:id/apply", apply)
+    turns.add_merger(
+      edit group,
+      database,
+      "POST /mergers",
+      preview,
+      (new: NewMerger) => new.is_binding,
+    )
+    turns.add_merger(edit group, database, "POST /mergers/:id/apply", apply, (_id: Int) => true)
   })
 }
 

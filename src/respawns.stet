@@ -9,11 +9,12 @@ import server/verbs { Verbs }
 import ./access { Operator, Viewer }
 import ./characters { Character }
 import ./grid { Cell }
+import ./turns
 
 pub fn add_routes(edit router: http.Router<Text>) {
   router.query("GET /characters/:id/respawn", show_respawn)
-  router.change("PUT /characters/:id/respawn", set_respawn)
-  router.change("DELETE /beds/:id", remove_bed)
+  turns.add_write(edit router, "PUT /characters/:id/respawn", set_respawn)
+  turns.add_write(edit router, "DELETE /beds/:id", remove_bed)
 }
 
 data Respawn { world_id: Int, point: Cell? }

@@ -8,12 +8,13 @@ import ./access { Belongings }
 import ./api { InWorld, Paging }
 import ./characters { Character }
 import ./items { Item }
+import ./turns
 import ./worlds
 
 pub fn add_routes(edit router: http.Router<Text>) {
   router.read("GET /storage", list_storage)
-  router.change("POST /storage/:id/claim", claim_item)
-  router.change("POST /characters/:id/restore", restore_character)
+  turns.add_write(edit router, "POST /storage/:id/claim", claim_item)
+  turns.add_write(edit router, "POST /characters/:id/restore", restore_character)
 }
 
 fn list_storage(player: SignedIn<Text>, filter: InWorld, paging: Paging) -> Page<Item> {

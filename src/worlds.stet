@@ -9,11 +9,12 @@ import server/verbs { Verbs }
 import ./access { Operator }
 import ./api { Added, Name, Paging }
 import ./grid { MapSide, MapSize }
+import ./turns
 
 pub fn add_routes(edit router: http.Router<Text>) {
   router.read("GET /worlds", list_worlds)
-  router.change("POST /worlds", create_world)
-  router.change("PUT /worlds/:id/paused", change_pause)
+  turns.add_write(edit router, "POST /worlds", create_world)
+  turns.add_write(edit router, "PUT /worlds/:id/paused", change_pause)
 }
 
 // How many characters one account may have in play in a world.
