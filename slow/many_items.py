@@ -1,0 +1,26 @@
+#!/usr/bin/env python3
+"""Applies ordinary mergers in the built program that store millions of items."""
+import os
+import sys
+
+sys.path.insert(0, os.path.join(os.path.dirname(__file__), "..", "test"))
+from grown_worlds import Pair, listed_for
+from harness import running_server, timed_post
+
+
+def store(each, kind):
+    pair = Pair(100)
+    shelved = pair.add_players(pair.quiet, 50_000)
+    pair.add_players(pair.busy, 50_000, accounts=shelved)
+    pair.add_items(shelved, each, kind)
+    merger = timed_post("/mergers", pair.merger(is_binding=False))
+    assert merger["change_count"] == 50_000 * (each + 2)
+    timed_post(f"/mergers/{merger['id']}/apply")
+    for account in [shelved[0], shelved[-1]]:
+        assert [item["kind"] for item in listed_for(account, "/storage")] == [kind] * each
+        assert len(listed_for(account, "/notices")) == each + 2
+
+
+with running_server():
+    store(20, "鉄" * 100)
+    store(60, "iron ore")
