@@ -1,0 +1,44 @@
+#!/usr/bin/env python3
+"""Has play grow the worlds of a pending merger in each way that it can, by amounts that are drawn
+at random, and applies it in the built program. What that adds to the database has to go with the
+size of the worlds, and not with any product of sizes. SCALE multiplies the items."""
+import os
+import random
+
+from grown_worlds import Pair, listed_for
+from harness import call, running_server, sql, timed_post
+
+SCALE = int(os.environ.get("SCALE", 1))
+MAX_BYTES_PER_ROW = 2_000
+
+
+def database_size():
+    return int(sql("select pg_database_size(current_database())"))
+
+
+def grow_and_apply(draw):
+    clans, bases, members = draw.randint(1, 3), draw.randint(1, 8_000), draw.randint(1, 8_000)
+    carriers, each = draw.randint(1, 1_000), SCALE * draw.randint(1, 50)
+    print(f"{clans} clans, {bases} bases, {members} members, {carriers} with {each} items each")
+
+    pair = Pair(65_536)
+    movers = pair.add_clans(pair.quiet, clans, bases)
+    pair.add_players(pair.busy, 1, pair.add_clans(pair.busy, 1, bases))
+    shelved = pair.add_players(pair.quiet, carriers)
+    pair.add_players(pair.busy, carriers, accounts=shelved)
+    merger = call("POST", "/mergers", pair.merger(is_binding=True))
+
+    recruits = pair.add_players(pair.quiet, members, movers)
+    pair.add_items(shelved, each, draw.choice(["ore", "鉄" * 100]))
+    before = database_size()
+    changes = timed_post(f"/mergers/{merger['id']}/apply")["change_count"]
+    assert changes == bases + members + carriers * (2 + each)
+    assert database_size() - before < MAX_BYTES_PER_ROW * changes
+
+    assert len(listed_for(recruits[0], "/notices")) == 1 + len(range(0, bases, clans))
+    assert len(listed_for(shelved[-1], "/notices")) == 2 + each
+
+
+with running_server():
+    for seed in range(3):
+        grow_and_apply(random.Random(seed))
