@@ -10,6 +10,7 @@ import server/db { Tx }
 import server/http { MaybeStaff, SignedIn, Staff }
 import server/tables
 import ./decisions { Decision }
+import ./notices { Notice }
 
 // ## Callers
 
@@ -118,6 +119,16 @@ Notices is tables.OfMember {
   member_column = "account_id"
 }
 
+pub type ClanNotices {}
+ClanNotices is tables.Shared { name = "clan_notice" }
+
+pub type ToldMembers {}
+
+ToldMembers is tables.OfMember {
+  name = "told_member"
+  member_column = "account_id"
+}
+
 // ## What operators reach
 
 pub fn accounts(operator: Operator) -> All<Accounts> { Accounts.whole().for_staff(operator) }
@@ -132,6 +143,11 @@ pub fn mergers(_: Operator) -> All<Mergers> { Mergers.rows() }
 pub fn merger_changes(_: Operator) -> All<MergerChanges> { MergerChanges.rows() }
 pub fn decisions(_: Operator) -> All<Decisions> { Decisions.rows() }
 pub fn notices(operator: Operator) -> All<Notices> { Notices.whole().for_staff(operator) }
+pub fn clan_notices(_: Operator) -> All<ClanNotices> { ClanNotices.rows() }
+
+pub fn told_members(operator: Operator) -> All<ToldMembers> {
+  ToldMembers.whole().for_staff(operator)
+}
 
 // ## What players reach
 
@@ -193,19 +209,20 @@ pub fn own_characters(player: SignedIn<Text>) -> sql.Rows<Characters> {
 pub fn own_items(player: SignedIn<Text>) -> sql.Rows<Items> { Items.readable(player.owner()) }
 
 // One that says where a base went is hidden while the player has nobody in that base's clan.
-pub fn own_notices(player: SignedIn<Text>) -> sql.Rows<Notices> {
+pub fn own_notices(player: SignedIn<Text>) -> sql.Rows<Notice> {
   own = own_characters(player)
-  Notices.readable(player.owner()).where("""
-    only_for_clan_id is null or only_for_clan_id in (select member.clan_id from {own} member)
-    """)
-}
-
-pub fn noticed_changes(player: SignedIn<Text>) -> sql.Rows<MergerChanges> {
-  MergerChanges.rows()
-    .read_only()
-    .where(
-      "(merger_id, position) in (select own.merger_id, own.position from {own_notices(player)} own)"
-    )
+  """
+    select own.id, merger_id, own.world_id, merger_change.change
+    from (
+      select id, merger_id, position, world_id, only_for_clan_id
+      from {Notices.readable(player.owner())}
+      union all
+      select first_id + rank, merger_id, position, world_id, only_for_clan_id
+      from {ToldMembers.readable(player.owner())} join {ClanNotices.rows()}
+        using (merger_id, clan_id)) own
+      join {MergerChanges.rows()} using (merger_id, position)
+    where only_for_clan_id is null or only_for_clan_id in (select member.clan_id from {own} member)
+    """
 }
 
 // The source of each merger that's pending and announced.

@@ -261,5 +261,27 @@ pub Migrations is db.Schema {
         create index decision_by_ground on decision (merger_id, x, y) where x is not null
         """,
     ),
+    // A clan's notice is stored once, and each account that was told has a rank among those. That
+    // account's notice has the id `first_id + rank`. An older build wouldn't show these.
+    db.step(
+      "create_clan_notice",
+      """
+        create table clan_notice (
+          merger_id bigint not null,
+          clan_id bigint not null,
+          position bigint not null,
+          first_id bigint not null,
+          world_id bigint not null references world,
+          only_for_clan_id bigint,
+          primary key (merger_id, clan_id, position),
+          foreign key (merger_id, position) references merger_change);
+        create table told_member (
+          account_id bigint not null references account,
+          merger_id bigint not null references merger,
+          clan_id bigint not null,
+          rank bigint not null,
+          primary key (account_id, merger_id, clan_id))
+        """,
+    ).block_rollback(),
   ]
 }

@@ -3,6 +3,7 @@
 import error
 import json { Json }
 import sql { Row }
+import system
 import server/db { Page, Tx }
 import server/http { Created }
 import server/row
@@ -36,8 +37,9 @@ pub fn add_routes(edit router: http.Router<Text>, database: db.Database) {
   turns.add_write(edit router, "POST /mergers/:id/announce", announce)
   turns.add_write(edit router, "POST /mergers/:id/cancel", cancel)
 
-  // These work through two whole worlds.
-  router.with(http.Options { time_limit, cpu: max_planning_time, memory: 1 << 30 }, group => {
+  // These work through two whole worlds, and play can make those any size.
+  limits = http.Options { time_limit, cpu: max_planning_time, memory: system.no_limit }
+  router.with(limits, group => {
     turns.add_merger(
       edit group,
       database,
@@ -131,12 +133,17 @@ fn add(operator: Operator, edit tx: Tx, pair: Pair, change_count: Int, is_bindin
     """))
 }
 
-fn save_changes(operator: Operator, edit tx: Tx, merger_id: Int, listed: [Change]) {
-  saved = List.filled_by(listed.size, position => {
-    SavedChange { merger_id, position, change: json.AsText(listed[position]) }
-  })
+// A merger may list millions of changes, so only this many are held as rows at once.
+const batch_size = 10_000
 
-  _ = tx.insert_all(access.merger_changes(operator), saved)
+fn save_changes(operator: Operator, edit tx: Tx, merger_id: Int, listed: [Change]) {
+  for first in 0..listed.size by batch_size {
+    saved = List.filled_by(min(batch_size, listed.size - first), at => {
+      SavedChange { merger_id, position: first + at, change: json.AsText(listed[first + at]) }
+    })
+
+    _ = tx.insert_all(access.merger_changes(operator), saved)
+  }
 }
 
 fn announce(operator: Operator, edit tx: Tx, id: Int) -> Merger {
@@ -248,10 +255,16 @@ fn release_worlds(operator: Operator, edit tx: Tx, merger_id: Int) {
 }
 
 fn previewed_changes(operator: Operator, edit tx: Tx, id: Int) -> List<Change> {
-  saved = tx.all<SavedChange>(
-    "select * from {access.merger_changes(operator)} where merger_id = {id} order by position"
-  )
-  saved.map(each => each.change.value)
+  var shown = List<Change>()
+  loop {
+    batch = tx.all<json.AsText<Change>>("""
+      select change from {access.merger_changes(operator)}
+      where merger_id = {id} and position >= {shown.size} and position < {shown.size + batch_size}
+      order by position
+      """)
+    shown.append(batch.map(change => change.value))
+    if batch.size < batch_size { return shown }
+  }
 }
 
 fn open_pair(edit tx: Tx, source_id: Int, target_id: Int) -> Pair {

@@ -1,8 +1,10 @@
 // Tells players what a merger changed. A notice ties an account to one of the merger's changes.
+// A clan's are stored once, beside a list of its members, since each may run to many thousands.
 import json { Json }
 import sql { Row }
 import server/db { Page, Tx }
 import server/http { SignedIn }
+import server/row
 import server/verbs { Verbs }
 import ./access { Operator }
 import ./api { Paging }
@@ -10,43 +12,64 @@ import ./changes { Change }
 
 pub fn add_routes(edit router: http.Router<Text>) { router.read("GET /notices", list_notices) }
 
-data Notice is Json, Row { id: Int, merger_id: Int, world_id: Int, change: json.AsText<Change> }
+pub data Notice is Json, Row { id: Int, merger_id: Int, world_id: Int, change: json.AsText<Change> }
 
 fn list_notices(player: SignedIn<Text>, paging: Paging) -> Page<Notice> {
-  rows: sql.Rows<Notice> = """
-    select notice.id, notice.merger_id, notice.world_id, merger_change.change
-    from {access.own_notices(player)} join {access.noticed_changes(player)}
-      on merger_change.merger_id = notice.merger_id and merger_change.position = notice.position
-    """
-  db.page<Notice>(rows, "id", paging.page())
+  db.page<Notice>(access.own_notices(player), "id", paging.page())
 }
 
-data NewNotice is Row {
-  account_id: Int,
-  merger_id: Int,
-  position: Int,
-  world_id: Int,
-  only_for_clan_id: Int?,
-}
+data Subject is Row { merger_id: Int, position: Int, world_id: Int, only_for_clan_id: Int? }
+data AccountNotice is Row { id: Int, account_id: Int, subject: Subject }
+data ClanNotice is Row { first_id: Int, clan_id: Int, subject: Subject }
+data ToldMember is Row { account_id: Int, merger_id: Int, clan_id: Int, rank: Int }
 
-// Call this once everyone is in the world that stays open.
+// Call this once everyone is in the world that stays open. Ids go by change, and then by account.
 pub fn send(operator: Operator, edit tx: Tx, merger_id: Int, world_id: Int, made: [Change]) {
   members = accounts_by_clan(operator, edit tx, world_id)
   clan_by_sleeper = clans_of_sleepers(operator, edit tx, world_id)
-  var notices = List<NewNotice>()
+  var id = reserve_ids(edit tx, made.sum(change => count_told(change, members)))
+  var to_accounts = List<AccountNotice>(), to_clans = List<ClanNotice>()
   for position, change in made {
-    accounts: List<Int> = match change.audience() {
-      :account(id) => [id]
-      :clan(id) => members.get(id) else []
+    only_for_clan_id = located_clan(change, clan_by_sleeper)
+    subject = Subject { merger_id, position, world_id, only_for_clan_id }
+    match change.audience() {
+      :account(account_id) => to_accounts.push(AccountNotice { id, account_id, subject })
+      :clan(clan_id) => if members.has(clan_id) {
+        to_clans.push(ClanNotice { first_id: id, clan_id, subject })
+      }
     }
 
-    only_for_clan_id = located_clan(change, clan_by_sleeper)
-    for account_id in accounts {
-      notices.push(NewNotice { account_id, merger_id, position, world_id, only_for_clan_id })
+    id += count_told(change, members)
+  }
+
+  var told = List<ToldMember>()
+  for clan_id in Set.of(to_clans.map(notice => notice.clan_id)) {
+    for rank, account_id in members[clan_id] {
+      told.push(ToldMember { account_id, merger_id, clan_id, rank })
     }
   }
 
-  _ = tx.insert_all(access.notices(operator), notices)
+  _ = tx.insert_all(access.notices(operator), to_accounts)
+  _ = tx.insert_all(access.clan_notices(operator), to_clans)
+  _ = tx.insert_all(access.told_members(operator), told)
+}
+
+fn count_told(change: Change, members: Map<Int, List<Int>>) -> Int {
+  match change.audience() {
+    :account(_) => 1
+    :clan(id) => members.get(id)?.size else 0
+  }
+}
+
+// Returns the first of `count` ids in a row. The lock keeps two mergers from getting the same ones.
+fn reserve_ids(edit tx: Tx, count: Int) -> Int {
+  if count == 0 { return 0 }
+
+  tx.execute("select pg_advisory_xact_lock(hashtextextended(current_schema() || 'notice ids', 0))")
+  last = row.required(
+    tx.execute_one<Int>("select setval('notice_id_seq', nextval('notice_id_seq') + {count - 1})")
+  )
+  last - (count - 1)
 }
 
 // Returns the clan that owns the base, if the change says where one went. Every case is listed, so

@@ -6,8 +6,8 @@ import ./clash { add_clash }
 import ./database
 import ./main
 import ./scenes {
-  add_character, add_merger, add_player, admin, column, kinds_told, merge, post_apply, put_clan,
-  test_keys, with_server,
+  add_character, add_merger, add_player, add_world, admin, column, kinds_told, merge, post_apply,
+  put_clan, test_keys, with_server,
 }
 import ./squeeze { add_squeeze }
 
@@ -33,6 +33,20 @@ test "players are told what moved of theirs and their clan's, once it has" {
       == "character_transferred character_transferred character_shelved clan_renamed base_moved"
     expect game.ann.client.get("/notices").json_at("items.1.change")
       == `{"type":"character_renamed","account_id":2,"character_id":2,"from":"ASH","to":"ASH#2"}`
+  })
+}
+
+test "each account's notice has an id of its own, in order of change and then of account" {
+  with_server(() => {
+    (game, bo) = (add_squeeze(), add_player("bo"))
+    _ = add_character(bo, game.quiet, "Oak", game.active_clan)
+    merge(game.quiet, game.busy)
+    expect kinds_told(game.ann) == "character_transferred base_moved respawn_moved"
+    expect column(game.ann.client, "/notices", "id") == "1 3 5"
+    expect column(bo.client, "/notices", "id") == "2 4"
+
+    merge(game.busy, add_world(100, 100))
+    expect column(bo.client, "/notices", "id") == "2 4 7"
   })
 }
 

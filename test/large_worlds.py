@@ -72,7 +72,8 @@ def check_merged():
     assert sql("select count(distinct change ->> 'type') from merger_change") == "9"
 
     # Somebody is told of every change, unless it's to a clan that has no members.
-    noticed = sql("select count(distinct position) from notice")
+    noticed = sql("""select count(distinct position) from (select position from notice
+        union all select position from clan_notice join told_member using (merger_id, clan_id)) told""")
     unheard = sql("""select count(*) from merger_change join clan
         on clan.id = (change ->> 'clan_id')::int
         where not exists (select from game_character where clan_id = clan.id)""")
