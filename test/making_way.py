@@ -2,21 +2,7 @@
 """Previews mergers into full maps in the built program, where most residents have to make way. A
 preview fails if that takes more CPU time than the server allows."""
 from harness import running_server, sql, timed_post
-from layouts import LARGEST_MAP, add_world, add_worlds
-
-
-def share_among_clans(world, days_ago):
-    """Gives the world's bases to 500 clans, each of which was last active at a different time."""
-    first = 1000 * world
-    sql(f"""
-      select setseed({world / 100});
-      insert into clan select i, {world}, i, i from generate_series({first}, {first + 499}) i;
-      insert into account select id, name, 'player' from clan where id >= {first};
-      insert into game_character (account_id, world_id, clan_id, name, name_key, last_active_at)
-        select id, {world}, id, name, name, now() - ({days_ago} + random()) * interval '1 day'
-        from clan where id >= {first};
-      update base set clan_id = {first} + floor(random() * 500) where world_id = {world};
-    """)
+from layouts import LARGEST_MAP, add_world, add_worlds, share_among_clans
 
 
 def preview(quiet, busy):

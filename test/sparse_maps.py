@@ -1,0 +1,31 @@
+#!/usr/bin/env python3
+"""Previews mergers in the built program, into maps whose few tiny bases break up the free ground."""
+import random
+
+from harness import call, running_server
+from layouts import add_plots, diagonals, draw_wall, preview_quickly, scatter, share_among_clans
+
+
+def moves_among_diagonals(side):
+    quiet = add_plots(side, [(60 * i, 60 * j, 8, 8) for i in range(50) for j in range(50)])
+    merger = preview_quickly(quiet, add_plots(side, diagonals(side, 256)))
+    changes = call("GET", f"/mergers/{merger['id']}/changes")["items"]
+    assert [(each["type"], each["clan_id"]) for each in changes] == [("base_moved", quiet)] * 156
+    return {(each["from"]["x"], each["from"]["y"]): (each["to"]["x"], each["to"]["y"])
+            for each in changes}
+
+
+def walls_among_huts():
+    draw = random.Random(1)
+    quiet = add_plots(8_192, scatter(draw, 8_192, 4_000, lambda: draw_wall(draw)))
+    busy = add_plots(700, scatter(draw, 700, 36_000, lambda: (1, 1)))
+    share_among_clans(quiet, days_ago=0)
+    share_among_clans(busy, days_ago=1)
+    preview_quickly(quiet, busy)
+
+
+with running_server():
+    moves = moves_among_diagonals(3_072)
+    assert moves[0, 0] == (1, 0) and moves[0, 1020] == (3, 1022)
+    assert moves_among_diagonals(4_096) == moves
+    walls_among_huts()
