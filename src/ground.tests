@@ -1,3 +1,4 @@
+import random
 import ./small_maps { SmallMap, SmallPlot, cells, nearest_fit }
 
 test "the search agrees with trying every cell" (size: SmallMap, homes: List<SmallPlot>) {
@@ -70,6 +71,23 @@ test "ground that a base leaves is free at once, at any scale" (
   }
 }
 
+// There are enough bases here to cut the map into many tiles, and they come in order of size, so
+// that what each search remembers is bettered by the next.
+test "what earlier searches found never misleads a later one" (seed: Int) {
+  map = MapSize { width: 24, height: 18 }
+  var rng = random.new(seed), ground = Ground(map), standing = Map<Int, Plot>()
+  for base in 0..140 {
+    (x, y, longest) = (rng.below(24), rng.below(18), if base < 70 { 1 } else { 8 - base % 8 })
+    home = Plot { x, y, width: longest, height: rng.between(max(longest - 3, 1), longest) }
+    expected = nearest_fit(map, Set.of(standing.values().flat_map(cells)), home)
+    expect ground.nearest_free(home) == expected
+    plot = expected else if base % 5 == 0 and home.is_on(map) { home } else { continue }
+    for gone in ground.clear(plot) { _ = standing.swap_remove(gone) }
+    ground.occupy(base, plot)
+    standing[base] = plot
+  }
+}
+
 test "a tie goes north, then west, east and south" {
   var ground = Ground(MapSize { width: 9, height: 9 })
   home = Plot { x: 3, y: 3, width: 3, height: 3 }
@@ -82,7 +100,7 @@ test "a tie goes north, then west, east and south" {
 }
 
 test "the largest base comes back from the corner of the largest map" {
-  ground = Ground(MapSize { width: 65_536, height: 65_536 })
+  var ground = Ground(MapSize { width: 65_536, height: 65_536 })
   home = Plot { x: 65_535, y: 65_535, width: 256, height: 256 }
   expect ground.nearest_free(home) == Plot { ..home, x: 65_280, y: 65_280 }
 }

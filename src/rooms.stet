@@ -1,7 +1,6 @@
-// Free ground as a list of rectangles, called rooms. They may overlap, so that a plot that's free
-// lies wholly in one of them.
+// Rectangles of any size, called rooms, and the plots that fit in them.
 import ./distance { is_as_near, is_nearer }
-import ./grid { Plot, max_map_side }
+import ./grid { BaseSide, Plot, max_map_side }
 
 type Edge = Int where 0 <= it <= max_map_side
 
@@ -16,23 +15,23 @@ pub fn Room.is_within(self, other: Room) -> Bool {
   other.x <= @x and @end_x <= other.end_x and other.y <= @y and @end_y <= other.end_y
 }
 
+// This runs for every base near a search, so it has no branch to mispredict.
 pub fn Room.is_clear_of(self, plot: Plot) -> Bool {
-  @end_x <= plot.x or plot.end_x() <= @x or @end_y <= plot.y or plot.end_y() <= @y
+  gap_x = max(@x - plot.end_x(), plot.x - @end_x)
+  gap_y = max(@y - plot.end_y(), plot.y - @end_y)
+  max(gap_x, gap_y) >= 0
 }
 
-pub spec fn have_room_for(rooms: [Room], plot: Plot) -> Bool {
-  any room in rooms { room.holds(plot) }
+// Whether the plot's north-west cell is in the room.
+pub spec fn Room.has_corner_of(self, plot: Plot) -> Bool {
+  @x <= plot.x < @end_x and @y <= plot.y < @end_y
 }
 
-// The side of the largest square that fits.
-pub fn Room.thickness(self) -> Int { min(@end_x - @x, @end_y - @y) }
+pub fn Room.width(self) -> Int { @end_x - @x }
+pub fn Room.height(self) -> Int { @end_y - @y }
 
-pub fn greatest_thickness(rooms: [Room]) -> Int {
-  claim every room in rooms { room.thickness() <= result }
-
-  var greatest = 0
-  for room in rooms { greatest = max(greatest, room.thickness()) }
-  greatest
+pub fn Room.has_size_for(self, plot: Plot) -> Bool {
+  min(@width() - plot.width, @height() - plot.height) >= 0
 }
 
 pub fn Room.meets(self, other: Room) -> Bool {
@@ -41,17 +40,6 @@ pub fn Room.meets(self, other: Room) -> Bool {
 
 pub fn of(plot: Plot) -> Room {
   Room { x: plot.x, y: plot.y, end_x: plot.end_x(), end_y: plot.end_y() }
-}
-
-// The room, with a margin that's twice its longer side.
-pub fn Room.with_margin(self) -> Room {
-  margin = 2 * max((@end_x - @x).abs(), (@end_y - @y).abs())
-  Room {
-    x: max(@x - margin, 0),
-    y: max(@y - margin, 0),
-    end_x: min(@end_x + margin, max_map_side),
-    end_y: min(@end_y + margin, max_map_side),
-  }
 }
 
 pub fn enclosing(rooms: [Room]) -> Room {
@@ -66,7 +54,7 @@ pub fn enclosing(rooms: [Room]) -> Room {
 }
 
 // Returns the plot in this room that's the size of `home` and nearest to it, if there's one.
-fn Room.nearest_plot(self, home: Plot) -> Plot? {
+pub fn Room.nearest_plot(self, home: Plot) -> Plot? {
   claim if result is some(plot) { @holds(plot) and plot.has_size_of(home) }
   claim every other: Plot {
     if @holds(other) and other.has_size_of(home) { is_as_near(result, other, home) }
@@ -88,104 +76,62 @@ pub fn Room.can_beat(self, best: Plot?, home: Plot) -> Bool {
   @nearest_plot(home) is some(plot) and is_nearer(plot, best, home)
 }
 
-// Returns the rooms' nearest plot, or `best` if they have none that's nearer.
-pub fn nearest_plot(rooms: [Room], home: Plot, best: Plot?) -> Plot? {
-  claim result == best
-    or (result is some(plot) and have_room_for(rooms, plot) and plot.has_size_of(home))
+// Cuts the room across its longer side. The west or the north half comes first.
+pub fn Room.halves(self) -> (Room, Room) {
+  if @width() >= @height() {
+    middle = (@x + @end_x) / 2
+    (Room { ..self, end_x: middle }, Room { ..self, x: middle })
+  } else {
+    middle = (@y + @end_y) / 2
+    (Room { ..self, end_y: middle }, Room { ..self, y: middle })
+  }
+}
+
+// Which of its halves is nearer to a cell, as 0 or 1.
+pub fn Room.half_toward(self, x: Int, y: Int) -> Int {
+  is_past_middle = if @width() >= @height() { x >= (@x + @end_x) / 2 } else { y >= (@y + @end_y) / 2 }
+  if is_past_middle { 1 } else { 0 }
+}
+
+// All of `map` that a plot of this size can cover, if its north-west cell is in this room.
+pub fn Room.reach(self, width: BaseSide, height: BaseSide, map: Room) -> Room {
+  Room {
+    x: max(@x, map.x),
+    y: max(@y, map.y),
+    end_x: min(@end_x + width - 1, map.end_x),
+    end_y: min(@end_y + height - 1, map.end_y),
+  }
+}
+
+// Whether a plot of this size can cover some of `other`, if its north-west cell is in this room.
+pub fn Room.reaches(self, width: BaseSide, height: BaseSide, other: Room) -> Bool {
+  other.x < @end_x + width - 1 and @x < other.end_x
+    and other.y < @end_y + height - 1 and @y < other.end_y
+}
+
+// What's left of the room on each side of an obstacle. No plot that's the size of `home` is in two
+// of the pieces, or a search would try it twice.
+pub fn Room.pieces_beside(self, obstacle: Plot, home: Plot) -> [Room; 4] {
+  claim every piece in result { piece.is_within(self) }
   claim every other: Plot {
-    if is_as_near(best, other, home) or (have_room_for(rooms, other) and other.has_size_of(home)) {
-      is_as_near(result, other, home)
+    if @holds(other) and other.has_size_of(home) and not other.overlaps(obstacle) {
+      any piece in result { piece.holds(other) }
     }
   }
 
-  var nearest = best
-  for room in rooms {
-    if room.nearest_plot(home) is some(plot) and is_nearer(plot, nearest, home) { nearest = plot }
+  west = Room { ..self, end_x: min(@end_x, obstacle.x) }
+  east = Room { ..self, x: max(@x, obstacle.end_x()) }
+  north = Room { ..self, end_y: min(@end_y, obstacle.y) }
+  south = Room { ..self, y: max(@y, obstacle.end_y()) }
+
+  // Cutting along the longer side of what the obstacle rules out leaves fewer slivers.
+  if home.height + obstacle.height >= home.width + obstacle.width {
+    x = max(@x, obstacle.x - (home.width - 1))
+    end_x = min(@end_x, obstacle.end_x() + home.width - 1)
+    [Room { ..north, x, end_x }, Room { ..south, x, end_x }, west, east]
+  } else {
+    y = max(@y, obstacle.y - (home.height - 1))
+    end_y = min(@end_y, obstacle.end_y() + home.height - 1)
+    [Room { ..west, y, end_y }, Room { ..east, y, end_y }, north, south]
   }
-
-  nearest
-}
-
-// Returns what's left of the rooms once the plot stands there.
-pub fn left_beside(rooms: [Room], plot: Plot) -> List<Room> {
-  claim every piece in result {
-    piece.is_clear_of(plot) and any room in rooms { piece.is_within(room) }
-  }
-
-  claim every other: Plot {
-    if have_room_for(rooms, other) and not other.overlaps(plot) { have_room_for(result, other) }
-  }
-
-  // A room that only touches the plot loses nothing, but it may contain a piece of another.
-  var left = List<Room>(), pieces = List<Room>()
-  left.reserve(rooms.size)
-  for at, room in rooms {
-    invariant every piece in left + pieces {
-      piece.is_clear_of(plot) and any whole in rooms { piece.is_within(whole) }
-    }
-
-    invariant every other: Plot {
-      if have_room_for(rooms[..at], other) and not other.overlaps(plot) {
-        have_room_for(left, other) or have_room_for(pieces, other)
-      }
-    }
-
-    if room.touches(plot) { pieces.append(room.pieces_beside(plot)) } else { left.push(room) }
-  }
-
-  left + outermost(pieces)
-}
-
-// Takes out the rooms that touch the plot. A list may have thousands, so the rest aren't copied.
-pub fn take_touching(edit rooms: List<Room>, plot: Plot) -> List<Room> {
-  claim every room in rooms { room.is_clear_of(plot) }
-  claim every room: Room {
-    (old rooms).has(room) == (rooms.has(room) or result.has(room))
-  }
-
-  var touching = List<Room>()
-  for at in reverse 0..rooms.size {
-    if rooms[at].touches(plot) { touching.push(rooms.swap_remove(at)) }
-  }
-
-  touching
-}
-
-// This runs for every room of a tile, so it has no branch to mispredict.
-pub fn Room.touches(self, plot: Plot) -> Bool {
-  gap_x = max(@x - plot.end_x(), plot.x - @end_x)
-  gap_y = max(@y - plot.end_y(), plot.y - @end_y)
-  max(gap_x, gap_y) <= 0
-}
-
-// All of the room that's west of the plot, and likewise east, north and south.
-fn Room.pieces_beside(self, plot: Plot) -> List<Room> {
-  claim every piece in result { piece.is_clear_of(plot) and piece.is_within(self) }
-  claim every other: Plot {
-    if @holds(other) and not other.overlaps(plot) { have_room_for(result, other) }
-  }
-
-  var pieces = List<Room>()
-  if @x < plot.x { pieces.push(Room { ..self, end_x: min(@end_x, plot.x) }) }
-  if plot.end_x() < @end_x { pieces.push(Room { ..self, x: max(@x, plot.end_x()) }) }
-  if @y < plot.y { pieces.push(Room { ..self, end_y: min(@end_y, plot.y) }) }
-  if plot.end_y() < @end_y { pieces.push(Room { ..self, y: max(@y, plot.end_y()) }) }
-  pieces
-}
-
-// Leaves out each room that's within another. Without that, their number would multiply.
-fn outermost(rooms: [Room]) -> List<Room> {
-  claim every room in result { rooms.has(room) }
-  claim every room in rooms {
-    any kept in result { room.is_within(kept) }
-  }
-
-  var outer = List<Room>()
-  for room in rooms {
-    if outer.any(kept => room.is_within(kept)) { continue }
-    outer.retain(kept => not kept.is_within(room))
-    outer.push(room)
-  }
-
-  outer
 }

@@ -1,170 +1,150 @@
-// One square of a map. It lists the rooms for the plots whose north-west cell is in it, and the
-// bases that could be in such a plot's way.
-import ./distance { is_as_near }
-import ./grid { MapSize, Plot, max_base_side }
-import ./rooms { Room, have_room_for }
-
-pub const tile_side = 256
-
-// A tile's column or row.
-pub type TileIndex = Int where 0 <= it < grid.max_map_side / tile_side
-
-// All the ground that a plot can cover if it starts in this tile.
-pub fn reach(map: MapSize, column: TileIndex, row: TileIndex) -> Room {
-  (x, y, side) = (column * tile_side, row * tile_side, tile_side + max_base_side - 1)
-  Room { x, y, end_x: min(x + side, map.width), end_y: min(y + side, map.height) }
-}
-
-// Whether `plot` starts in the tile that has this reach, and is on the map.
-pub spec fn belongs_to(plot: Plot, area: Room) -> Bool {
-  area.holds(plot) and plot.x < area.x + tile_side and plot.y < area.y + tile_side
-}
+// The bases on part of a map. A tile that has many is cut in half, so it's quick to find what's in
+// a plot's way, however they're laid out.
+import ./distance { is_as_near, is_nearer }
+import ./grid { Plot }
+import ./rooms { Room }
 
 // A base's number, and the ground that it stands on.
 pub data Lot { base: Int, plot: Plot }
 
-pub spec fn is_vacant(plot: Plot, lots: [Lot]) -> Bool {
-  every lot in lots { not lot.plot.overlaps(plot) }
-}
-
-spec fn are_free(free: [Room], area: Room, lots: [Lot]) -> Bool {
-  every room in free {
-    room.is_within(area) and every lot in lots { room.is_clear_of(lot.plot) }
-  }
-}
+const max_lots = 16
 
 pub type Tile {
-  pub readonly reach: Room,
-  pub readonly lots: List<Lot>,
-  rooms: List<Room>,
-  thickness: Int,  // This lets a search pass over a crowded tile without reading its rooms.
+  pub readonly area: Room,
+  lots: List<Lot> = [],  // These go to its halves when it's cut.
+  pub readonly halves: List<Tile> = [],
+  all_lots: ProofOnly<List<Lot>> = proof_only([]),
 }
-  // The rooms are all free, and no free plot that starts here is missing from them.
-  claim are_free(@rooms, @reach, @lots)
-  claim every plot: Plot {
-    if belongs_to(plot, @reach) and is_vacant(plot, @lots) { have_room_for(@rooms, plot) }
+  claim @halves.is_empty()
+    or (@halves.size == 2 and (@halves[0].area, @halves[1].area) == @area.halves())
+
+  // Each tile has just the lots that cover some of it.
+  claim every lot in @all_lots { not @area.is_clear_of(lot.plot) }
+  claim if @halves.is_empty() { every lot: Lot { @lots.has(lot) == @all_lots.has(lot) } }
+  claim every half in @halves {
+    every lot: Lot {
+      half.all_lots.has(lot) == (@all_lots.has(lot) and not half.area.is_clear_of(lot.plot))
+    }
   }
 
-  claim every room in @rooms { room.thickness() <= @thickness }
+pub spec fn Tile.has(self, lot: Lot) -> Bool { @all_lots.has(lot) }
+
+pub spec fn Tile.is_free(self, plot: Plot) -> Bool {
+  @area.holds(plot) and every lot: Lot { not (@has(lot) and lot.plot.overlaps(plot)) }
+}
 
 pub fn Tile.new(area: Room) -> Tile {
-  Tile { reach: area, lots: [], rooms: [area], thickness: area.thickness() }
+  claim result.area == area and every lot: Lot { not result.has(lot) }
+
+  Tile { area }
 }
 
-pub fn Tile.has_room_for(self, plot: Plot) -> Bool {
-  claim if belongs_to(plot, @reach) { result == is_vacant(plot, @lots) }
+fn Tile.of_lots(area: Room, lots: [Lot]) -> Tile {
+  claim result.area == area
+  claim every lot: Lot { result.has(lot) == (lots.has(lot) and not area.is_clear_of(lot.plot)) }
 
-  @rooms.any(room => room.holds(plot))
-}
-
-// Returns the tile's nearest free plot, or `best` if it has none that's nearer.
-pub fn Tile.nearest_free(self, home: Plot, best: Plot?) -> Plot? {
-  claim result == best
-    or (result is some(plot)
-      and @reach.holds(plot)
-      and is_vacant(plot, @lots)
-      and plot.has_size_of(home))
-  claim every other: Plot {
-    is_here = belongs_to(other, @reach) and is_vacant(other, @lots) and other.has_size_of(home)
-    if is_as_near(best, other, home) or is_here { is_as_near(result, other, home) }
-  }
-
-  if @thickness < min(home.width, home.height) or not @reach.can_beat(best, home) { return best }
-  rooms.nearest_plot(@rooms, home, best)
+  own = lots.filter(lot => not area.is_clear_of(lot.plot))
+  Tile { area, all_lots: proof_only(own), lots: own }
 }
 
 pub fn Tile.occupy(edit self, lot: Lot) {
-  claim @reach == old @reach
-  claim every other: Lot { @lots.has(other) == ((old @lots).has(other) or other == lot) }
-
-  touched = rooms.take_touching(edit @rooms, lot.plot)
-  @rooms.append(left_in_tile(@reach, touched, lot.plot))
-  if rooms.greatest_thickness(touched) == @thickness {
-    @thickness = rooms.greatest_thickness(@rooms)
+  claim @area == old @area
+  claim every other: Lot {
+    @has(other) == ((old self).has(other) or (other == lot and not @area.is_clear_of(lot.plot)))
   }
 
-  @lots.push(lot)
+  if @area.is_clear_of(lot.plot) { return }
+  @all_lots = proof_only(@all_lots + [lot])
+  if not @halves.is_empty() {
+    @halves[0].occupy(lot)
+    @halves[1].occupy(lot)
+  } else if @lots.size < max_lots {
+    @lots.push(lot)
+  } else {
+    (lots, (first, second)) = (@lots + [lot], @area.halves())
+    @halves = [Tile.of_lots(first, lots), Tile.of_lots(second, lots)]
+    @lots = []
+  }
 }
 
-pub fn Tile.lots_on(self, plot: Plot) -> List<Lot> { @lots.filter(lot => lot.plot.overlaps(plot)) }
+// Takes away each base that stands on some of the plot. They all lie within `span`.
+pub fn Tile.clear(edit self, plot: Plot, span: Room) {
+  proved require every lot: Lot { if @has(lot) and lot.plot.overlaps(plot) { span.holds(lot.plot) } }
+  claim @area == old @area
+  claim every lot: Lot { @has(lot) == ((old self).has(lot) and not lot.plot.overlaps(plot)) }
 
-// Takes away each base that stands on some of the plot.
-pub fn Tile.clear(edit self, plot: Plot) {
-  claim @reach == old @reach
+  if not @area.meets(span) { return }
+  @all_lots = proof_only(@all_lots.filter(lot => not lot.plot.overlaps(plot)))
+  if @halves.is_empty() {
+    @lots.retain(lot => not lot.plot.overlaps(plot))
+  } else {
+    @halves[0].clear(plot, span)
+    @halves[1].clear(plot, span)
+  }
+}
+
+// A lot that's in several tiles may be listed for each.
+pub fn Tile.lots_on(self, plot: Plot) -> List<Lot> {
   claim every lot: Lot {
-    @lots.has(lot) == ((old @lots).has(lot) and not lot.plot.overlaps(plot))
+    result.has(lot) == (@has(lot) and lot.plot.overlaps(plot) and not @area.is_clear_of(plot))
   }
 
-  gone = @lots_on(plot)
-  if gone.is_empty() { return }
-  @lots.retain(lot => not lot.plot.overlaps(plot))
-
-  over = span_of(gone)
-  (freed, near) = (rooms_over(over, @reach, @lots), over.with_margin())
-  @rooms.retain(room => not (room.meets(near) and freed.any(new => room.is_within(new))))
-  @rooms.append(freed)
-  @thickness = rooms.greatest_thickness(@rooms)
+  if @area.is_clear_of(plot) { return [] }
+  if @halves.is_empty() { return @lots.filter(lot => lot.plot.overlaps(plot)) }
+  @halves[0].lots_on(plot) + @halves[1].lots_on(plot)
 }
 
-pub fn span_of(lots: [Lot]) -> Room {
-  claim every lot in lots { result.holds(lot.plot) }
-
-  rooms.enclosing(lots.map(lot => rooms.of(lot.plot)))
-}
-
-// A room that begins east or south of the tile can't hold a plot that starts in it.
-fn left_in_tile(area: Room, free: [Room], plot: Plot) -> List<Room> {
-  claim every piece in result {
-    piece.is_clear_of(plot) and any room in free { piece.is_within(room) }
+// Returns a lot that's on some of the plot. It looks near the cell (x, y) first.
+pub fn Tile.obstacle(self, plot: Plot, x: Int, y: Int) -> Lot? {
+  claim if result is some(lot) { @has(lot) and lot.plot.overlaps(plot) }
+  claim if result is none and not @area.is_clear_of(plot) {
+    every lot: Lot { not (@has(lot) and lot.plot.overlaps(plot)) }
   }
 
+  if @area.is_clear_of(plot) { return none }
+  if @halves.is_empty() { return @lots.first_where(lot => not rooms.of(plot).is_clear_of(lot.plot)) }
+  near = @area.half_toward(x, y)
+  @halves[near].obstacle(plot, x, y) else @halves[1 - near].obstacle(plot, x, y)
+}
+
+// Returns the room's nearest free plot, or `best` if it has none that's nearer. It tries the room's
+// nearest plot, and then each side of whatever is in the way.
+pub fn Tile.nearest_free(self, room: Room, home: Plot, best: Plot?) -> Plot? {
+  proved require room.is_within(@area)
+  claim result == best
+    or (result is some(plot) and room.holds(plot) and @is_free(plot) and plot.has_size_of(home))
   claim every other: Plot {
-    if belongs_to(other, area) and have_room_for(free, other) and not other.overlaps(plot) {
-      have_room_for(result, other)
+    is_here = room.holds(other) and @is_free(other) and other.has_size_of(home)
+    if is_as_near(best, other, home) or is_here { is_as_near(result, other, home) }
+  }
+
+  for half in @halves {
+    if room.is_within(half.area) { return half.nearest_free(room, home, best) }
+  }
+
+  plot = room.nearest_plot(home) else return best
+  if not is_nearer(plot, best, home) { return best }
+
+  // An obstacle near the middle rules out the most.
+  lot = @obstacle(plot, (room.x + room.end_x) / 2, (room.y + room.end_y) / 2) else return plot
+  pieces = room.pieces_beside(lot.plot, home)
+  var nearest = best
+  for at, piece in pieces {
+    invariant nearest == best
+      or (nearest is some(found)
+        and room.holds(found)
+        and @is_free(found)
+        and found.has_size_of(home))
+    invariant every other: Plot {
+      is_searched = any done in pieces[..at] { done.holds(other) }
+      if is_as_near(best, other, home)
+          or (is_searched and @is_free(other) and other.has_size_of(home)) {
+        is_as_near(nearest, other, home)
+      }
     }
+
+    if piece.has_size_for(home) { nearest = @nearest_free(piece, home, nearest) }
   }
 
-  var left = rooms.left_beside(free, plot)
-  left.retain(room => room.x < area.x + tile_side and room.y < area.y + tile_side)
-  left
-}
-
-// Whether `free` has room for each of the tile's free plots that overlaps `over`.
-spec fn lists_all_over(free: [Room], over: Room, area: Room, lots: [Lot]) -> Bool {
-  every plot: Plot {
-    if belongs_to(plot, area) and is_vacant(plot, lots) and not over.is_clear_of(plot) {
-      have_room_for(free, plot)
-    }
-  }
-}
-
-// Returns the rooms that take in some of `over`. Its neighbors are cut out first, which leaves so
-// little that few of the other lots matter.
-fn rooms_over(over: Room, area: Room, lots: [Lot]) -> List<Room> {
-  claim are_free(result, area, lots) and lists_all_over(result, over, area, lots)
-
-  near = over.with_margin()
-  free = cut_out([area], over, area, lots, near)
-  span = rooms.enclosing(free)
-  if span.is_within(near) { free } else { cut_out(free, over, area, lots, span) }
-}
-
-// Cuts the lots that touch `zone` out of the rooms, and keeps the pieces that overlap `over`.
-fn cut_out(free: [Room], over: Room, area: Room, lots: [Lot], zone: Room) -> List<Room> {
-  proved require lists_all_over(free, over, area, lots)
-  claim lists_all_over(result, over, area, lots)
-  claim every piece in result {
-    (any room in free { piece.is_within(room) })
-      and every lot in lots { piece.is_clear_of(lot.plot) or zone.is_clear_of(lot.plot) }
-  }
-
-  var left = copy free
-  for lot in lots {
-    if zone.touches(lot.plot) and not left.all(room => room.is_clear_of(lot.plot)) {
-      left = left_in_tile(area, left, lot.plot)
-      left.retain(room => room.meets(over))
-    }
-  }
-
-  left
+  nearest
 }

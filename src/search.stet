@@ -1,0 +1,193 @@
+// The search of a whole map for the nearest free plot. It remembers which shapes found no room in
+// each part of the map, so that a crowd isn't searched again for those or any larger.
+import ./distance { is_as_near, is_nearer }
+import ./grid { BaseSide, Plot, max_base_side }
+import ./rooms { Room }
+import ./tiles { Tile }
+
+data Shape { width: BaseSide, height: BaseSide }
+
+fn shape_of(plot: Plot) -> Shape { Shape { width: plot.width, height: plot.height } }
+fn Shape.fits_in(self, other: Shape) -> Bool { @width <= other.width and @height <= other.height }
+
+// What's known of the plots whose north-west cell is in `area`.
+pub type Region {
+  pub readonly area: Room,
+  misfits: List<Shape> = [],  // No plot of these shapes is free.
+  halves: List<Region> = [],
+  times_bettered: Int = 0,    // How often a misfit has been replaced by a smaller one.
+}
+  claim @halves.is_empty()
+    or (@halves.size == 2 and (@halves[0].area, @halves[1].area) == @area.halves())
+
+pub spec fn Region.rules_out(self, plot: Plot) -> Bool {
+  @area.has_corner_of(plot)
+    and (@misfits.has(shape_of(plot)) or any half in @halves { half.rules_out(plot) })
+}
+
+pub spec fn Region.is_true_of(self, map: Tile) -> Bool {
+  every plot: Plot { not (@rules_out(plot) and map.is_free(plot)) }
+}
+
+spec fn is_misfit(shape: Shape, area: Room, map: Tile) -> Bool {
+  every plot: Plot {
+    not (area.has_corner_of(plot) and shape.fits_in(shape_of(plot)) and map.is_free(plot))
+  }
+}
+
+proof fn larger_plots_are_no_freer(shape: Shape, area: Room, map: Tile) {
+  require every plot: Plot {
+    not (area.has_corner_of(plot) and shape_of(plot) == shape and map.is_free(plot))
+  }
+
+  claim is_misfit(shape, area, map)
+
+  prove every plot: Plot {
+    if shape.fits_in(shape_of(plot)) and map.is_free(plot) {
+      map.is_free(Plot { ..plot, width: shape.width, height: shape.height })
+    }
+  }
+}
+
+pub fn Region.new(area: Room) -> Region {
+  claim result.area == area and every plot: Plot { not result.rules_out(plot) }
+
+  Region { area }
+}
+
+// Returns the region's nearest free plot, or `best` if it has none that's nearer. `tile` is the
+// part of `map` with the same area, which only decides how finely that's searched.
+pub fn Region.nearest_free(edit self, tile: Tile, map: Tile, home: Plot, best: Plot?) -> Plot? {
+  proved require @is_true_of(map)
+  claim @area == old @area and @is_true_of(map)
+  claim result == best or (result is some(plot) and map.is_free(plot) and plot.has_size_of(home))
+  claim every other: Plot {
+    is_here = @area.has_corner_of(other) and map.is_free(other) and other.has_size_of(home)
+    if is_as_near(best, other, home) or is_here { is_as_near(result, other, home) }
+  }
+
+  reach = @area.reach(home.width, home.height, map.area)
+  if best is not none and not reach.can_beat(best, home) { return best }
+  if @misfit_within(shape_of(home), map) is not none { return best }
+
+  // A few obstacles are enough to rule out an area that's smaller than the base.
+  if tile.halves.is_empty() or @area.width() * @area.height() <= home.width * home.height {
+    if nearest_from(@area, map, home) is some(plot) {
+      return if is_nearer(plot, best, home) { plot } else { best }
+    }
+
+    @learn(shape_of(home), map)
+    return best
+  }
+
+  @split()
+  near = @area.half_toward(home.x, home.y)
+  nearer = @halves[near].nearest_free(tile.halves[near], map, home, best)
+  nearest = @halves[1 - near].nearest_free(tile.halves[1 - near], map, home, nearer)
+  @learn_from_halves(shape_of(home), map)
+  nearest
+}
+
+// The nearest free plot whose north-west cell is in the area.
+fn nearest_from(area: Room, map: Tile, home: Plot) -> Plot? {
+  claim if result is some(plot) { map.is_free(plot) and plot.has_size_of(home) }
+  claim if result is none { is_misfit(shape_of(home), area, map) }
+  claim every other: Plot {
+    if area.has_corner_of(other) and map.is_free(other) and other.has_size_of(home) {
+      is_as_near(result, other, home)
+    }
+  }
+
+  found = map.nearest_free(area.reach(home.width, home.height, map.area), home, none)
+  proof if found is none { larger_plots_are_no_freer(shape_of(home), area, map) }
+  found
+}
+
+fn Region.split(edit self) {
+  claim @area == old @area and @halves.size == 2
+  claim every plot: Plot { @rules_out(plot) == (old self).rules_out(plot) }
+
+  if not @halves.is_empty() { return }
+  (first, second) = @area.halves()
+  @halves = [Region(first), Region(second)]
+}
+
+fn Region.misfit_within(self, shape: Shape, map: Tile) -> Shape? {
+  proved require @is_true_of(map)
+  claim if result is some(misfit) { misfit.fits_in(shape) and is_misfit(misfit, @area, map) }
+
+  misfit = try @misfits.first_where(each => each.fits_in(shape))
+  proof larger_plots_are_no_freer(misfit, @area, map)
+  misfit
+}
+
+fn Region.learn_from_halves(edit self, shape: Shape, map: Tile) {
+  proved require @is_true_of(map) and @halves.size == 2
+  claim @area == old @area and @is_true_of(map)
+
+  first = @halves[0].misfit_within(shape, map) else return
+  second = @halves[1].misfit_within(shape, map) else return
+  @note(Shape { width: max(first.width, second.width), height: max(first.height, second.height) })
+}
+
+// Bases that come in order of size would each be too small for the last one's misfit. Finding the
+// smallest takes several searches, so that's only done once this many have been bettered.
+const patience = 4
+
+fn Region.learn(edit self, misfit: Shape, map: Tile) {
+  proved require @is_true_of(map) and is_misfit(misfit, @area, map)
+  claim @area == old @area and @is_true_of(map)
+
+  if @times_bettered < patience { return @note(misfit) }
+  narrowest = shrink(misfit, Shape { ..misfit, width: 1 }, @area, map)
+  @note(shrink(narrowest, Shape { ..narrowest, height: 1 }, @area, map))
+  @times_bettered = 0
+}
+
+// Finds the smallest misfit from `least` up, by halving.
+fn shrink(misfit: Shape, least: Shape, area: Room, map: Tile) -> Shape {
+  proved require is_misfit(misfit, area, map)
+  claim is_misfit(result, area, map)
+
+  var low = least, high = misfit
+  while low != high {
+    invariant is_misfit(high, area, map)
+
+    (width, height) = ((low.width + high.width) / 2, (low.height + high.height) / 2)
+    if nearest_from(area, map, Plot { x: area.x, y: area.y, width, height }) is none {
+      high = Shape { width, height }
+    } else {
+      low = Shape { width: min(width + 1, high.width), height: min(height + 1, high.height) }
+    }
+  }
+
+  high
+}
+
+fn Region.note(edit self, misfit: Shape) {
+  claim @area == old @area and every plot: Plot {
+    if @rules_out(plot) {
+      (old self).rules_out(plot) or (@area.has_corner_of(plot) and shape_of(plot) == misfit)
+    }
+  }
+
+  count = @misfits.size
+  @misfits.retain(each => not misfit.fits_in(each))
+  if @misfits.size < count { @times_bettered += 1 }
+  @misfits.push(misfit)
+}
+
+// Drops whatever may not hold once the bases in `freed` have gone.
+pub fn Region.forget(edit self, freed: Room) {
+  claim @area == old @area and every plot: Plot {
+    if @rules_out(plot) { (old self).rules_out(plot) and freed.is_clear_of(plot) }
+  }
+
+  area = @area
+  if not area.reaches(max_base_side, max_base_side, freed) { return }
+  @misfits.retain(shape => not area.reaches(shape.width, shape.height, freed))
+  if not @halves.is_empty() {
+    @halves[0].forget(freed)
+    @halves[1].forget(freed)
+  }
+}
