@@ -33,7 +33,7 @@ pub inline fn add_write<W: Caller<Text>, A: record of Input, R: row_ids.Searchab
         handler(caller, edit tx, ..call.inputs<A>())
       }) catch MergerIsRunning(_) {
         // It waits outside its transaction, so that reads have connections to use.
-        if tasks.sleep(10ms + (Clock.monotonic() - began) / 20) is not :woke {
+        if tasks.sleep(min(10ms + (Clock.monotonic() - began) / 20, 1s)) is not :woke {
           fail still_merging()
         }
 
