@@ -88,6 +88,16 @@ test "what earlier searches found never misleads a later one" (seed: Int) {
   }
 }
 
+test "a line of bases across the largest map isn't followed to its end" {
+  set_time_limit(120s)
+  var ground = Ground(MapSize { width: 65_536, height: 65_536 })
+  for y in 0..65_536 { ground.occupy(y, Plot { x: 32_768, y, width: 1, height: 1 }) }
+  for (width, height) in [(2, 2), (3, 1)] {
+    home = Plot { x: 32_767, y: 65_000, width, height }
+    expect ground.nearest_free(home) == Plot { ..home, x: 32_768 - width }
+  }
+}
+
 test "a tie goes north, then west, east and south" {
   var ground = Ground(MapSize { width: 9, height: 9 })
   home = Plot { x: 3, y: 3, width: 3, height: 3 }

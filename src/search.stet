@@ -56,7 +56,8 @@ pub fn Region.new(area: Room) -> Region {
 }
 
 // Returns the region's nearest free plot, or `best` if it has none that's nearer. `tile` is the
-// part of `map` with the same area, which only decides how finely that's searched.
+// smallest of the map's that covers it, and only decides how finely that's searched.
+// allow(may-not-terminate): each call has half the area, and one of a single cell isn't cut.
 pub fn Region.nearest_free(edit self, tile: Tile, map: Tile, home: Plot, best: Plot?) -> Plot? {
   proved require @is_true_of(map)
   claim @area == old @area and @is_true_of(map)
@@ -70,8 +71,7 @@ pub fn Region.nearest_free(edit self, tile: Tile, map: Tile, home: Plot, best: P
   if best is not none and not reach.can_beat(best, home) { return best }
   if @misfit_within(shape_of(home), map) is not none { return best }
 
-  // A few obstacles are enough to rule out an area that's smaller than the base.
-  if tile.halves.is_empty() or @area.width() * @area.height() <= home.width * home.height {
+  if is_searched_whole(@area, tile, home) {
     if nearest_from(@area, map, home) is some(plot) {
       return if is_nearer(plot, best, home) { plot } else { best }
     }
@@ -82,10 +82,19 @@ pub fn Region.nearest_free(edit self, tile: Tile, map: Tile, home: Plot, best: P
 
   @split()
   near = @area.half_toward(home.x, home.y)
-  nearer = @halves[near].nearest_free(tile.halves[near], map, home, best)
-  nearest = @halves[1 - near].nearest_free(tile.halves[1 - near], map, home, nearer)
+  nearer = @halves[near].nearest_free(tile.halves.get(near) else tile, map, home, best)
+  nearest = @halves[1 - near].nearest_free(tile.halves.get(1 - near) else tile, map, home, nearer)
   @learn_from_halves(shape_of(home), map)
   nearest
+}
+
+// A search may follow a line of bases along an area's edge, with a nested call for each.
+const max_searched_side = 1024
+
+// An area is quick to search if it has few bases, or is smaller than the one that's to be placed.
+fn is_searched_whole(area: Room, tile: Tile, home: Plot) -> Bool {
+  area.width() * area.height() <= home.width * home.height
+    or (tile.halves.is_empty() and max(area.width(), area.height()) <= max_searched_side)
 }
 
 // The nearest free plot whose north-west cell is in the area.

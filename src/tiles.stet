@@ -109,6 +109,7 @@ pub fn Tile.obstacle(self, plot: Plot, x: Int, y: Int) -> Lot? {
 
 // Returns the room's nearest free plot, or `best` if it has none that's nearer. It tries the room's
 // nearest plot, and then each side of whatever is in the way.
+// allow(may-not-terminate): each call has a smaller tile, or a room without the last obstacle.
 pub fn Tile.nearest_free(self, room: Room, home: Plot, best: Plot?) -> Plot? {
   proved require room.is_within(@area)
   claim result == best
