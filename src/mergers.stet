@@ -20,7 +20,7 @@ import ./turns
 import ./worlds
 
 // How long planning may compute without a pause. Its transaction is idle meanwhile.
-pub const max_planning_time = 30s
+pub const max_planning_time = 60s
 
 // How long one try at making or applying a merger may take.
 pub const max_try_time = 5m

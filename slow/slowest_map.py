@@ -1,0 +1,21 @@
+#!/usr/bin/env python3
+"""Previews the slowest mergers of about 40,000 bases that are known, in the built program. No
+newcomer quite fits between the diagonals, and no search rules out the shape of the next."""
+import os
+import sys
+
+sys.path.insert(0, os.path.join(os.path.dirname(__file__), "..", "test"))
+from harness import running_server, timed_post
+from layouts import LARGEST_MAP, add_plots, diagonals
+
+
+def preview(sizes):
+    plots = [(8_192 + i % 200 * 256, i // 200 * 256, *size) for i, size in enumerate(sizes)]
+    quiet, busy = add_plots(LARGEST_MAP, plots), add_plots(3_072, diagonals(3_072, 256))
+    merger = timed_post("/mergers", {"source_world_id": quiet, "target_world_id": busy})
+    assert merger["change_count"] == len(sizes)
+
+
+with running_server():
+    preview([(2 + i, 256 - i) for i in range(255)])
+    preview([(2 + i + spare, 256 - i) for spare in range(16, -1, -1) for i in range(235)])
