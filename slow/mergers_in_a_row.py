@@ -1,0 +1,56 @@
+#!/usr/bin/env python3
+"""Applies a small binding merger, a large one and another small one in the built program, while
+people play in each pair of worlds."""
+import os
+import random
+import sys
+import threading
+import time
+from concurrent.futures import ThreadPoolExecutor
+
+sys.path.insert(0, os.path.join(os.path.dirname(__file__), "..", "test"))
+from grown_worlds import Pair
+from harness import call, running_server, timed_post
+
+CALLERS = 8
+
+
+def add_pair(characters):
+    pair, everyone = Pair(65_536), []
+    for world in [pair.quiet, pair.busy]:
+        clans = pair.add_clans(world, characters // 5, characters // 5)
+        players = pair.add_players(world, characters // 2, clans)
+        pair.add_items(players, 10, "ore")
+        everyone += players
+    return pair, everyone
+
+
+def play(done, characters):
+    while not done.wait(0.01):
+        character, now = random.choice(characters), time.strftime("%Y-%m-%dT%H:%M:%SZ", time.gmtime())
+        call(*random.choice([
+            ("PUT", f"/characters/{character}/activity", {"last_active_at": now}),
+            ("POST", f"/characters/{character}/items", {"kind": "gem"}),
+        ]))
+
+
+def time_apply(pair, characters):
+    done = threading.Event()
+    with ThreadPoolExecutor(CALLERS) as pool:
+        callers = [pool.submit(play, done, characters) for _ in range(CALLERS)]
+        try:
+            merger = timed_post("/mergers", pair.merger(is_binding=True))
+            began = time.monotonic()
+            timed_post(f"/mergers/{merger['id']}/apply")
+            taken = time.monotonic() - began
+        finally:
+            done.set()
+    for caller in callers:
+        caller.result()
+    return taken
+
+
+with running_server():
+    pairs = [add_pair(characters) for characters in [10_000, 100_000, 10_000]]
+    first, _, third = (time_apply(*pair) for pair in pairs)
+    assert third < 2 * first
