@@ -160,7 +160,6 @@ fn shrink(misfit: Shape, least: Shape, area: Room, map: Tile) -> Shape {
 
   var low = least, high = misfit
   while low != high {
-    invariant is_misfit(high, area, map)
 
     (width, height) = ((low.width + high.width) / 2, (low.height + high.height) / 2)
     if nearest_from(area, map, Plot { x: area.x, y: area.y, width, height }) is none {

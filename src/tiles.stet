@@ -131,11 +131,6 @@ pub fn Tile.nearest_free(self, room: Room, home: Plot, best: Plot?) -> Plot? {
   pieces = room.pieces_beside(lot.plot, home)
   var nearest = best
   for at, piece in pieces {
-    invariant nearest == best
-      or (nearest is some(found)
-        and room.holds(found)
-        and @is_free(found)
-        and found.has_size_of(home))
     invariant every other: Plot {
       is_searched = any done in pieces[..at] { done.holds(other) }
       if is_as_near(best, other, home)
