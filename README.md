@@ -22,8 +22,8 @@ listens on `HOST` and `PORT`, which are 127.0.0.1 and 8080 by default.
     export ADMIN_TOKEN=$(openssl rand -hex 16)
     kit/bin/with-database tmp/main &    # or set DATABASE_URL, and run tmp/main
 
-To upgrade, stop every copy of the older build first. It would let play take what a binding merger
-has reserved, and it can't be started again afterward.
+To upgrade, stop every copy of the older build first. It wouldn't wait for a merger or show a new
+clan notice, and it can't be started again afterward.
 
 This adds two worlds, in each of which Ann has a character called Ash:
 
@@ -164,24 +164,45 @@ A change's `type` is `character_transferred`, `character_renamed`, `character_sh
 
 A merger is one transaction. Writes in every world wait while one is applied or a binding one is
 made, and mergers take turns. Reads go on. A write that has waited about ten minutes gets a 503 with
-`Retry-After`, so game servers should retry. A merger uses one connection beyond `SQL_POOL`. These were measured while people played
-in both worlds, with more players giving the longer times. A binding merger takes about as long.
+`Retry-After`, so game servers should retry. A merger uses one connection beyond `SQL_POOL`.
 
-| Characters | Bases | Items | Preview | Apply | Memory |
-|-:|-:|-:|-:|-:|-:|
-| 10,000 | 4,000 | 100,000 | 0.7 s | 4 s | 40 MB |
-| 100,000 | 40,000 | 1,000,000 | 6 to 16 s | 40 to 70 s | 220 MB |
+The first two of these were measured while people played in both worlds. A binding merger takes
+about as long, and so does one that comes just after a larger one.
 
-Large clans add to the time, since each member is told of each base:
-1,000 members with 1,000 bases to move take 22 s.
+| Worlds | Changes | Preview | Apply | Memory |
+|-|-:|-:|-:|-:|
+| 10,000 characters, 4,000 bases and 100,000 items | 26,000 | 0.3 s | 1.5 s | 35 MB |
+| 100,000 characters, 40,000 bases and 1,000,000 items | 260,000 | 2.5 s | 15 s | 110 MB |
+| A clan of 5,000, with 5,000 bases to move | 10,000 | 0.3 s | 3 s | under 90 MB |
+| 3,000,000 items to store | 3,100,000 | 40 s | 130 s | 1.4 GB |
+| 10,000,000 items to store, in a binding merger | 10,100,000 | 0.6 s | 9 min | 3.2 GB |
 
-While a merger of the larger size is pending, a new base takes about 25 ms. Other play, choices and
-`/upcoming` take about 5 ms or less. So does removing a base, though one with 32,768 each of chests,
-beds and items takes about 1 s.
+**A merger of more than about 25,000,000 changes can't be applied,** going by that last row, since a
+request is stopped after 25 minutes. Nor can one that needs more memory than the server has, or than
+`STET_MEMORY` allows. Allow 0.5 KB for each change, and 1.5 KB for an item with the longest kind.
+Such an apply changes nothing. A binding merger's size counts the characters and the items that play
+has added since it was made.
 
-Planning keeps one core busy, for up to about 8 s with 40,000 bases, or 15 s if most are only a few
-cells a side and have to make way. `GET /healthz` answers 503 meanwhile, so don't restart a server
-just because that fails.
+While a merger of 100,000 characters is pending, a new base takes about 25 ms. Other play, choices
+and `/upcoming` take about 5 ms or less. So does removing a base, though one with 32,768 each of
+chests, beds and items takes about 1 s.
+
+Planning 40,000 bases usually takes under 2 s, even with long walls moving in among scattered huts.
+It's slowest when bases of many shapes just fail to fit between diagonal lines. Say the target is
+3,072 cells a side, with a one-cell base wherever x + y is a multiple of 256, which makes 36,864:
+
+| Moving in | Planning |
+|-|-:|
+| 4,000 bases of any size, at random | 4 s |
+| One of each of the 255 shapes whose width and height add up to 258 | 9 s |
+| **The slowest that's known:** 235 shapes each whose sides add up to 274, then 273, and so on down to 258 | 40 s |
+
+slow/slowest_map.py builds the last two. Their time goes with the number of bases in the lines, and
+planning is stopped with a 500 after 60 s. So with half as many again, that last one can't be merged.
+An ordinary merger is planned again when it's applied, and a binding one isn't.
+
+Planning keeps one core busy. `GET /healthz` answers 503 meanwhile, so don't restart a server just
+because that fails.
 
 ## What's proved, checked and tested
 
@@ -236,8 +257,10 @@ name or an account that's over its limit.
 - A new name is the old one with its id added.
 - Even when some base finds no free ground or is too large for the map, each takes any that's free
   before it displaces anyone, and otherwise takes the nearest place that it may.
-- Planning finishes, without a panic. It's tried on crowded maps, with bases of every size. But it's
-  stopped after 30 s of CPU time, and some maps with 40,000 bases need more (see REVIEWS.md).
+- Planning finishes, without a panic. It's timed on crowded maps and on sparse ones, with bases of
+  every size.
+- It can be applied however play has grown its clans and their items, up to the sizes given above.
+  slow/ has the largest of those tests, which `stet test` doesn't run.
 
 **Checked by the database on every write:** bases don't overlap, names are unique in their world,
 accounts keep to the limit, a character's bed exists, and a shelved character has none. An item has
@@ -270,6 +293,7 @@ two characters, or two clans, are to get the same new name from a pending merger
 - A merger finishes while people play, in its worlds or in another. That's tried with ordinary ones
   that take up to 50 s, and binding ones that take up to three minutes. One takes about as long
   as usual just after a larger one, and reads don't wait for it.
+- A chosen name with a default ignorable character is refused.
 - Only an operator can list the accounts, and each has just its id, name and role. The steps after a
   leak end the old `ADMIN_TOKEN` and every operator's token.
 - Players can't see or change what's another's. Where a clan builds, where a merger put or will put

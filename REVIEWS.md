@@ -1,5 +1,8 @@
 # Reviews
 
+These describe the commits that they name. Both bugs have since been fixed, as have the invisible
+names, the leaked `ADMIN_TOKEN` and the slow merger after a large one. The owner accepted the rest.
+
 ## 2027-01-08, of 218ba0c
 
 One bug was found, in the time that planning takes. Nothing that was tried lost or duplicated an

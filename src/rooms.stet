@@ -89,7 +89,12 @@ pub fn Room.halves(self) -> (Room, Room) {
 
 // Which of its halves is nearer to a cell, as 0 or 1.
 pub fn Room.half_toward(self, x: Int, y: Int) -> Int {
-  is_past_middle = if @width() >= @height() { x >= (@x + @end_x) / 2 } else { y >= (@y + @end_y) / 2 }
+  is_past_middle = if @width() >= @height() {
+    x >= (@x + @end_x) / 2
+  } else {
+    y >= (@y + @end_y) / 2
+  }
+
   if is_past_middle { 1 } else { 0 }
 }
 
@@ -105,8 +110,10 @@ pub fn Room.reach(self, width: BaseSide, height: BaseSide, map: Room) -> Room {
 
 // Whether a plot of this size can cover some of `other`, if its north-west cell is in this room.
 pub fn Room.reaches(self, width: BaseSide, height: BaseSide, other: Room) -> Bool {
-  other.x < @end_x + width - 1 and @x < other.end_x
-    and other.y < @end_y + height - 1 and @y < other.end_y
+  other.x < @end_x + width - 1
+    and @x < other.end_x
+    and other.y < @end_y + height - 1
+    and @y < other.end_y
 }
 
 // What's left of the room on each side of an obstacle. No plot that's the size of `home` is in two

@@ -15,7 +15,7 @@ pub type Region {
   pub readonly area: Room,
   misfits: List<Shape> = [],  // No plot of these shapes is free.
   halves: List<Region> = [],
-  times_bettered: Int = 0,    // How often a misfit has been replaced by a smaller one.
+  times_bettered: Int = 0,  // How often a misfit has been replaced by a smaller one.
 }
   claim @halves.is_empty()
     or (@halves.size == 2 and (@halves[0].area, @halves[1].area) == @area.halves())
@@ -160,7 +160,6 @@ fn shrink(misfit: Shape, least: Shape, area: Room, map: Tile) -> Shape {
 
   var low = least, high = misfit
   while low != high {
-
     (width, height) = ((low.width + high.width) / 2, (low.height + high.height) / 2)
     if nearest_from(area, map, Plot { x: area.x, y: area.y, width, height }) is none {
       high = Shape { width, height }

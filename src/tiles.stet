@@ -20,7 +20,9 @@ pub type Tile {
 
   // Each tile has just the lots that cover some of it.
   claim every lot in @all_lots { not @area.is_clear_of(lot.plot) }
-  claim if @halves.is_empty() { every lot: Lot { @lots.has(lot) == @all_lots.has(lot) } }
+  claim if @halves.is_empty() {
+    every lot: Lot { @lots.has(lot) == @all_lots.has(lot) }
+  }
   claim every half in @halves {
     every lot: Lot {
       half.all_lots.has(lot) == (@all_lots.has(lot) and not half.area.is_clear_of(lot.plot))
@@ -41,7 +43,9 @@ pub fn Tile.new(area: Room) -> Tile {
 
 fn Tile.of_lots(area: Room, lots: [Lot]) -> Tile {
   claim result.area == area
-  claim every lot: Lot { result.has(lot) == (lots.has(lot) and not area.is_clear_of(lot.plot)) }
+  claim every lot: Lot {
+    result.has(lot) == (lots.has(lot) and not area.is_clear_of(lot.plot))
+  }
 
   own = lots.filter(lot => not area.is_clear_of(lot.plot))
   Tile { area, all_lots: proof_only(own), lots: own }
@@ -69,9 +73,14 @@ pub fn Tile.occupy(edit self, lot: Lot) {
 
 // Takes away each base that stands on some of the plot. They all lie within `span`.
 pub fn Tile.clear(edit self, plot: Plot, span: Room) {
-  proved require every lot: Lot { if @has(lot) and lot.plot.overlaps(plot) { span.holds(lot.plot) } }
+  proved require every lot: Lot {
+    if @has(lot) and lot.plot.overlaps(plot) { span.holds(lot.plot) }
+  }
+
   claim @area == old @area
-  claim every lot: Lot { @has(lot) == ((old self).has(lot) and not lot.plot.overlaps(plot)) }
+  claim every lot: Lot {
+    @has(lot) == ((old self).has(lot) and not lot.plot.overlaps(plot))
+  }
 
   if not @area.meets(span) { return }
   @all_lots = proof_only(@all_lots.filter(lot => not lot.plot.overlaps(plot)))
@@ -102,7 +111,10 @@ pub fn Tile.obstacle(self, plot: Plot, x: Int, y: Int) -> Lot? {
   }
 
   if @area.is_clear_of(plot) { return none }
-  if @halves.is_empty() { return @lots.first_where(lot => not rooms.of(plot).is_clear_of(lot.plot)) }
+  if @halves.is_empty() {
+    return @lots.first_where(lot => not rooms.of(plot).is_clear_of(lot.plot))
+  }
+
   near = @area.half_toward(x, y)
   @halves[near].obstacle(plot, x, y) else @halves[1 - near].obstacle(plot, x, y)
 }
