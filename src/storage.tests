@@ -96,7 +96,7 @@ test "an item that's claimed as its recipient is shelved ends up back in storage
 
 test "a claim during a merger that shelves its recipient is refused, or else stops the merger" {
   set_time_limit(5m)
-  head_start = 20ms * each(0..8)  // The merger has this over the claim.
+  head_start = 20ms * each(-3..8)  // The merger has this over the claim.
   after_merger(game => {
     next = add_world(limit: 1)
     _ = add_character(game.ann, next, "Fir", day: 28)
