@@ -195,10 +195,10 @@ It's slowest when bases of many shapes just fail to fit between diagonal lines. 
 |-|-:|
 | 4,000 bases of any size, at random | 4 s |
 | One of each of the 255 shapes whose width and height add up to 258 | 9 s |
-| **The slowest that's known:** 235 shapes each whose sides add up to 274, then 273, and so on down to 258 | 40 s |
+| **The slowest that's known:** 3,995 bases of different shapes, whose width and height add up to 274 at first, and then to less and less, down to 258 | 40 s |
 
 slow/slowest_map.py builds the last two. Their time goes with the number of bases in the lines, and
-planning is stopped with a 500 after 60 s. So with half as many again, that last one can't be merged.
+planning is stopped with a 500 after 60 s. So with twice as many, that last one can't be merged.
 An ordinary merger is planned again when it's applied, and a binding one isn't.
 
 Planning keeps one core busy. `GET /healthz` answers 503 meanwhile, so don't restart a server just
