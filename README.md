@@ -4,7 +4,8 @@ A survival game's administration service, over HTTP and on Postgres. It folds a 
 source) into another (the target) without costing its players their progress.
 
 The target keeps its map and its limit on characters. Each clash is won by the more recently active,
-then by whoever is in the target already, and then by whoever was added first.
+then by whoever is in the target already, and then by whoever was added first. So a player in either
+world can lose one.
 
 - **Ground.** A base that loses its ground, or is off the target's map, moves to the nearest free
   ground with its chests and beds. If there's none, it takes the nearest place where only less
@@ -80,8 +81,9 @@ game servers send may have any of these.
 ### Merging at once
 
 An ordinary merger goes stale if play alters it. So pause both worlds, preview, apply, and then end
-the target's pause. A pause stops players' claims, restores and choices. It doesn't stop the game
-servers' writes, so pause those too. This starts from the same two worlds, before any merger:
+the target's pause, since a merger neither starts nor ends one. A pause stops players' claims,
+restores and choices. It doesn't stop the game servers' writes, so pause those too. This starts from
+the same two worlds, before any merger:
 
     api /worlds/1/paused '{"is_paused":true}' -XPUT
     api /worlds/2/paused '{"is_paused":true}' -XPUT
@@ -152,7 +154,7 @@ an `Idempotency-Key` header.
 | `POST /storage/:id/claim` | `character_id` | Moves that item to the character's inventory |
 | `POST /characters/:id/restore` | `in_place_of?` | Takes a character off the shelf |
 | `GET /worlds` | | Lists the worlds, each with `is_paused`. An announced merger's source has its target as `merging_into` |
-| `GET /clans`, `/characters`, `/bases` | `world_id?` | Players see their own characters and their clans' bases, and operators see all |
+| `GET /clans`, `/characters`, `/bases` | `world_id?` | Players see every clan, their own characters and their clans' bases, and operators see all |
 | `GET /items` | `chest_id?, character_id?` | Likewise |
 | `GET /bases/:id`, `/characters/:id/respawn` | | Shows where chests, beds and respawn points are on the map |
 
