@@ -16,6 +16,21 @@ test "only operators hand out tokens, and a new token ends the last one" {
   })
 }
 
+test "a repeated request for a token gets a new one, and ADMIN_TOKEN works beside that" {
+  with_server(() => {
+    operator = admin().with_header("idempotency-key", "a new token")
+    replies = List.filled_by(2, _ => operator.post("/accounts/1/token", ""))
+    expect replies.map(reply => reply.status()) == [201, 201]
+    holders = replies.map(reply => with_token("holder", reply.text_at("token")))
+    expect holders.map(holder => holder.get("/accounts").status()) == [401, 200]
+    expect admin().get("/accounts").status() == 200
+  })
+}
+
+test "the health check needs no token" {
+  with_server(() => { expect anonymous().get("/healthz").status() == 200 })
+}
+
 fn add_operator(name: Str) -> Int {
   body = json.object().put("name", name).put("role", "operator").finish()
   created_id(admin().post("/accounts", body))

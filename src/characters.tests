@@ -51,6 +51,14 @@ test "activity never goes back, or into the future" {
   })
 }
 
+test "a game server's clock may be up to a minute fast" {
+  with_server(() => {
+    ash = add_character(add_player("ann"), add_world(), "Ash")
+    expect put_activity(ash, "{Clock.now() + 30s}").status() == 204
+    expect put_activity(ash, "{Clock.now() + 90s}").status() == 400
+  })
+}
+
 test "a character only joins a clan in its own world" {
   with_server(() => {
     (ann, world) = (add_player("ann"), add_world())

@@ -1,10 +1,12 @@
 import keys { KeyChecks }
 import server/scenarios
+import ./changes { CharacterRename }
 import ./pact { add_pact, add_pact_after }
 import ./scenes {
   add_base, add_binding, add_character, add_merger, add_player, add_world, admin, announce,
-  changes_of, column, conflict_code, everything, merge, post_apply, post_cancel, post_character,
-  post_keep, put_new_name, respawn_point, set_paused, square, test_keys, with_server,
+  changes_of, column, conflict_code, everything, kinds_told, merge, post_announce, post_apply,
+  post_cancel, post_character, post_keep, put_new_name, respawn_point, set_paused, square,
+  test_keys, with_server,
 }
 
 with scenarios
@@ -165,5 +167,23 @@ test "no choice takes effect if the merger is cancelled, and an ordinary preview
     expect conflict_code(put_new_name(ann, game.ash, "Yew")) == "no_choice"
     expect changes_of(add_merger(game.quiet, game.busy))[1..4] == game.first_decisions()
     _ = (add_base(game.bears, square(7, 0, 2)), add_character(game.cy, game.busy, "Rowan"))
+  })
+}
+
+test "a cancelled merger still lists a chosen name, but the player is shown nothing" {
+  with_server(() => {
+    (ann, quiet, busy) = (add_player("ann"), add_world(limit: 1), add_world(limit: 1))
+    ash = add_character(ann, quiet, "Ash", day: 1)
+    _ = add_character(add_player("bob"), busy, "Ash", day: 2)
+    merger = add_binding(quiet, busy)
+    announced_at = post_announce(merger).text_at("announced_at")
+    expect put_new_name(ann, ash, "Rowan").status() == 204
+    expect post_cancel(merger).status() == 200
+
+    expect admin().get("/mergers/{merger}").text_at("announced_at") == announced_at
+    rename = CharacterRename { account_id: ann.id, character_id: ash, from: "Ash", to: "Rowan" }
+    expect changes_of(merger) == [:character_renamed(rename)]
+    for list in ["/notices", "/upcoming"] { expect kinds_told(ann, list) == "" }
+    expect column(ann.client, "/characters", "name") == `"Ash"`
   })
 }

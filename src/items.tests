@@ -1,8 +1,8 @@
 import keys { KeyChecks }
 import server/scenarios
 import ./scenes {
-  add_base, add_character, add_chest, add_clan, add_item, add_player, add_world, conflict_code,
-  post_item, refusal_of, square, test_keys, with_server,
+  add_base, add_character, add_chest, add_clan, add_item, add_player, add_world, admin, column,
+  conflict_code, post_item, refusal_of, square, test_keys, with_server,
 }
 
 with scenarios
@@ -22,6 +22,15 @@ test "an item goes in its owner's inventory, or in a chest of their clan's" {
     expect ann.client.get("/items?chest_id={chest}").json_at("items")
       == `[{"id":2,"account_id":2,"kind":"ore","quantity":3,"chest_id":1}]`
     expect bo.client.get("/items").int_at("items.size") == 0
+  })
+}
+
+test "an item's quantity is 1 unless it's given, and can't be 0" {
+  with_server(() => {
+    path = "/characters/{add_character(add_player("ann"), add_world(), "Ash")}/items"
+    expect admin().post(path, `{"kind":"axe"}`).status() == 201
+    expect admin().post(path, `{"kind":"ore","quantity":0}`).status() == 400
+    expect column(admin(), "/items", "quantity") == "1"
   })
 }
 

@@ -6,8 +6,8 @@ import ./changes {
 import ./clash { add_clash }
 import ./grid { Cell }
 import ./scenes {
-  add_base, add_character, add_clan, add_merger, add_player, add_world, admin, changes_of,
-  everything, post_merger, square, test_keys, with_server,
+  add_base, add_character, add_clan, add_merger, add_player, add_world, admin, changes_of, column,
+  everything, post_apply, post_merger, square, test_keys, with_server,
 }
 
 with scenarios
@@ -71,6 +71,33 @@ test "a clan is as active as its most recently active member" {
         to: square(4, 0, 4),
       }),
     ]
+  })
+}
+
+test "a clan's older base is placed first, even if that leaves its other no room" {
+  is_hut_older = each(false, true)
+  with_server(() => {
+    (quiet, busy) = (add_world(40, 40, limit: 1), add_world(4, 4, limit: 1))
+    (wolves, hut, hall) = (add_clan(quiet, "Wolves"), square(10, 10, 1), square(20, 20, 4))
+    (older, newer) = if is_hut_older { (hut, hall) } else { (hall, hut) }
+    (older_id, newer_id) = (add_base(wolves, older), add_base(wolves, newer))
+    to = if is_hut_older { square(3, 3, 1) } else { square(0, 0, 4) }
+    expect changes_of(add_merger(quiet, busy)) == [
+      :base_moved(BaseMove { clan_id: wolves, base_id: older_id, from: older, to }),
+      :base_dismantled(Dismantling { clan_id: wolves, base_id: newer_id, from: newer }),
+    ]
+  })
+}
+
+test "names that only look alike don't clash" {
+  with_server(() => {
+    (ann, bob, quiet, busy) = (add_player("ann"), add_player("bob"), add_world(), add_world())
+    for name in ["IŞIK", "Ash"] { _ = add_character(ann, quiet, name) }
+    for name in ["Işık", "\u{410}sh"] { _ = add_character(bob, busy, name) }
+    merger = add_merger(quiet, busy)
+    expect column(admin(), "/mergers/{merger}/changes", "type")
+      == `"character_transferred" "character_transferred"`
+    expect post_apply(merger).status() == 200
   })
 }
 

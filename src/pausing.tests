@@ -3,7 +3,7 @@ import keys { KeyChecks }
 import tasks
 import server/scenarios
 import ./scenes {
-  Player, add_character, add_item, add_merger, add_player, add_world, column, conflict_code,
+  Player, add_character, add_item, add_merger, add_player, add_world, admin, column, conflict_code,
   everything, merge, post_apply, post_claim, post_restore, set_paused, test_keys, with_server,
 }
 
@@ -68,6 +68,22 @@ test "a pause comes after the 404 for what's another's, and before any other ref
     ] {
       expect conflict_code(reply) == "world_paused"
     }
+  })
+}
+
+test "a pause goes for an operator's own characters too" {
+  with_server(() => {
+    owner = Player { id: 1, client: admin() }
+    (quiet, busy) = (add_world(limit: 1), add_world(limit: 1))
+    (ash, elm) = (add_character(owner, quiet, "Ash"), add_character(owner, busy, "Elm", day: 2))
+    axe = add_item(ash, "axe")
+    merge(quiet, busy)
+    set_paused(busy, true)
+    expect conflict_code(post_claim(owner, axe, elm)) == "world_paused"
+    expect conflict_code(post_restore(owner, ash, in_place_of: elm)) == "world_paused"
+
+    set_paused(busy, false)
+    expect post_claim(owner, axe, elm).status() == 204
   })
 }
 

@@ -1,7 +1,7 @@
 // Removing a base that's been torn down.
 import keys { KeyChecks }
 import server/scenarios { anonymous }
-import ./changes { Affected, BaseMove, Change }
+import ./changes { Affected, BaseMove, Change, Dismantling }
 import ./clash { add_clash }
 import ./grid { Plot }
 import ./scenes {
@@ -251,6 +251,21 @@ test "a base in the target is kept for a pending merger just as one in the sourc
     expect conflict_code(delete_base(town.cave.id)) == "merger_pending"
     remove_base(town.den)
     expect post_apply(merger).status() == 200 and plot_of(town.cave.id) == square(8, 0, 4)
+  })
+}
+
+test "a base is still dismantled if the one that it lost to is removed" {
+  with_server(() => {
+    (quiet, busy, whole_map) = (add_world(4, 4, 1), add_world(4, 4, 1), square(0, 0, 4))
+    (wolves, bears) = (add_clan(quiet, "Wolves"), add_clan(busy, "Bears"))
+    (den, cave) = (add_base(wolves, whole_map), add_base(bears, whole_map))
+    merger = add_binding(quiet, busy)
+    remove_base(cave)
+
+    expect post_apply(merger).status() == 200
+    expect changes_of(merger)
+      == [:base_dismantled(Dismantling { clan_id: wolves, base_id: den, from: whole_map })]
+    expect column(admin(), "/bases?world_id={busy}", "id") == ""
   })
 }
 
