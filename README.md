@@ -262,7 +262,7 @@ name or an account that's over its limit.
 - Planning finishes, without a panic. It's timed on crowded maps and on sparse ones, with bases of
   every size.
 - It can be applied however play has grown its clans and their items, up to the sizes given above.
-  slow/ has the largest of those tests, which `stet test` doesn't run.
+  slow/ has the largest of those tests, which `stet test` doesn't run. `slow/run` does.
 
 **Checked by the database on every write:** bases don't overlap, names are unique in their world,
 accounts keep to the limit, a character's bed exists, and a shelved character has none. An item has
