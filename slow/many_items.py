@@ -4,8 +4,8 @@ import os
 import sys
 
 sys.path.insert(0, os.path.join(os.path.dirname(__file__), "..", "test"))
-from grown_worlds import Pair, listed_for
-from harness import running_server, timed_post
+from grown_worlds import Pair
+from helpers.server import apply, listed_for, make_merger, running_server
 
 
 def store(each, kind):
@@ -13,9 +13,9 @@ def store(each, kind):
     shelved = pair.add_players(pair.quiet, 50_000)
     pair.add_players(pair.busy, 50_000, accounts=shelved)
     pair.add_items(shelved, each, kind)
-    merger = timed_post("/mergers", pair.merger(is_binding=False))
+    merger = make_merger(pair.quiet, pair.busy)
     assert merger["change_count"] == 50_000 * (each + 2)
-    timed_post(f"/mergers/{merger['id']}/apply")
+    apply(merger)
     for account in [shelved[0], shelved[-1]]:
         assert [item["kind"] for item in listed_for(account, "/storage")] == [kind] * each
         assert len(listed_for(account, "/notices")) == each + 2

@@ -10,7 +10,7 @@ from concurrent.futures import ThreadPoolExecutor
 
 sys.path.insert(0, os.path.join(os.path.dirname(__file__), "..", "test"))
 from grown_worlds import Pair
-from harness import call, running_server, timed_post
+from helpers.server import apply, call, make_merger, running_server
 
 CALLERS = 8
 
@@ -39,9 +39,9 @@ def time_apply(pair, characters):
     with ThreadPoolExecutor(CALLERS) as pool:
         callers = [pool.submit(play, done, characters) for _ in range(CALLERS)]
         try:
-            merger = timed_post("/mergers", pair.merger(is_binding=True))
+            merger = make_merger(pair.quiet, pair.busy, is_binding=True)
             began = time.monotonic()
-            timed_post(f"/mergers/{merger['id']}/apply")
+            apply(merger)
             taken = time.monotonic() - began
         finally:
             done.set()

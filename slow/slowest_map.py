@@ -5,14 +5,14 @@ import os
 import sys
 
 sys.path.insert(0, os.path.join(os.path.dirname(__file__), "..", "test"))
-from harness import running_server, timed_post
+from helpers.server import make_merger, running_server
 from layouts import LARGEST_MAP, add_plots, diagonals
 
 
 def preview(sizes):
     plots = [(8_192 + i % 200 * 256, i // 200 * 256, *size) for i, size in enumerate(sizes)]
     quiet, busy = add_plots(LARGEST_MAP, plots), add_plots(3_072, diagonals(3_072, 256))
-    merger = timed_post("/mergers", {"source_world_id": quiet, "target_world_id": busy})
+    merger = make_merger(quiet, busy)
     assert merger["change_count"] == len(sizes)
 
 

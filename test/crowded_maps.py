@@ -1,13 +1,13 @@
 #!/usr/bin/env python3
 """Previews mergers of crowded maps in the built program, with bases of every size. A preview fails
 if placing them takes more CPU time than the server allows."""
-from harness import running_server, timed_post
+from helpers.server import make_merger, running_server
 from layouts import add_worlds
 
 
 def preview(bases, lot_side, layout):
     quiet, busy = add_worlds(bases, lot_side, layout)
-    merger = timed_post("/mergers", {"source_world_id": quiet, "target_world_id": busy})
+    merger = make_merger(quiet, busy)
     assert merger["change_count"] == bases // 4
 
 

@@ -9,7 +9,7 @@ import time
 import urllib.error
 from concurrent.futures import ThreadPoolExecutor
 
-from harness import call, running_server, sql
+from helpers.server import announce, apply, call, make_merger, running_server, sql
 
 CALLERS, ROUNDS = 12, 200
 LONGEST_WAIT = 2
@@ -122,8 +122,8 @@ def race_across_a_pending_merger():
     staying = call(*join(1, worlds[1], "Elm"))["id"]
     for i in range(CALLERS):
         call(*join(add("/accounts", name="player", role="player"), worlds[1], f"Ash {i}"))
-    merger = add("/mergers", source_world_id=worlds[0], target_world_id=worlds[1], is_binding=True)
-    call("POST", f"/mergers/{merger}/announce")
+    merger = make_merger(*worlds, is_binding=True)
+    announce(merger)
 
     for turn in range(ROUNDS // 8):
         # Whoever builds in the winner's own world is told that the ground is taken.
@@ -147,7 +147,7 @@ def race_across_a_pending_merger():
         [spared] = set(losers) - shelved
         call("POST", f"/characters/{staying}/keep", {"in_place_of": spared})
 
-    call("POST", f"/mergers/{merger}/apply")
+    apply(merger)
 
 
 def race_with_a_removal():

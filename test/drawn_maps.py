@@ -4,8 +4,8 @@ in each, no pattern of residents and no shape of newcomer may take more than a f
 import itertools
 import random
 
-from harness import running_server
-from layouts import add_plots, draw_wall, preview_quickly, scatter, share_among_clans
+from helpers.server import make_merger_quickly, running_server
+from layouts import add_plots, draw_wall, scatter, share_among_clans
 
 RESIDENTS, NEWCOMERS = 20_000, 1_000
 
@@ -48,4 +48,4 @@ with running_server():
         busy = add_plots(*pattern(draw))
         share_among_clans(quiet, days_ago=draw.choice([0, 1, 2]))
         share_among_clans(busy, days_ago=1)
-        preview_quickly(quiet, busy)
+        make_merger_quickly(quiet, busy)

@@ -1,7 +1,7 @@
 """Fills the database with pairs of worlds whose merger has a great deal to tell and to store."""
 import itertools
 
-from harness import call, sql
+from helpers.server import call, sql
 
 firsts = itertools.count(1_000_000, 1_000_000)
 
@@ -55,15 +55,3 @@ class Pair:
             select account_id, '{kind}', 1, id from game_character, generate_series(1, {each})
             where id between {characters[0]} and {characters[-1]}
         """)
-
-    def merger(self, is_binding):
-        return {"source_world_id": self.quiet, "target_world_id": self.busy, "is_binding": is_binding}
-
-
-def listed_for(account, path):
-    """All the pages of one of that player's lists."""
-    token = call("POST", f"/accounts/{account}/token")["token"]
-    pages = [call("GET", path, token=token)]
-    while pages[-1].get("next"):
-        pages.append(call("GET", f"{path}?after={pages[-1]['next']}", token=token))
-    return [item for page in pages for item in page["items"]]

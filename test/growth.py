@@ -5,8 +5,8 @@ size of the worlds, and not with any product of sizes. SCALE multiplies the item
 import os
 import random
 
-from grown_worlds import Pair, listed_for
-from harness import call, running_server, sql, timed_post
+from grown_worlds import Pair
+from helpers.server import apply, listed_for, make_merger, running_server, sql
 
 SCALE = int(os.environ.get("SCALE", 1))
 MAX_BYTES_PER_ROW = 2_000
@@ -26,12 +26,12 @@ def grow_and_apply(draw):
     pair.add_players(pair.busy, 1, pair.add_clans(pair.busy, 1, bases))
     shelved = pair.add_players(pair.quiet, carriers)
     pair.add_players(pair.busy, carriers, accounts=shelved)
-    merger = call("POST", "/mergers", pair.merger(is_binding=True))
+    merger = make_merger(pair.quiet, pair.busy, is_binding=True)
 
     recruits = pair.add_players(pair.quiet, members, movers)
     pair.add_items(shelved, each, draw.choice(["ore", "鉄" * 100]))
     before = database_size()
-    changes = timed_post(f"/mergers/{merger['id']}/apply")["change_count"]
+    changes = apply(merger)["change_count"]
     assert changes == bases + members + carriers * (2 + each)
     assert database_size() - before < MAX_BYTES_PER_ROW * changes
 

@@ -12,8 +12,9 @@ import time
 import urllib.error
 from concurrent.futures import ThreadPoolExecutor
 
-from harness import call, running_server, sql, timed_post
-from large_worlds import ALL_ITEMS, CHARACTERS, CLANS, ITEMS, SEED, SIDE, check_merged
+from helpers.sample_worlds import (
+    ALL_ITEMS, BUSY, CHARACTERS, CLANS, ITEMS, QUIET, SEED, SIDE, check_merged)
+from helpers.server import announce, apply, call, make_merger, running_server, sql
 
 PLAYERS = 4
 SLOWEST_MEDIAN = 0.25
@@ -101,9 +102,8 @@ def main():
     items = sql(first_items)
 
     with people_playing(tokens):
-        new = {"source_world_id": 1, "target_world_id": 2, "is_binding": True}
-        merger = timed_post("/mergers", new)
-    call("POST", f"/mergers/{merger['id']}/announce")
+        merger = make_merger(QUIET, BUSY, is_binding=True)
+    announce(merger)
 
     with people_playing(tokens) as times:
         deadline = time.monotonic() + 60
@@ -117,7 +117,7 @@ def main():
 
     promised = sql(PROMISES.format("decision"))
     with people_playing(tokens):
-        timed_post(f"/mergers/{merger['id']}/apply")
+        apply(merger)
 
     assert sql(PROMISES.format("merger_change")) == promised, "a decision was altered"
     assert sql(UNKEPT) == "0", "a decision wasn't carried out"

@@ -7,8 +7,8 @@ import time
 import urllib.error
 from concurrent.futures import ThreadPoolExecutor
 
-from harness import call, running_server, sql, timed_post
-from large_worlds import ALL_ITEMS, CHARACTERS, SEED, check_merged
+from helpers.sample_worlds import ALL_ITEMS, BUSY, CHARACTERS, QUIET, SEED, check_merged
+from helpers.server import apply, call, make_merger, running_server, sql
 
 
 def play(done):
@@ -28,8 +28,8 @@ def merge_during_play():
     with ThreadPoolExecutor() as pool:
         players = [pool.submit(play, done) for _ in range(2)]
         try:
-            merger = timed_post("/mergers", {"source_world_id": 1, "target_world_id": 2})
-            timed_post(f"/mergers/{merger['id']}/apply")
+            merger = make_merger(QUIET, BUSY)
+            apply(merger)
         finally:
             done.set()
     for player in players:

@@ -7,8 +7,8 @@ import statistics
 import time
 import urllib.error
 
-from harness import call, running_server, sql, timed_post
-from large_worlds import ALL_ITEMS, BASES, CLANS, SEED, check_merged
+from helpers.sample_worlds import ALL_ITEMS, BASES, BUSY, CLANS, QUIET, SEED, check_merged
+from helpers.server import apply, call, make_merger, running_server, sql
 
 SLOWEST_MEDIAN = 0.25
 
@@ -43,8 +43,7 @@ def main():
     print(f"the fortress: {timed_removal(BASES):.1f} s")
     assert sql("select count(*) from item where storage_world_id = 3") == "32768"
 
-    new = {"source_world_id": 1, "target_world_id": 2, "is_binding": True}
-    merger = timed_post("/mergers", new)
+    merger = make_merger(QUIET, BUSY, is_binding=True)
     needed = sql("select subject_id from decision where kind in ('base_moved', 'base_dismantled')")
     needed = set(map(int, needed.split()))
     times = {base: timed_removal(base) for base in range(400)}
@@ -56,7 +55,7 @@ def main():
     for table in ["base", "chest", "bed"]:
         assert sql(f"select count(*) from {table}") == str(BASES - len(taken)), table
 
-    timed_post(f"/mergers/{merger['id']}/apply")
+    apply(merger)
     assert sql(ALL_ITEMS) == items, "an item was lost or altered"
     check_merged()
 

@@ -1,9 +1,8 @@
 """Fills the database with pairs of crowded worlds."""
 import itertools
 import math
-import time
 
-from harness import sql, timed_post
+from helpers.server import sql
 
 LARGEST_MAP = 65_536
 world_ids = itertools.count(1)
@@ -87,11 +86,3 @@ def scatter(draw, side, count, draw_size):
 def draw_wall(draw):
     length = draw.randint(100, 256)
     return draw.choice([(1, length), (length, 1)])
-
-
-def preview_quickly(quiet, busy):
-    """The limit allows for a slow machine that's running other scripts too."""
-    began = time.monotonic()
-    merger = timed_post("/mergers", {"source_world_id": quiet, "target_world_id": busy})
-    assert time.monotonic() - began < 12, "planning took more than a few seconds"
-    return merger

@@ -1,7 +1,7 @@
 #!/usr/bin/env python3
 """Previews mergers into full maps in the built program, where most residents have to make way. A
 preview fails if that takes more CPU time than the server allows."""
-from harness import running_server, sql, timed_post
+from helpers.server import make_merger, running_server, sql
 from layouts import LARGEST_MAP, add_world, add_worlds, share_among_clans
 
 
@@ -9,7 +9,7 @@ def preview(quiet, busy):
     """The newcomers are all more recently active than the residents, so none is dismantled."""
     share_among_clans(quiet, days_ago=0)
     share_among_clans(busy, days_ago=1)
-    merger = timed_post("/mergers", {"source_world_id": quiet, "target_world_id": busy})
+    merger = make_merger(quiet, busy)
     moved = sql(f"""
       select count(*) from merger_change join base on base.id = (change ->> 'base_id')::bigint
       where merger_id = {merger["id"]} and change ->> 'type' = 'base_moved' and world_id = {quiet}

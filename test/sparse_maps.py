@@ -2,13 +2,13 @@
 """Previews mergers in the built program, into maps whose few tiny bases break up the free ground."""
 import random
 
-from harness import call, running_server
-from layouts import add_plots, diagonals, draw_wall, preview_quickly, scatter, share_among_clans
+from helpers.server import call, make_merger_quickly, running_server
+from layouts import add_plots, diagonals, draw_wall, scatter, share_among_clans
 
 
 def moves_among_diagonals(side):
     quiet = add_plots(side, [(60 * i, 60 * j, 8, 8) for i in range(50) for j in range(50)])
-    merger = preview_quickly(quiet, add_plots(side, diagonals(side, 256)))
+    merger = make_merger_quickly(quiet, add_plots(side, diagonals(side, 256)))
     changes = call("GET", f"/mergers/{merger['id']}/changes")["items"]
     assert [(each["type"], each["clan_id"]) for each in changes] == [("base_moved", quiet)] * 156
     return {(each["from"]["x"], each["from"]["y"]): (each["to"]["x"], each["to"]["y"])
@@ -21,7 +21,7 @@ def walls_among_huts():
     busy = add_plots(700, scatter(draw, 700, 36_000, lambda: (1, 1)))
     share_among_clans(quiet, days_ago=0)
     share_among_clans(busy, days_ago=1)
-    preview_quickly(quiet, busy)
+    make_merger_quickly(quiet, busy)
 
 
 with running_server():

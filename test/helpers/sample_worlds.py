@@ -1,16 +1,17 @@
-"""Two large, crowded worlds, and the rules to check once they're merged. SCALE multiplies the
-population."""
+"""One fixed pair of large worlds whose merger makes every kind of change, and the rules to check
+afterward. SCALE multiplies the population."""
 import os
 
-from harness import sql
+from helpers.server import sql
 
 SCALE = int(os.environ.get("SCALE", 1))
 CLANS, BASES, CHARACTERS, ITEMS = (count * SCALE for count in (2_000, 4_000, 10_000, 100_000))
 COLUMNS = int((BASES * 0.75) ** 0.5) + 1
 SIDE = COLUMNS * 16
+QUIET, BUSY = 1, 2
 
-# Every fourth row is in world 1, the quiet one. Each base has a 16 by 16 lot in its own world,
-# apart from one that's too large for the busy map to have room for it.
+# Every fourth row is in the quiet world. Each base has a 16 by 16 lot in its own world, apart from
+# one that's too large for the busy map to have room for it.
 SEED = f"""
   select setseed(0.5);
   insert into world values (1, 'Quiet', 65536, 65536, 3), (2, 'Busy', {SIDE}, {SIDE}, 3);
