@@ -4,16 +4,16 @@ import os
 import sys
 
 sys.path.insert(0, os.path.join(os.path.dirname(__file__), "..", "test"))
-from grown_worlds import Pair
 from helpers.server import apply, listed_for, make_merger, running_server
+from helpers.worlds import World
 
 
 def store(each, kind):
-    pair = Pair(100)
-    shelved = pair.add_players(pair.quiet, 50_000)
-    pair.add_players(pair.busy, 50_000, accounts=shelved)
-    pair.add_items(shelved, each, kind)
-    merger = make_merger(pair.quiet, pair.busy)
+    quiet, busy = World(100), World(100)
+    shelved = quiet.add_players(50_000)
+    busy.add_players(50_000, accounts=shelved, day=2)
+    quiet.add_items(shelved, each, kind)
+    merger = make_merger(quiet.id, busy.id)
     assert merger["change_count"] == 50_000 * (each + 2)
     apply(merger)
     for account in [shelved[0], shelved[-1]]:

@@ -9,20 +9,21 @@ import time
 from concurrent.futures import ThreadPoolExecutor
 
 sys.path.insert(0, os.path.join(os.path.dirname(__file__), "..", "test"))
-from grown_worlds import Pair
+from helpers.plots import in_rows
 from helpers.server import apply, call, make_merger, running_server
+from helpers.worlds import LARGEST_MAP, World
 
 CALLERS = 8
 
 
 def add_pair(characters):
-    pair, everyone = Pair(65_536), []
-    for world in [pair.quiet, pair.busy]:
-        clans = pair.add_clans(world, characters // 5, characters // 5)
-        players = pair.add_players(world, characters // 2, clans)
-        pair.add_items(players, 10, "ore")
+    quiet, busy, everyone = World(LARGEST_MAP), World(LARGEST_MAP), []
+    for world, day in [(quiet, 1), (busy, 2)]:
+        clans = world.add_bases(in_rows(characters // 5), clans=characters // 5)
+        players = world.add_players(characters // 2, clans, day=day)
+        world.add_items(players, 10, "ore")
         everyone += players
-    return pair, everyone
+    return quiet, busy, everyone
 
 
 def play(done, characters):
@@ -34,12 +35,12 @@ def play(done, characters):
         ]))
 
 
-def time_apply(pair, characters):
+def time_apply(quiet, busy, characters):
     done = threading.Event()
     with ThreadPoolExecutor(CALLERS) as pool:
         callers = [pool.submit(play, done, characters) for _ in range(CALLERS)]
         try:
-            merger = make_merger(pair.quiet, pair.busy, is_binding=True)
+            merger = make_merger(quiet.id, busy.id, is_binding=True)
             began = time.monotonic()
             apply(merger)
             taken = time.monotonic() - began

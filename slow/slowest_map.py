@@ -5,14 +5,15 @@ import os
 import sys
 
 sys.path.insert(0, os.path.join(os.path.dirname(__file__), "..", "test"))
+from helpers.plots import diagonals
 from helpers.server import make_merger, running_server
-from layouts import LARGEST_MAP, add_plots, diagonals
+from helpers.worlds import LARGEST_MAP, world_with
 
 
 def preview(sizes):
     plots = [(8_192 + i % 200 * 256, i // 200 * 256, *size) for i, size in enumerate(sizes)]
-    quiet, busy = add_plots(LARGEST_MAP, plots), add_plots(3_072, diagonals(3_072, 256))
-    merger = make_merger(quiet, busy)
+    quiet, busy = world_with(LARGEST_MAP, plots), world_with(3_072, diagonals(3_072, 256))
+    merger = make_merger(quiet.id, busy.id)
     assert merger["change_count"] == len(sizes)
 
 

@@ -2,12 +2,12 @@
 """Previews mergers of crowded maps in the built program, with bases of every size. A preview fails
 if placing them takes more CPU time than the server allows."""
 from helpers.server import make_merger, running_server
-from layouts import add_worlds
+from helpers.worlds import crowded_worlds
 
 
 def preview(bases, lot_side, layout):
-    quiet, busy = add_worlds(bases, lot_side, layout)
-    merger = make_merger(quiet, busy)
+    quiet, busy = crowded_worlds(bases, lot_side, layout)
+    merger = make_merger(quiet.id, busy.id)
     assert merger["change_count"] == bases // 4
 
 

@@ -4,8 +4,9 @@ in each, no pattern of residents and no shape of newcomer may take more than a f
 import itertools
 import random
 
+from helpers.plots import draw_wall, scatter
 from helpers.server import make_merger_quickly, running_server
-from layouts import add_plots, draw_wall, scatter, share_among_clans
+from helpers.worlds import world_with
 
 RESIDENTS, NEWCOMERS = 20_000, 1_000
 
@@ -44,8 +45,8 @@ with running_server():
             itertools.product([slopes, rings, huts], [house, draw_wall, any_size])):
         print(f"{shape.__name__} among {pattern.__name__}", flush=True)
         draw = random.Random(seed)
-        quiet = add_plots(16_384, scatter(draw, 16_384, NEWCOMERS, lambda: shape(draw)))
-        busy = add_plots(*pattern(draw))
-        share_among_clans(quiet, days_ago=draw.choice([0, 1, 2]))
-        share_among_clans(busy, days_ago=1)
-        make_merger_quickly(quiet, busy)
+        quiet = world_with(16_384, scatter(draw, 16_384, NEWCOMERS, lambda: shape(draw)))
+        busy = world_with(*pattern(draw))
+        quiet.share_among_clans(days_ago=draw.choice([0, 1, 2]))
+        busy.share_among_clans(days_ago=1)
+        make_merger_quickly(quiet.id, busy.id)

@@ -5,8 +5,9 @@ size of the worlds, and not with any product of sizes. SCALE multiplies the item
 import os
 import random
 
-from grown_worlds import Pair
+from helpers.plots import in_rows
 from helpers.server import apply, listed_for, make_merger, running_server, sql
+from helpers.worlds import LARGEST_MAP, World
 
 SCALE = int(os.environ.get("SCALE", 1))
 MAX_BYTES_PER_ROW = 2_000
@@ -21,15 +22,15 @@ def grow_and_apply(draw):
     carriers, each = draw.randint(1, 1_000), SCALE * draw.randint(1, 50)
     print(f"{clans} clans, {bases} bases, {members} members, {carriers} with {each} items each")
 
-    pair = Pair(65_536)
-    movers = pair.add_clans(pair.quiet, clans, bases)
-    pair.add_players(pair.busy, 1, pair.add_clans(pair.busy, 1, bases))
-    shelved = pair.add_players(pair.quiet, carriers)
-    pair.add_players(pair.busy, carriers, accounts=shelved)
-    merger = make_merger(pair.quiet, pair.busy, is_binding=True)
+    quiet, busy = World(LARGEST_MAP), World(LARGEST_MAP)
+    movers = quiet.add_bases(in_rows(bases), clans)
+    busy.add_players(1, busy.add_bases(in_rows(bases)), day=2)
+    shelved = quiet.add_players(carriers)
+    busy.add_players(carriers, accounts=shelved, day=2)
+    merger = make_merger(quiet.id, busy.id, is_binding=True)
 
-    recruits = pair.add_players(pair.quiet, members, movers)
-    pair.add_items(shelved, each, draw.choice(["ore", "鉄" * 100]))
+    recruits = quiet.add_players(members, movers)
+    quiet.add_items(shelved, each, draw.choice(["ore", "鉄" * 100]))
     before = database_size()
     changes = apply(merger)["change_count"]
     assert changes == bases + members + carriers * (2 + each)

@@ -1,7 +1,8 @@
 #!/usr/bin/env python3
 """Applies mergers in the built program that tell thousands of members of thousands of bases."""
-from grown_worlds import Pair
+from helpers.plots import in_rows
 from helpers.server import announce, apply, call, listed_for, make_merger, running_server
+from helpers.worlds import LARGEST_MAP, World
 
 
 def count_notices(account):
@@ -9,13 +10,13 @@ def count_notices(account):
 
 
 def clan_grows_while_pending():
-    pair = Pair(4_000)
-    wolves, bears = pair.add_clans(pair.quiet, 1, 5_000), pair.add_clans(pair.busy, 1, 5_000)
-    [ash], [elm] = pair.add_players(pair.quiet, 1, wolves), pair.add_players(pair.busy, 1, bears)
-    merger = make_merger(pair.quiet, pair.busy, is_binding=True)
+    quiet, busy = World(4_000), World(4_000)
+    wolves, bears = quiet.add_bases(in_rows(5_000)), busy.add_bases(in_rows(5_000))
+    [ash], [elm] = quiet.add_players(1, wolves), busy.add_players(1, bears, day=2)
+    merger = make_merger(quiet.id, busy.id, is_binding=True)
     assert merger["change_count"] == 5_000
     announce(merger)
-    recruits = pair.add_players(pair.quiet, 4_999, wolves)
+    recruits = quiet.add_players(4_999, wolves)
 
     assert apply(merger)["change_count"] == 10_000
     assert [count_notices(each) for each in [ash, recruits[-1], elm]] == [5_001, 5_001, 0]
@@ -25,11 +26,10 @@ def clan_grows_while_pending():
 
 
 def many_large_clans():
-    pair = Pair(65_536)
-    newcomers, residents = (
-        pair.add_players(world, 50_000, pair.add_clans(world, 20, 10_000))
-        for world in [pair.quiet, pair.busy])
-    merger = make_merger(pair.quiet, pair.busy)
+    quiet, busy = World(LARGEST_MAP), World(LARGEST_MAP)
+    newcomers = quiet.add_players(50_000, quiet.add_bases(in_rows(10_000), clans=20))
+    residents = busy.add_players(50_000, busy.add_bases(in_rows(10_000), clans=20), day=2)
+    merger = make_merger(quiet.id, busy.id)
     assert merger["change_count"] == 60_000
     apply(merger)
     assert [count_notices(each) for each in [newcomers[-1], residents[0]]] == [501, 0]
