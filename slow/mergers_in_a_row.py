@@ -4,13 +4,12 @@ people play in each pair of worlds."""
 import os
 import random
 import sys
-import threading
 import time
-from concurrent.futures import ThreadPoolExecutor
 
 sys.path.insert(0, os.path.join(os.path.dirname(__file__), "..", "test"))
+from helpers.playing import activity, found_item, people_playing
 from helpers.plots import in_rows
-from helpers.server import apply, call, make_merger, running_server
+from helpers.server import apply, make_merger, running_server
 from helpers.worlds import LARGEST_MAP, World
 
 CALLERS = 8
@@ -26,29 +25,15 @@ def add_pair(characters):
     return quiet, busy, everyone
 
 
-def play(done, characters):
-    while not done.wait(0.01):
-        character, now = random.choice(characters), time.strftime("%Y-%m-%dT%H:%M:%SZ", time.gmtime())
-        call(*random.choice([
-            ("PUT", f"/characters/{character}/activity", {"last_active_at": now}),
-            ("POST", f"/characters/{character}/items", {"kind": "gem"}),
-        ]))
-
-
 def time_apply(quiet, busy, characters):
-    done = threading.Event()
-    with ThreadPoolExecutor(CALLERS) as pool:
-        callers = [pool.submit(play, done, characters) for _ in range(CALLERS)]
-        try:
-            merger = make_merger(quiet.id, busy.id, is_binding=True)
-            began = time.monotonic()
-            apply(merger)
-            taken = time.monotonic() - began
-        finally:
-            done.set()
-    for caller in callers:
-        caller.result()
-    return taken
+    def draw_request():
+        return random.choice([activity, found_item])(random.choice(characters))
+
+    with people_playing(CALLERS, draw_request, pause=0.01):
+        merger = make_merger(quiet.id, busy.id, is_binding=True)
+        began = time.monotonic()
+        apply(merger)
+        return time.monotonic() - began
 
 
 with running_server():

@@ -2,16 +2,12 @@
 """Makes, announces and applies a binding merger of two large worlds in the built program, while
 people build, join and choose in both. It times their requests, and then checks the rules in SQL.
 SCALE multiplies the population."""
-import collections
-import contextlib
 import json
 import random
 import statistics
-import threading
 import time
-import urllib.error
-from concurrent.futures import ThreadPoolExecutor
 
+from helpers.playing import activity, found_item, is_told_to_retry, now, people_playing
 from helpers.sample_worlds import (
     ALL_ITEMS, BUSY, CHARACTERS, CLANS, ITEMS, QUIET, SEED, SIDE, check_merged)
 from helpers.server import announce, apply, call, make_merger, running_server, sql
@@ -44,18 +40,18 @@ UNKEPT = """select count(*) from merger_change
 
 
 def draw_request(tokens):
-    account, now = random.choice(CHOOSERS), time.strftime("%Y-%m-%dT%H:%M:%SZ", time.gmtime())
+    account = random.choice(CHOOSERS)
     own = [4 * (account - 2) + i for i in range(4)]
     anyone, world = random.randrange(CHARACTERS), random.randint(1, 2)
     name = f"name {random.randrange(2_000)}"
     plot = {"x": random.randrange(SIDE), "y": random.randrange(SIDE), "width": 1, "height": 1}
     joiner = {"account_id": random.randrange(2, CHARACTERS), "world_id": world, "name": name}
     return random.choice([
-        ("activity", "PUT", f"/characters/{anyone}/activity", {"last_active_at": now}),
-        ("item", "POST", f"/characters/{anyone}/items", {"kind": "gem"}),
+        activity(anyone),
+        found_item(anyone),
         ("base", "POST", "/bases", {"clan_id": random.randrange(CLANS), "plot": plot}),
         ("clan", "POST", "/clans", {"world_id": world, "name": name}),
-        ("character", "POST", "/characters", {**joiner, "last_active_at": now}),
+        ("character", "POST", "/characters", {**joiner, "last_active_at": now()}),
         ("upcoming", "GET", "/upcoming", None, tokens[account]),
         ("new_name", "PUT", f"/characters/{random.choice(own[:2])}/new_name", {"name": name},
          tokens[account]),
@@ -64,33 +60,16 @@ def draw_request(tokens):
     ])
 
 
-def play(done, tokens, times):
-    while not done.wait(0.02):
-        kind, *request = draw_request(tokens)
-        began = time.monotonic()
-        try:
-            call(*request)
-            times[kind].append(time.monotonic() - began)
-        except urllib.error.HTTPError as reply:
-            # Beside a long transaction, a write can conflict on every try. It's told to come back.
-            if reply.code != 503 or "retry-after" not in reply.headers:
-                error = json.load(reply)
-                is_full = "as many characters in play" in error["error"]
-                assert reply.code == 409 and (is_full or error["code"] in REFUSALS), error
+def may_refuse(reply, body):
+    if is_told_to_retry(reply, body):
+        return True
+    error = json.loads(body)
+    is_full = "as many characters in play" in error["error"]
+    return reply.code == 409 and (is_full or error["code"] in REFUSALS)
 
 
-@contextlib.contextmanager
-def people_playing(tokens):
-    """Yields how long each kind of request took, when it was accepted."""
-    done, times = threading.Event(), collections.defaultdict(list)
-    with ThreadPoolExecutor(PLAYERS) as pool:
-        players = [pool.submit(play, done, tokens, times) for _ in range(PLAYERS)]
-        try:
-            yield times
-        finally:
-            done.set()
-    for player in players:
-        player.result()
+def during_play(tokens):
+    return people_playing(PLAYERS, lambda: draw_request(tokens), may_refuse=may_refuse)
 
 
 def main():
@@ -101,11 +80,11 @@ def main():
     first_items = f"{ALL_ITEMS} where id <= {ITEMS}"
     items = sql(first_items)
 
-    with people_playing(tokens):
+    with during_play(tokens):
         merger = make_merger(QUIET, BUSY, is_binding=True)
     announce(merger)
 
-    with people_playing(tokens) as times:
+    with during_play(tokens) as times:
         deadline = time.monotonic() + 60
         while len(times) < 8 or min(map(len, list(times.values()))) < 10:
             assert time.monotonic() < deadline, "some kind of request is seldom accepted"
@@ -116,7 +95,7 @@ def main():
         assert median < SLOWEST_MEDIAN, kind
 
     promised = sql(PROMISES.format("decision"))
-    with people_playing(tokens):
+    with during_play(tokens):
         apply(merger)
 
     assert sql(PROMISES.format("merger_change")) == promised, "a decision was altered"

@@ -2,48 +2,21 @@
 """Merges two large, crowded worlds in the built program, while people play in both, and then
 checks the rules in SQL. SCALE multiplies the population."""
 import random
-import threading
-import time
-import urllib.error
-from concurrent.futures import ThreadPoolExecutor
 
+from helpers.playing import activity, is_told_to_retry, people_playing
 from helpers.sample_worlds import ALL_ITEMS, BUSY, CHARACTERS, QUIET, SEED, check_merged
-from helpers.server import apply, call, make_merger, running_server, sql
+from helpers.server import apply, make_merger, running_server, sql
 
 
-def play(done):
-    while not done.wait(0.02):
-        now = time.strftime("%Y-%m-%dT%H:%M:%SZ", time.gmtime())
-        character = CHARACTERS + random.randrange(100)
-        try:
-            call("PUT", f"/characters/{character}/activity", {"last_active_at": now})
-        except urllib.error.HTTPError as reply:
-            # Beside a long transaction, a write can conflict on every try. It's told to come back.
-            if reply.code != 503 or "retry-after" not in reply.headers:
-                raise
+def draw_request():
+    return activity(CHARACTERS + random.randrange(100))
 
 
-def merge_during_play():
-    done = threading.Event()
-    with ThreadPoolExecutor() as pool:
-        players = [pool.submit(play, done) for _ in range(2)]
-        try:
-            merger = make_merger(QUIET, BUSY)
-            apply(merger)
-        finally:
-            done.set()
-    for player in players:
-        player.result()
+with running_server():
+    sql(SEED)
+    items = sql(ALL_ITEMS)
+    with people_playing(2, draw_request, may_refuse=is_told_to_retry):
+        apply(make_merger(QUIET, BUSY))
 
-
-def main():
-    with running_server():
-        sql(SEED)
-        items = sql(ALL_ITEMS)
-        merge_during_play()
-
-        assert sql(ALL_ITEMS) == items, "an item was lost, added or altered"
-        check_merged()
-
-
-main()
+    assert sql(ALL_ITEMS) == items, "an item was lost, added or altered"
+    check_merged()
