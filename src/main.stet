@@ -24,17 +24,11 @@ import ./mergers
 import ./notices
 import ./respawns
 import ./storage
+import ./time_limits
 import ./worlds
 
 // No other route carries out a plan, so none can skip the comparison with its preview.
 claim never uses applying.apply except [mergers.apply]
-
-// Writes wait for a merger by the lock in src/turns. If that's lost, or an ordinary preview keeps
-// conflicting, the library makes them wait instead, for up to this long.
-const max_write_pause = mergers.max_try_time
-
-// The library only makes a write wait for half of its request's time.
-const time_limit = 2 * max_write_pause + 30s
 
 fn add_routes(edit router: http.Router<Text>, opened: db.Database) {
   from opened
@@ -66,6 +60,7 @@ fn main() {
   }
 
   http_config = http.Config { max_body: 65_536, staff_role: Int(Role.operator) }
+  limits = http.Options { time_limit: time_limits.max_request_time }
 
   // Check the settings first, since a migration can't be undone.
   http_config.validate(host)
@@ -73,8 +68,8 @@ fn main() {
   // Transactions behave as if they ran one at a time, across all copies of the server. So what a
   // handler has checked is still true when it commits.
   var opened = db.open_from_settings(db.all_serializable())
-  opened.idle_transaction_timeout = 2 * mergers.max_planning_time
-  opened.max_write_pause = max_write_pause
+  opened.idle_transaction_timeout = time_limits.max_idle_time
+  opened.max_write_pause = time_limits.max_write_pause
   opened.migrate<database.Migrations>()
 
   // Up to four cores serve requests. They share what's created above, and the database's
@@ -87,7 +82,7 @@ fn main() {
         http_config,
         request => access.sign_in(request, admin_token),
         http.json_errors,
-        router => router.with(http.Options { time_limit }, group => add_routes(edit group, opened)),
+        router => router.with(limits, group => add_routes(edit group, opened)),
       )
     }
   })

@@ -16,17 +16,9 @@ import ./deciding { Pair }
 import ./decisions
 import ./notices
 import ./planning
+import ./time_limits { max_merger_time, max_planning_time }
 import ./turns
 import ./worlds
-
-// How long planning may compute without a pause. Its transaction is idle meanwhile.
-pub const max_planning_time = 60s
-
-// How long one try at making or applying a merger may take.
-pub const max_try_time = 5m
-
-// This covers the wait for other mergers, and any tries that conflict.
-const time_limit = 5 * max_try_time
 
 pub fn add_routes(edit router: http.Router<Text>, database: db.Database) {
   from database
@@ -38,7 +30,12 @@ pub fn add_routes(edit router: http.Router<Text>, database: db.Database) {
   turns.add_write(edit router, "POST /mergers/:id/cancel", cancel)
 
   // These work through two whole worlds, and play can make those any size.
-  limits = http.Options { time_limit, cpu: max_planning_time, memory: system.no_limit }
+  limits = http.Options {
+    time_limit: max_merger_time,
+    cpu: max_planning_time,
+    memory: system.no_limit,
+  }
+
   router.with(limits, group => {
     turns.add_merger(
       edit group,

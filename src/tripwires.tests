@@ -1,6 +1,6 @@
 // Rules that the tests' database checks at every commit, beside the real one's. A request that
 // breaks one gets a 500, which fails its scene or the request search. They aren't migrations,
-// because they slow a large merger enough that live play keeps it from finishing.
+// because they slow a large merger, and writes in every world wait for as long as that takes.
 import server/db
 import server/db_rules
 

@@ -14,7 +14,7 @@ import server/repeats
 import server/row_ids
 import server/slots
 import server/verbs { Caller, Outcome }
-import ./mergers { max_planning_time }
+import ./time_limits { max_idle_time }
 
 // Like `router.change`, for a write that waits for a merger.
 pub inline fn add_write<W: Caller<Text>, A: record of Input, R: row_ids.Searchable + Outcome of db.Recorded>(
@@ -123,10 +123,6 @@ fn holding_writes_if(
     }
   }) else fail still_merging()
 }
-
-// If this copy of the server freezes, Postgres frees the lock after this long. Planning can keep
-// the task that holds it from running for half of that.
-const max_idle_time = 2 * max_planning_time
 
 fn hold_until_canceled() {
   var nothing = ()
