@@ -10,6 +10,7 @@ import ./access { Operator, Viewer }
 import ./api { Added, InWorld, Paging }
 import ./clans
 import ./grid { Offset, Plot }
+import ./locks
 import ./reserving
 import ./turns
 import ./worlds
@@ -82,8 +83,7 @@ fn create_base(operator: Operator, edit tx: Tx, new: NewBase) -> Created<Added> 
 // Two inserts that overlap would each wait for the other to commit, and Postgres takes a second to
 // break every such deadlock. This doesn't lock the world's row, which a merger or a pause may need.
 fn wait_for_other_builders(edit tx: Tx, world_id: Int) {
-  name = "ground of world {world_id}"
-  tx.execute("select pg_advisory_xact_lock(hashtextextended(current_schema() || {name}, 0))")
+  locks.wait_for(edit tx, :ground(world_id))
 }
 
 fn ground_taken() -> error.Error {

@@ -9,6 +9,7 @@ import server/verbs { Verbs }
 import ./access { Operator }
 import ./api { Paging }
 import ./changes { Change }
+import ./locks
 
 pub fn add_routes(edit router: http.Router<Text>) { router.read("GET /notices", list_notices) }
 
@@ -65,7 +66,7 @@ fn count_told(change: Change, members: Map<Int, List<Int>>) -> Int {
 fn reserve_ids(edit tx: Tx, count: Int) -> Int {
   if count == 0 { return 0 }
 
-  tx.execute("select pg_advisory_xact_lock(hashtextextended(current_schema() || 'notice ids', 0))")
+  locks.wait_for(edit tx, :notice_ids)
   last = row.required(
     tx.execute_one<Int>("select setval('notice_id_seq', nextval('notice_id_seq') + {count - 1})")
   )

@@ -4,7 +4,6 @@
 // wait while one is made or applied, on every copy of the server. That only saves the merger from
 // being run again. What keeps the data right is that every transaction is serializable.
 import error
-import sql
 import tasks
 import type_parts
 import server/db { Db, Tx }
@@ -14,6 +13,7 @@ import server/repeats
 import server/row_ids
 import server/slots
 import server/verbs { Caller, Outcome }
+import ./locks { Lock }
 import ./time_limits { max_idle_time }
 
 // Like `router.change`, for a write that waits for a merger.
@@ -30,7 +30,7 @@ pub inline fn add_write<W: Caller<Text>, A: record of Input, R: row_ids.Searchab
     began = Clock.monotonic()
     loop {
       return verbs.change_once<http.Router<Text>, W, A, R>(call, sent_key, key, (caller, tx) => {
-        take_shared_turn(edit tx)
+        if not locks.try_to_share(edit tx, :turns) { fail MergerIsRunning {} }
         handler(caller, edit tx, ..call.inputs<A>())
       }) catch MergerIsRunning(_) {
         // It waits outside its transaction, so that reads have connections to use.
@@ -66,15 +66,7 @@ pub inline fn add_merger<W: Caller<Text>, A: record of Input, R: row_ids.Searcha
 
 // ## The lock
 
-const lock_key: Sql = "hashtextextended(current_schema() || 'turns', 0)"
-
 type MergerIsRunning {}
-
-fn take_shared_turn(edit tx: Tx) {
-  if tx.one<Bool>("select pg_try_advisory_xact_lock_shared({lock_key}) is true") != true {
-    fail MergerIsRunning {}
-  }
-}
 
 fn still_merging() -> error.Error {
   error.with_retry_after(error.unavailable("a merger is still running"), 1s)
@@ -129,7 +121,8 @@ fn hold_until_canceled() {
   db.long_snapshot(edit nothing, (tx, _) => {
     _ = tx.one<Text>("""
       select set_config('idle_in_transaction_session_timeout', {max_idle_time.ms()}::text, true)
-        || pg_advisory_xact_lock({lock_key})::text
+        || pg_advisory_xact_lock(key)::text
+      from {Lock.turns.key()} wanted
       """)
     Hold.begin()
     while tasks.sleep(max_idle_time / 4) is :woke { _ = tx.one<Int>("select 1") }
