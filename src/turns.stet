@@ -3,7 +3,10 @@
 // A merger reads and writes so much that a write in any world can spoil its transaction. So writes
 // wait while one is made or applied, on every copy of the server. That only saves the merger from
 // being run again. What keeps the data right is that every transaction is serializable.
+//
+// src/time_limits says how long each may take.
 import error
+import queue
 import tasks
 import type_parts
 import server/db { Db, Tx }
@@ -72,19 +75,14 @@ fn still_merging() -> error.Error {
   error.with_retry_after(error.unavailable("a merger is still running"), 1s)
 }
 
-shared port Hold = HoldState { begin, has_begun }
-type HoldState { is_begun: Bool = false }
-const begun = tasks.Notify.new()
+// The task that holds the lock tells the merger to begin through this.
+shared port GoAhead = queue.Queue<()> { handle }
 
-fn HoldState.begin(edit self) {
-  @is_begun = true
-  begun.wake_all()
-}
+fn go_ahead(take request: queue.Request<()>) -> queue.Response<()> { GoAhead.handle(request) }
+fn give_go_ahead() { _ = queue.try_put(go_ahead, ()) }
 
-fn HoldState.has_begun(self) -> Bool { @is_begun }
-
-// The lock is held on a connection of its own. If the merger's transaction took it, that would have
-// begun before the writes that it waited for, and so would conflict with them.
+// A second task holds the lock, on a connection of its own. If the merger's transaction took it,
+// that would have begun before the writes that it waited for, and so would conflict with them.
 fn holding_writes_if(
   is_needed: Bool,
   database: db.Database,
@@ -92,31 +90,35 @@ fn holding_writes_if(
 ) -> http.Response {
   if not is_needed { return merge() }
 
+  // Mergers wait here for one another, so that only one has that extra connection.
   slots.run_when_free("mergers", () => 1, forever, () => {
-    with Hold = HoldState {} {
+    with GoAhead = queue.Queue<()>.new(1) {
       tasks.cancel_when(
         () => {
-          if not begun.wait_until(forever, () => Hold.has_begun()) { fail still_merging() }
+          if queue.pop(go_ahead) is not :ok(_) { fail still_merging() }
           merge()
         },
-        () => {
-          with db.Pool = db.new_pool(), Db = database {
-            hold_until_canceled() catch e {
-              if not tasks.is_canceled() {
-                Log.line("a merger goes on without holding writes: {e}")
-              }
-            }
-          }
-
-          Hold.begin()
-          while tasks.sleep(forever) is :woke {}
-        },
+        () => hold_writes(database),
       )
     }
   }) else fail still_merging()
 }
 
-fn hold_until_canceled() {
+// If it can't get the lock, or loses it, the merger goes on without. So this only returns once it's
+// canceled, since returning sooner would cancel the merger.
+fn hold_writes(database: db.Database) {
+  with db.Pool = db.new_pool(), Db = database {
+    hold_lock() catch e {
+      if not tasks.is_canceled() { Log.line("a merger goes on without holding writes: {e}") }
+    }
+  }
+
+  give_go_ahead()
+  while tasks.sleep(forever) is :woke {}
+}
+
+// Gives the go-ahead once it has the lock, and then keeps its transaction from being idle too long.
+fn hold_lock() {
   var nothing = ()
   db.long_snapshot(edit nothing, (tx, _) => {
     _ = tx.one<Text>("""
@@ -124,14 +126,15 @@ fn hold_until_canceled() {
         || pg_advisory_xact_lock(key)::text
       from {Lock.turns.key()} wanted
       """)
-    Hold.begin()
+    give_go_ahead()
     while tasks.sleep(max_idle_time / 4) is :woke { _ = tx.one<Int>("select 1") }
   })
 }
 
 // ## Routes
 
-// A route's method and path, checked against the handler's inputs when the program is built.
+// A route's method and path, checked against the handler's inputs when the program is built. This
+// stands in for `verbs.Route`, which keeps private the plan that `router.writes` needs.
 pub type Route<W: Caller<Text>, A> { planned: read http.Planned<http.Writes, W.By> }
 
 pub Route<W: Caller<Text>, A: record of Input> is FromLiteral<()> {
