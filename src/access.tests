@@ -2,7 +2,7 @@ import keys { KeyChecks }
 import server/scenarios { anonymous }
 import server/two_worlds
 import ./clash { add_clash }
-import ./pact { add_pact }
+import ./pending_merger { add_pending_merger }
 import ./scenes {
   Player, post_keep, put_new_name, add_binding, announce, add_character, add_clan, add_player,
   add_world, merge, post_base, post_claim, post_item, post_restore, put_clan, square, test_keys,
@@ -24,10 +24,10 @@ test "nobody outside a clan can tell where it builds, even a former member" {
     (game, frontier) = (add_clash(), add_world())
     merge(game.quiet, game.busy)
     owls = add_clan(frontier, "Owls")
-    _ = add_character(game.bo, frontier, "Yew", owls)
+    _ = add_character(game.bob, frontier, "Yew", owls)
     expect put_clan(add_character(game.ann, frontier, "Fir", owls), none).status() == 204
     _ = runs.secretly_either(
-      owner: game.bo.client,
+      owner: game.bob.client,
       outsiders: [game.ann.client, anonymous()],
       () => post_base(owls, square(0, 0, 3)),
       () => post_base(owls, square(9, 9, 4)),
@@ -42,10 +42,10 @@ test "nobody outside a clan can tell where it builds, even a former member" {
 test "a former member can't tell where a merger put the clan's base" {
   set_time_limit(5m)
   two_worlds.run(with_server, runs => {
-    (game, bo) = (add_squeeze(width: 12, idle_x: 0, active_x: 20), add_player("bo"))
-    _ = add_character(bo, game.quiet, "Oak", game.active_clan)
+    (game, bob) = (add_squeeze(width: 12, idle_x: 0, active_x: 20), add_player("bob"))
+    _ = add_character(bob, game.quiet, "Oak", game.active_clan)
     _ = runs.secretly_either(
-      owner: bo.client,
+      owner: bob.client,
       outsiders: [game.ann.client],
       () => post_base(game.idle_clan, square(3, 0, 1)),
       () => post_base(game.idle_clan, square(11, 0, 1)),
@@ -84,23 +84,23 @@ test "no refusal tells another player what's in storage or on the shelf" {
     merge(game.quiet, game.busy)
     _ = runs.secretly(
       owner: game.ann.client,
-      outsiders: [game.bo.client],
+      outsiders: [game.bob.client],
       () => post_restore(game.ann, game.ann_elm, in_place_of: game.ann_ash),
     )
 
-    _ = post_claim(game.bo, game.axe, game.bo_ash)
-    _ = post_restore(game.bo, game.ann_elm, in_place_of: game.bo_ash)
-    try_choices(game.bo, game.ann_elm, game.bo_ash)
+    _ = post_claim(game.bob, game.axe, game.bob_ash)
+    _ = post_restore(game.bob, game.ann_elm, in_place_of: game.bob_ash)
+    try_choices(game.bob, game.ann_elm, game.bob_ash)
   })
 }
 
 test "a former member can't tell where a pending merger will put the clan's base" {
   set_time_limit(5m)
   two_worlds.run(with_server, runs => {
-    (game, bo) = (add_squeeze(width: 12, idle_x: 0, active_x: 20), add_player("bo"))
-    _ = add_character(bo, game.quiet, "Oak", game.active_clan)
+    (game, bob) = (add_squeeze(width: 12, idle_x: 0, active_x: 20), add_player("bob"))
+    _ = add_character(bob, game.quiet, "Oak", game.active_clan)
     _ = runs.secretly_either(
-      owner: bo.client,
+      owner: bob.client,
       outsiders: [game.ann.client],
       () => post_base(game.idle_clan, square(3, 0, 1)),
       () => post_base(game.idle_clan, square(11, 0, 1)),
@@ -117,7 +117,7 @@ test "a former member can't tell where a pending merger will put the clan's base
 test "not even a clanmate can tell what a player has chosen" {
   set_time_limit(5m)
   two_worlds.run(with_server, runs => {
-    game = add_pact()
+    game = add_pending_merger()
     fir = add_character(game.cy, game.quiet, "Fir", game.wolves)
     announce(game.merger)
     _ = runs.secretly_either(

@@ -24,7 +24,7 @@ fn expect_merged(game: Clash) {
     == `{"x":0,"y":0,"width":4,"height":4} {"x":4,"y":0,"width":4,"height":4}`
   expect game.ann.client.get("/bases/{game.ann_base}").int_at("chests.0.x") == 4
 
-  expect respawn_point(game.bo, game.bo_ash) == (1, 2)
+  expect respawn_point(game.bob, game.bob_ash) == (1, 2)
   expect respawn_point(game.ann, game.ann_ash) == (5, 2)
   expect respawn_point(game.cy, game.cy_oak) is none
 
@@ -86,7 +86,7 @@ test "play that alters no outcome leaves a preview good" {
   with_server(() => {
     game = add_clash()
     merger = add_merger(game.quiet, game.busy)
-    expect put_activity(game.bo_ash, "2027-02-25T00:00:00Z").status() == 204
+    expect put_activity(game.bob_ash, "2027-02-25T00:00:00Z").status() == 204
     _ = add_item(game.ann_ash, "gem", game.ann_chest)
     expect post_apply(merger).status() == 200
   })

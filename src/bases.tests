@@ -35,9 +35,9 @@ test "a base needs free ground on its own map" {
 
 test "chests and beds stand inside their base, which only its clan sees" {
   with_server(() => {
-    (ann, bo, world) = (add_player("ann"), add_player("bo"), add_world())
+    (ann, bob, world) = (add_player("ann"), add_player("bob"), add_world())
     wolves = add_clan(world, "Wolves")
-    _ = (add_character(ann, world, "Ash", wolves), add_character(bo, world, "Birch"))
+    _ = (add_character(ann, world, "Ash", wolves), add_character(bob, world, "Birch"))
     base = add_base(wolves, square(5, 10, 3))
     (chest, bed) = (add_chest(base), add_bed(base))
     for kind in ["chests", "beds"] {
@@ -49,7 +49,7 @@ test "chests and beds stand inside their base, which only its clan sees" {
     shown = ann.client.get("/bases/{base}")
     expect shown.json_at("chests") == json.encode([Fixture { id: chest, x: 5, y: 10 }])
     expect shown.json_at("beds") == json.encode([Fixture { id: bed, x: 6, y: 12 }])
-    expect bo.client.get("/bases/{base}").status() == 404
-    expect bo.client.get("/bases").int_at("items.size") == 0
+    expect bob.client.get("/bases/{base}").status() == 404
+    expect bob.client.get("/bases").int_at("items.size") == 0
   })
 }

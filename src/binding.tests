@@ -4,7 +4,7 @@ import keys { KeyChecks }
 import server/scenarios { wait }
 import ./changes { Affected, Change, StoredItem }
 import ./clash { add_clash }
-import ./pact { add_pact }
+import ./pending_merger { add_pending_merger }
 import ./scenes {
   add_base, add_character, announce, post_announce, post_cancel, add_binding, add_item, add_merger,
   add_world, admin, changes_of, column, conflict_code, everything, kinds_told, merge, plot_of,
@@ -16,7 +16,7 @@ with Keys, KeyChecks = test_keys()
 
 test "a binding merger keeps its decisions through play, and the rest follows at the apply" {
   with_server(() => {
-    game = add_pact()
+    game = add_pending_merger()
     (ann, merger) = (game.ann.id, game.merger)
     expect put_activity(game.ash, "2027-02-09T00:00:00Z").status() == 204
     bow = add_item(game.ash, "bow")
@@ -65,7 +65,7 @@ test "with no play, a binding merger does just what an ordinary one would" {
 
 test "other mergers of either world can be previewed, but have to wait for a pending one" {
   with_server(() => {
-    (game, third) = (add_pact(), add_world())
+    (game, third) = (add_pending_merger(), add_world())
     ordinary = add_merger(game.quiet, game.busy)
     expect changes_of(ordinary).size == 6
     expect column(admin(), "/mergers", "is_binding") == "true false"
@@ -86,7 +86,7 @@ test "other mergers of either world can be previewed, but have to wait for a pen
 
 test "players see where a world is going once that's announced, and until it has gone" {
   with_server(() => {
-    game = add_pact()
+    game = add_pending_merger()
     expect column(game.bob.client, "/worlds", "merging_into") == "null null"
     expect column(admin(), "/mergers", "announced_at") == "null"
 
@@ -104,7 +104,7 @@ test "players see where a world is going once that's announced, and until it has
 test "cancelling a merger changes neither world, and frees what it reserved" {
   is_announced = each(false, true)
   with_server(() => {
-    game = add_pact()
+    game = add_pending_merger()
     before = everything()
     if is_announced { announce(game.merger) }
     cancelled = post_cancel(game.merger)
@@ -122,7 +122,7 @@ test "cancelling a merger changes neither world, and frees what it reserved" {
 
 test "only a pending merger can be announced or cancelled, and a cancelled one can't be applied" {
   with_server(() => {
-    game = add_pact()
+    game = add_pending_merger()
     (ordinary, cancelled) = (add_merger(game.quiet, game.busy), game.merger)
     expect post_cancel(cancelled).status() == 200
     expect conflict_code(post_apply(cancelled)) == "not_pending"

@@ -2,7 +2,7 @@
 // merger.
 import keys { KeyChecks }
 import server/scenarios { Reply, kill, start }
-import ./pact { Pact, add_pact, add_pact_after }
+import ./pending_merger { PendingMerger, add_pending_merger, add_pending_merger_after }
 import ./scenes {
   Player, add_character, add_merger, add_player, add_world, admin, announce, changes_of, column,
   conflict_code, created_id, everything, kinds_told, plot_of, post_apply, post_base, post_binding,
@@ -37,12 +37,12 @@ type Prize =
   | stand_in
 
 // Di's elm and Fir are both to be shelved for Pine, and elm is to be renamed too.
-data Arena { game: Pact, di: Player, eve: Player, elm: Int, fir: Int, pine: Int }
+data Arena { game: PendingMerger, di: Player, eve: Player, elm: Int, fir: Int, pine: Int }
 
 fn add_arena() -> Arena {
   di = add_player("di")
   var elm = 0, fir = 0, pine = 0
-  game = add_pact_after((quiet, busy) => {
+  game = add_pending_merger_after((quiet, busy) => {
     elm = add_character(di, quiet, "elm", day: 1)
     fir = add_character(di, quiet, "Fir", day: 1)
     pine = add_character(di, busy, "Pine", day: 2)
@@ -101,7 +101,7 @@ test "play that races the making of a binding merger is planned for, or else is 
   set_time_limit(5m)
   (spoiler, head_start) = (each(Spoiler.all), 8ms * each(-2..5))
   with_server(() => {
-    (game, third) = (add_pact(), add_world())
+    (game, third) = (add_pending_merger(), add_world())
     expect post_cancel(game.merger).status() == 200
     _ = add_character(game.cy, third, "Ash#{game.ash}")
     ordinary = add_merger(third, game.busy)
@@ -135,7 +135,7 @@ test "what races the apply is carried out with it, or else is refused" {
   set_time_limit(5m)
   (latecomer, head_start) = (each(Latecomer.all), 12ms * each(-1..7))
   with_server(() => {
-    game = add_pact()
+    game = add_pending_merger()
     (ann, before) = (game.ann, everything())
     announce(game.merger)
     replies = race(head_start, caller => {
@@ -172,7 +172,7 @@ test "what races the apply is carried out with it, or else is refused" {
 test "whatever fails, a binding merger is done whole or is still pending" {
   set_time_limit(10m)
   with_server(() => {
-    game = add_pact()
+    game = add_pending_merger()
     announce(game.merger)
     before = everything()
     reply = simulate(() => post_apply(game.merger))

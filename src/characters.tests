@@ -31,11 +31,11 @@ test "characters that are added at the same time don't get past the limit" {
 
 test "operators see every character, and a player only their own" {
   with_server(() => {
-    (ann, bo, world) = (add_player("ann"), add_player("bo"), add_world())
+    (ann, bob, world) = (add_player("ann"), add_player("bob"), add_world())
     _ = (add_character(ann, world, "Ash"), add_character(ann, add_world(), "Elm"))
     expect admin().get("/characters").int_at("items.size") == 2
     expect ann.client.get("/characters?world_id={world}").int_at("items.size") == 1
-    expect bo.client.get("/characters").int_at("items.size") == 0
+    expect bob.client.get("/characters").int_at("items.size") == 0
   })
 }
 

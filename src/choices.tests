@@ -1,7 +1,7 @@
 import keys { KeyChecks }
 import server/scenarios
 import ./changes { CharacterRename }
-import ./pact { add_pact, add_pact_after }
+import ./pending_merger { add_pending_merger, add_pending_merger_after }
 import ./scenes {
   add_base, add_binding, add_character, add_merger, add_player, add_world, admin, announce,
   changes_of, column, conflict_code, everything, kinds_told, merge, post_announce, post_apply,
@@ -14,7 +14,7 @@ with Keys, KeyChecks = test_keys()
 
 test "a player keeps a character in place of another, and chooses its name" {
   with_server(() => {
-    game = add_pact()
+    game = add_pending_merger()
     (ann, ash, elm) = (game.ann, game.ash, game.elm)
     expect conflict_code(post_keep(ann, ash, elm)) == "no_choice"
     expect conflict_code(put_new_name(ann, ash, "Rowan")) == "no_choice"
@@ -44,7 +44,7 @@ test "a player keeps a character in place of another, and chooses its name" {
 
 test "a new name follows the usual rules, and can be chosen again or respelled" {
   with_server(() => {
-    game = add_pact()
+    game = add_pending_merger()
     announce(game.merger)
     for name in ["", " Rowan", "Ro\nwan", "a".repeat(101)] {
       expect put_new_name(game.ann, game.ash, name).status() == 400
@@ -63,7 +63,7 @@ test "a new name follows the usual rules, and can be chosen again or respelled" 
 
 test "a player can't choose a name that has an invisible character" {
   with_server(() => {
-    game = add_pact()
+    game = add_pending_merger()
     announce(game.merger)
     expect put_new_name(game.ann, game.ash, "Rowan").status() == 204
     for name in [
@@ -131,7 +131,7 @@ test "only a character who was to stay in play in that merger can be shelved ins
 
 test "a choice is refused if it names another's character, or else one in a paused world" {
   with_server(() => {
-    game = add_pact()
+    game = add_pending_merger()
     (ann, ash, elm) = (game.ann, game.ash, game.elm)
     announce(game.merger)
     expect post_keep(ann, ash, game.bob_ash).status() == 404
@@ -155,7 +155,7 @@ test "a choice is refused if it names another's character, or else one in a paus
 
 test "no choice takes effect if the merger is cancelled, and an ordinary preview ignores them" {
   with_server(() => {
-    game = add_pact()
+    game = add_pending_merger()
     (ann, before) = (game.ann, everything())
     announce(game.merger)
     expect post_keep(ann, game.ash, game.elm).status() == 204

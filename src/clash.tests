@@ -8,11 +8,11 @@ pub data Clash {
   quiet: Int,
   busy: Int,
   ann: Player,
-  bo: Player,
+  bob: Player,
   cy: Player,
   ann_ash: Int,
   ann_elm: Int,
-  bo_ash: Int,
+  bob_ash: Int,
   cy_oak: Int,
   ann_clan: Int,
   ann_base: Int,
@@ -27,16 +27,16 @@ pub data Clash {
 }
 
 // The busy world has room for two bases, side by side, and for one character per account.
-// - Bo lives there, and is the most recently active.
-// - Ann's Ash has the same name, clan name and ground as Bo's. She also has Elm in the busy world.
+// - Bob lives there, and is the most recently active.
+// - Ann's Ash has the same name, clan name and ground as Bob's. She also has Elm in the busy world.
 // - Cy is the least recently active, and there's no room for his base.
 pub fn add_clash() -> Clash {
   (quiet, busy) = (add_world(20, 20), add_world(8, 4, limit: 1))
-  (ann, bo, cy) = (add_player("ann"), add_player("bo"), add_player("cy"))
+  (ann, bob, cy) = (add_player("ann"), add_player("bob"), add_player("cy"))
 
-  bo_clan = add_clan(busy, "Wolves")
-  bo_ash = add_character(bo, busy, "Ash", bo_clan, day: 20)
-  sleep_in(bo_ash, add_bed(add_base(bo_clan, square(0, 0, 4))))
+  bob_clan = add_clan(busy, "Wolves")
+  bob_ash = add_character(bob, busy, "Ash", bob_clan, day: 20)
+  sleep_in(bob_ash, add_bed(add_base(bob_clan, square(0, 0, 4))))
 
   ann_clan = add_clan(quiet, "wolves")
   ann_ash = add_character(ann, quiet, "ASH", ann_clan, day: 15)
@@ -58,11 +58,11 @@ pub fn add_clash() -> Clash {
     quiet,
     busy,
     ann,
-    bo,
+    bob,
     cy,
     ann_ash,
     ann_elm,
-    bo_ash,
+    bob_ash,
     cy_oak,
     ann_clan,
     ann_base,

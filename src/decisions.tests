@@ -1,7 +1,7 @@
 import keys { KeyChecks }
 import server/scenarios
 import ./clash { add_clash }
-import ./pact { add_pact }
+import ./pending_merger { add_pending_merger }
 import ./scenes {
   Player, add_binding, add_character, add_clan, add_player, add_world, announce, changes_of, column,
   kinds_told, merge, post_apply, post_cancel, put_clan, test_keys, with_server,
@@ -15,7 +15,7 @@ fn upcoming(player: Player) -> Text { kinds_told(player, "/upcoming") }
 test "players see an announced merger's decisions about their characters and present clans" {
   is_cancelled = each(false, true)
   with_server(() => {
-    game = add_pact()
+    game = add_pending_merger()
     expect upcoming(game.ann) == ""
     announce(game.merger)
     expect column(game.ann.client, "/upcoming", "change")
@@ -39,7 +39,7 @@ test "upcoming decisions come by merger and then in its order, each once, a page
     (game, north, south) = (add_clash(), add_world(), add_world())
     owls = add_clan(north, "Owls")
     _ = (add_character(game.ann, north, "Fir", owls), add_character(game.ann, north, "Yew", owls))
-    _ = add_character(game.bo, south, "Fir", add_clan(south, "Owls"), day: 2)
+    _ = add_character(game.bob, south, "Fir", add_clan(south, "Owls"), day: 2)
     (first, second) = (add_binding(north, south), add_binding(game.quiet, game.busy))
     announce(second)
     expect upcoming(game.ann) == "character_renamed character_shelved clan_renamed base_moved"
@@ -64,7 +64,7 @@ test "a shelved character in a clan is enough to be shown what's to happen to it
     merge(first, quiet)
     expect column(ann.client, "/characters", "is_shelved") == "true false"
 
-    _ = add_character(add_player("bo"), busy, "Oak", add_clan(busy, "Owls"), day: 3)
+    _ = add_character(add_player("bob"), busy, "Oak", add_clan(busy, "Owls"), day: 3)
     announce(add_binding(quiet, busy))
     expect upcoming(ann) == "clan_renamed"
   })

@@ -10,9 +10,9 @@ with Keys, KeyChecks = test_keys()
 
 test "an item goes in its owner's inventory, or in a chest of their clan's" {
   with_server(() => {
-    (ann, bo, world) = (add_player("ann"), add_player("bo"), add_world())
+    (ann, bob, world) = (add_player("ann"), add_player("bob"), add_world())
     wolves = add_clan(world, "Wolves")
-    (ash, birch) = (add_character(ann, world, "Ash", wolves), add_character(bo, world, "Birch"))
+    (ash, birch) = (add_character(ann, world, "Ash", wolves), add_character(bob, world, "Birch"))
     chest = add_chest(add_base(wolves, square(0, 0, 3)))
     _ = (add_item(ash, "axe"), add_item(ash, "ore", chest))
     expect conflict_code(post_item(birch, "bomb", chest)) == "other_clan"
@@ -21,7 +21,7 @@ test "an item goes in its owner's inventory, or in a chest of their clan's" {
       == `[{"id":1,"account_id":2,"kind":"axe","quantity":3,"character_id":1}]`
     expect ann.client.get("/items?chest_id={chest}").json_at("items")
       == `[{"id":2,"account_id":2,"kind":"ore","quantity":3,"chest_id":1}]`
-    expect bo.client.get("/items").int_at("items.size") == 0
+    expect bob.client.get("/items").int_at("items.size") == 0
   })
 }
 

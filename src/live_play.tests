@@ -63,7 +63,7 @@ test "a merger that takes under a minute finishes during play, and none of that 
   (duration, play) = (each(5s, 20s, 50s), each(Play.all))
   with_server(() => {
     game = add_clash()
-    abroad = add_character(game.bo, add_world(), "Yew")
+    abroad = add_character(game.bob, add_world(), "Yew")
     merger = add_merger(game.quiet, game.busy)
     set_peer("sql", :slow(duration / round_trips))
     expect send_during(play, game, abroad, "/mergers/{merger}/apply").status() == 200
@@ -75,7 +75,7 @@ test "play can't keep a binding merger from being made or applied, even if that 
   (duration, play) = (each(5s, 50s, 90s, 3m), each(Play.all))
   with_server(() => {
     game = add_clash()
-    abroad = add_character(game.bo, add_world(), "Yew")
+    abroad = add_character(game.bob, add_world(), "Yew")
     set_peer("sql", :slow(duration / round_trips))
     body = json.object().put("source_world_id", game.quiet).put("target_world_id", game.busy)
     made = send_during(play, game, abroad, "/mergers", body.put("is_binding", true).finish())
@@ -87,7 +87,7 @@ test "play can't keep a binding merger from being made or applied, even if that 
 fn time_merger(duration: Duration, play: Play) -> Duration {
   set_peer("sql", :ok)
   game = add_clash()
-  abroad = add_character(game.bo, add_world(), "Yew")
+  abroad = add_character(game.bob, add_world(), "Yew")
   set_peer("sql", :slow(duration / round_trips))
   began = Clock.monotonic()
   body = json.object().put("source_world_id", game.quiet).put("target_world_id", game.busy)

@@ -36,7 +36,7 @@ test "nobody makes way while there's free ground" {
 test "nobody makes way for a clan that's only as recently active" {
   with_server(() => {
     game = add_squeeze()
-    _ = add_character(add_player("bo"), game.busy, "Oak", game.idle_clan)
+    _ = add_character(add_player("bob"), game.busy, "Oak", game.idle_clan)
     merge(game.quiet, game.busy)
     expect plot_of(game.active) is none and plot_of(game.idle) == full_height(3, 3)
   })

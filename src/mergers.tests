@@ -56,11 +56,11 @@ test "a preview lists every change, and makes none" {
 
 test "a clan is as active as its most recently active member" {
   with_server(() => {
-    (ann, bo, quiet, busy) = (add_player("ann"), add_player("bo"), add_world(), add_world())
+    (ann, bob, quiet, busy) = (add_player("ann"), add_player("bob"), add_world(), add_world())
     (wolves, bears) = (add_clan(quiet, "Wolves"), add_clan(busy, "Bears"))
     _ = add_character(ann, quiet, "Ash", wolves, day: 1)
     _ = add_character(ann, quiet, "Elm", wolves, day: 20)
-    _ = add_character(bo, busy, "Oak", bears, day: 19)
+    _ = add_character(bob, busy, "Oak", bears, day: 19)
     _ = add_base(wolves, square(0, 0, 4))
     den = add_base(bears, square(3, 0, 4))
     expect changes_of(add_merger(quiet, busy))[2..] == [

@@ -26,7 +26,7 @@ test "players are told what moved of theirs and their clan's, once it has" {
     expect kinds_told(game.ann)
       == "character_transferred character_renamed character_shelved "
         + "clan_renamed base_moved respawn_moved item_stored"
-    expect kinds_told(game.bo) == ""
+    expect kinds_told(game.bob) == ""
     expect kinds_told(game.cy)
       == "character_transferred base_dismantled respawn_cleared item_stored"
     expect kinds_told(di)
@@ -38,21 +38,21 @@ test "players are told what moved of theirs and their clan's, once it has" {
 
 test "each account's notice has an id of its own, in order of change and then of account" {
   with_server(() => {
-    (game, bo) = (add_squeeze(), add_player("bo"))
-    _ = add_character(bo, game.quiet, "Oak", game.active_clan)
+    (game, bob) = (add_squeeze(), add_player("bob"))
+    _ = add_character(bob, game.quiet, "Oak", game.active_clan)
     merge(game.quiet, game.busy)
     expect kinds_told(game.ann) == "character_transferred base_moved respawn_moved"
     expect column(game.ann.client, "/notices", "id") == "1 3 5"
-    expect column(bo.client, "/notices", "id") == "2 4"
+    expect column(bob.client, "/notices", "id") == "2 4"
 
     merge(game.busy, add_world(100, 100))
-    expect column(bo.client, "/notices", "id") == "2 4 7"
+    expect column(bob.client, "/notices", "id") == "2 4 7"
   })
 }
 
 test "where a base went is shown only while the player is in its clan" {
   with_server(() => {
-    (game, bo) = (add_squeeze(), add_player("bo"))
+    (game, bob) = (add_squeeze(), add_player("bob"))
     merge(game.quiet, game.busy)
     ids = column(game.ann.client, "/notices", "id")
     expect kinds_told(game.ann) == "character_transferred base_moved respawn_moved"
@@ -65,8 +65,8 @@ test "where a base went is shown only while the player is in its clan" {
     expect put_clan(game.ash, game.active_clan).status() == 204
     expect column(game.ann.client, "/notices", "id") == ids
 
-    _ = add_character(bo, game.busy, "Oak", game.active_clan)
-    expect kinds_told(bo) == ""
+    _ = add_character(bob, game.busy, "Oak", game.active_clan)
+    expect kinds_told(bob) == ""
   })
 }
 

@@ -40,7 +40,7 @@ test "any merger keeps bases apart, items safe and respawn points at their beds"
   with_server(() => {
     map = grid.MapSize { width: 9 + spare_columns, height: 3 + 2 * spare_rows }
     (quiet, busy) = (add_world(limit: 3), add_world(map.width, map.height, limit: 1))
-    players = ["ann", "bo", "cy"].map(name => add_player(name))
+    players = ["ann", "bob", "cy"].map(name => add_player(name))
 
     var everyone = List<Settled>()
     for new in settlers {
@@ -100,12 +100,12 @@ test "a restored character stays in play through the next merger, though the she
 
 test "a shelved member's activity keeps their clan's ground and name" {
   with_server(() => {
-    (ann, bo) = (add_player("ann"), add_player("bo"))
+    (ann, bob) = (add_player("ann"), add_player("bob"))
     (first, second, third) = (add_world(limit: 2), add_world(limit: 1), add_world())
     (newcomers, residents) = (add_clan(first, "Wolves"), add_clan(third, "Wolves"))
     _ = add_character(ann, first, "Ash", newcomers, day: 2)
     _ = add_character(ann, first, "Elm", day: 3)
-    _ = add_character(bo, third, "Oak", residents, day: 1)
+    _ = add_character(bob, third, "Oak", residents, day: 1)
     (den, lodge) = (add_base(newcomers, square(0, 0, 3)), add_base(residents, square(0, 0, 3)))
     merge(first, second)
     expect column(ann.client, "/characters", "is_shelved") == "true false"
@@ -121,7 +121,7 @@ test "a resident loses a name to a more recently active newcomer, and keeps it i
   with_server(() => {
     (quiet, busy) = (add_world(), add_world())
     _ = add_character(add_player("ann"), quiet, "Ash", add_clan(quiet, "Ash"), day: newcomer_day)
-    _ = add_character(add_player("bo"), busy, "Ash", add_clan(busy, "Ash"), day: 2)
+    _ = add_character(add_player("bob"), busy, "Ash", add_clan(busy, "Ash"), day: 2)
     merge(quiet, busy)
 
     expected = if newcomer_day > 2 { `"Ash" "Ash#2"` } else { `"Ash#1" "Ash"` }

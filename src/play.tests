@@ -31,7 +31,7 @@ pub type Game {
 const name_pool: List<Text> = ["Ash", "ASH", "Elm", "elm", "Oak", "Fir", "Yew", "ash#2"]
 
 pub fn Game.new(seed: u64) -> Game {
-  players = ["ann", "bo", "cy"].map(name => scenes.add_player(name))
+  players = ["ann", "bob", "cy"].map(name => scenes.add_player(name))
   Game { rng: random.new(seed), players: Map.of(players, player => (player.id, player)) }
 }
 

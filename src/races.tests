@@ -19,7 +19,8 @@ fn Arena.try_for(self, prize: Prize, caller: Int) -> Reply {
   match prize {
     :ground => post_base(@clan, if caller == 0 { square(0, 0, 4) } else { square(3, 3, 4) })
     :clan_name => post_clan(@world, "Owls")
-    :character_name => post_character(if caller == 0 { @game.ann } else { @game.bo }, @world, "Yew")
+    :character_name =>
+      post_character(if caller == 0 { @game.ann } else { @game.bob }, @world, "Yew")
     :last_place => post_character(@game.ann, @world, "Yew {caller}")
     :stored_item => post_claim(@game.ann, @game.bow, @game.ann_ash)
     :shelved_character => post_restore(@game.ann, @game.ann_elm, in_place_of: @game.ann_ash)

@@ -1,7 +1,7 @@
 import keys { KeyChecks }
 import server/scenarios
 import ./clash { add_clash }
-import ./pact { add_pact, add_pact_after }
+import ./pending_merger { add_pending_merger, add_pending_merger_after }
 import ./scenes {
   Player, add_base, add_binding, add_character, add_clan, add_item, add_player, add_world, admin,
   changes_of, column, conflict_code, kinds_told, merge, plot_of, post_apply, post_base,
@@ -13,7 +13,7 @@ with Keys, KeyChecks = test_keys()
 
 test "a new base has to be clear of where bases will stand, and then stays where it's built" {
   with_server(() => {
-    game = add_pact()
+    game = add_pending_merger()
     expect conflict_code(post_base(game.bears, square(1, 1, 1))) == "ground_taken"
     expect conflict_code(post_base(game.bears, square(7, 0, 2))) == "ground_reserved"
     expect conflict_code(post_base(game.bears, square(11, 0, 2))) == "off_map"
@@ -45,7 +45,7 @@ test "the widest base reserves just its own ground, and frees what it leaves" {
 
 test "a new character or clan needs a name that's free afterward, and a place" {
   with_server(() => {
-    game = add_pact()
+    game = add_pending_merger()
     (cy, quiet, busy) = (game.cy, game.quiet, game.busy)
     expect conflict_code(post_character(cy, quiet, "elm")) == "name_taken"
     expect conflict_code(post_character(cy, busy, "ash#{game.ash}")) == "name_taken"
@@ -76,7 +76,7 @@ test "a restore waits for the merger, but a claim doesn't" {
     (di, first) = (add_player("di"), add_world())
     (fir, yew) = (add_character(di, first, "Fir", day: 1), add_character(di, first, "Yew", day: 2))
     saw = add_item(fir, "saw")
-    game = add_pact_after((_, busy) => merge(first, busy))
+    game = add_pending_merger_after((_, busy) => merge(first, busy))
     expect conflict_code(post_restore(di, fir, in_place_of: yew)) == "merger_pending"
     expect post_restore(di, fir, in_place_of: game.elm).status() == 404
     expect post_claim(di, saw, yew).status() == 204

@@ -35,8 +35,8 @@ test "only its owner claims an item, for a character that's in play in that worl
   after_merger(game => {
     abroad = add_character(game.ann, add_world(), "Fir")
     before = everything()
-    expect post_claim(game.bo, game.bow, game.bo_ash).status() == 404
-    expect post_claim(game.ann, game.bow, game.bo_ash).status() == 404
+    expect post_claim(game.bob, game.bow, game.bob_ash).status() == 404
+    expect post_claim(game.ann, game.bow, game.bob_ash).status() == 404
     expect conflict_code(post_claim(game.ann, game.bow, game.ann_elm)) == "shelved"
     expect conflict_code(post_claim(game.ann, game.bow, abroad)) == "other_world"
     expect conflict_code(post_claim(game.ann, game.ore, game.ann_ash)) == "not_in_storage"
@@ -47,7 +47,7 @@ test "only its owner claims an item, for a character that's in play in that worl
 test "a shelved character comes back in place of another" {
   after_merger(game => {
     expect post_restore(game.ann, game.ann_elm).status() == 409
-    expect post_restore(game.ann, game.ann_elm, game.bo_ash).status() == 404
+    expect post_restore(game.ann, game.ann_elm, game.bob_ash).status() == 404
     expect conflict_code(post_restore(game.ann, game.ann_elm, game.ann_elm)) == "shelved"
     expect conflict_code(post_restore(game.ann, game.ann_ash, game.ann_ash)) == "not_shelved"
 

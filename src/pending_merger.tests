@@ -5,7 +5,7 @@ import ./scenes {
   created_id, sleep_in, square,
 }
 
-pub data Pact {
+pub data PendingMerger {
   merger: Int,
   quiet: Int,
   busy: Int,
@@ -29,7 +29,7 @@ pub data Pact {
 //   ground.
 // - Cy has no character.
 // `prepare` is given the quiet and the busy world, before anyone's in them.
-pub fn add_pact_after(prepare: fn(Int, Int)) -> Pact {
+pub fn add_pending_merger_after(prepare: fn(Int, Int)) -> PendingMerger {
   (quiet, busy) = (add_world(40, 40, limit: 2), add_world(12, 4, limit: 1))
   prepare(quiet, busy)
   (ann, bob, cy) = (add_player("ann"), add_player("bob"), add_player("cy"))
@@ -43,15 +43,30 @@ pub fn add_pact_after(prepare: fn(Int, Int)) -> Pact {
   sleep_in(ash, created_id(admin().post("/bases/{den}/beds", `{"offset_x":1,"offset_y":1}`)))
 
   merger = add_binding(quiet, busy)
-  Pact { merger, quiet, busy, ann, bob, cy, ash, elm, bob_ash, wolves, bears, den, cave, axe }
+  PendingMerger {
+    merger,
+    quiet,
+    busy,
+    ann,
+    bob,
+    cy,
+    ash,
+    elm,
+    bob_ash,
+    wolves,
+    bears,
+    den,
+    cave,
+    axe,
+  }
 }
 
-pub fn add_pact() -> Pact {
-  add_pact_after((_, _) => {})
+pub fn add_pending_merger() -> PendingMerger {
+  add_pending_merger_after((_, _) => {})
 }
 
 // What the merger lists until Ann chooses otherwise.
-pub fn Pact.first_decisions(self) -> List<Change> {
+pub fn PendingMerger.first_decisions(self) -> List<Change> {
   [
     @renaming("Ash#{@ash}"),
     @shelving(@ash),
@@ -64,10 +79,10 @@ pub fn Pact.first_decisions(self) -> List<Change> {
   ]
 }
 
-pub fn Pact.renaming(self, to: Str) -> Change {
+pub fn PendingMerger.renaming(self, to: Str) -> Change {
   :character_renamed(CharacterRename { account_id: @ann.id, character_id: @ash, from: "Ash", to })
 }
 
-pub fn Pact.shelving(self, character_id: Int) -> Change {
+pub fn PendingMerger.shelving(self, character_id: Int) -> Change {
   :character_shelved(Affected { account_id: @ann.id, character_id })
 }
