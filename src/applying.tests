@@ -5,7 +5,7 @@ import ./clash { Clash, add_clash }
 import ./scenes {
   add_base, add_clan, add_item, add_merger, add_player, add_world, admin, column, conflict_code,
   everything, merge, post_apply, post_character, post_clan, post_item, post_merger, put_activity,
-  respawn_point, square, test_keys, with_server,
+  race, respawn_point, square, test_keys, with_server,
 }
 
 with scenarios
@@ -118,13 +118,13 @@ test "play during a merger is refused, or else stops the merger" {
   with_server(() => {
     (game, di) = (add_clash(), add_player("di"))
     merger = add_merger(game.quiet, game.busy)
-    statuses = tasks.map_index(3, i => {
-      _ = tasks.sleep(if i == 0 { 1s } else { 1s + head_start })
-      if i == 0 { return post_apply(merger).status() }
-      if i == 1 { return post_character(di, game.quiet, "Yew").status() }
-      post_item(game.cy_oak, "gem", game.cy_chest).status()
+    replies = race(head_start, callers: 3, caller => match caller {
+      0 => post_apply(merger)
+      1 => post_character(di, game.quiet, "Yew")
+      else => post_item(game.cy_oak, "gem", game.cy_chest)
     })
 
+    statuses = replies.map(reply => reply.status())
     if statuses[0] == 200 {
       expect statuses == [200, 409, 404]
       expect_merged(game)

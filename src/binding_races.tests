@@ -1,13 +1,13 @@
 // Play that comes at the same moment as other play, or as the making or the applying of a binding
 // merger.
 import keys { KeyChecks }
-import server/scenarios { Reply, kill, start }
-import ./pending_merger { PendingMerger, add_pending_merger, add_pending_merger_after }
+import server/scenarios
+import ./pending_merger { add_pending_merger, add_pending_merger_after }
 import ./scenes {
-  Player, add_character, add_merger, add_player, add_world, admin, announce, changes_of, column,
+  add_character, add_merger, add_player, add_world, admin, announce, changes_of, column,
   conflict_code, created_id, everything, kinds_told, plot_of, post_apply, post_base, post_binding,
-  post_cancel, post_character, post_clan, post_item, post_keep, put_new_name, race, square,
-  test_keys, with_server,
+  post_cancel, post_character, post_clan, post_item, post_keep, put_new_name, race, race_for_one,
+  square, test_keys, with_server,
 }
 
 with scenarios
@@ -27,7 +27,7 @@ fn expect_kept_its_word(merger: Int) {
 
 // What only one of two callers can have, though they ask in different worlds or by different
 // routes.
-type Prize =
+type Reservable =
   | ground
   | clan_name
   | character_name
@@ -36,38 +36,7 @@ type Prize =
   | name_chosen_twice
   | stand_in
 
-// Di's elm and Fir are both to be shelved for Pine, and elm is to be renamed too.
-data Arena { game: PendingMerger, di: Player, eve: Player, elm: Int, fir: Int, pine: Int }
-
-fn add_arena() -> Arena {
-  di = add_player("di")
-  var elm = 0, fir = 0, pine = 0
-  game = add_pending_merger_after((quiet, busy) => {
-    elm = add_character(di, quiet, "elm", day: 1)
-    fir = add_character(di, quiet, "Fir", day: 1)
-    pine = add_character(di, busy, "Pine", day: 2)
-  })
-
-  announce(game.merger)
-  Arena { game, di, eve: add_player("eve"), elm, fir, pine }
-}
-
-fn Arena.try_for(self, prize: Prize, caller: Int) -> Reply {
-  (game, is_first) = (@game, caller == 0)
-  world = if is_first { game.quiet } else { game.busy }
-  match prize {
-    :ground => post_base(if is_first { game.wolves } else { game.bears }, square(8, 0, 2))
-    :clan_name => post_clan(world, "Owls")
-    :character_name => post_character(if is_first { game.cy } else { @eve }, world, "Yew")
-    :last_place => post_character(game.cy, world, "Yew {caller}")
-    :name_chosen_and_added if not is_first => post_character(game.cy, game.busy, "yew")
-    :name_chosen_twice if not is_first => put_new_name(@di, @elm, "yew")
-    :name_chosen_and_added | :name_chosen_twice => put_new_name(game.ann, game.ash, "Yew")
-    :stand_in => post_keep(@di, if is_first { @elm } else { @fir }, in_place_of: @pine)
-  }
-}
-
-table refusal_for(prize: Prize) -> Str {
+table refusal_for(reservable: Reservable) -> Str {
   :ground     => "ground_reserved"
   :last_place => "merger_pending"
   :stand_in   => "no_choice"
@@ -76,21 +45,36 @@ table refusal_for(prize: Prize) -> Str {
 
 test "only one of two rivals gets what the merger has room for, and the other is told why" {
   set_time_limit(5m)
-
-  // A new server's first requests take other steps, so they interleave differently.
-  (prize, head_start, restarts) = (each(Prize.all), 3ms * each(-2..3), each(false, true))
+  (reservable, head_start, restarts) = (each(Reservable.all), 3ms * each(-2..3), each(false, true))
   with_server(() => {
-    arena = add_arena()
-    if restarts {
-      kill()
-      start([])
-    }
+    // Di's elm and Fir are both to be shelved for Pine, and elm is to be renamed too.
+    di = add_player("di")
+    var elm = 0, fir = 0, pine = 0
+    game = add_pending_merger_after((quiet, busy) => {
+      elm = add_character(di, quiet, "elm", day: 1)
+      fir = add_character(di, quiet, "Fir", day: 1)
+      pine = add_character(di, busy, "Pine", day: 2)
+    })
 
-    replies = race(head_start, caller => arena.try_for(prize, caller))
-    loser = if replies[0].status() == 409 { 0 } else { 1 }
-    expect replies[1 - loser].status() is 201 | 204
-    expect conflict_code(replies[loser]) == refusal_for(prize)
-    expect_kept_its_word(arena.game.merger)
+    announce(game.merger)
+    eve = add_player("eve")
+    refusal = race_for_one(head_start, restarts, caller => {
+      is_first = caller == 0
+      world = if is_first { game.quiet } else { game.busy }
+      match reservable {
+        :ground => post_base(if is_first { game.wolves } else { game.bears }, square(8, 0, 2))
+        :clan_name => post_clan(world, "Owls")
+        :character_name => post_character(if is_first { game.cy } else { eve }, world, "Yew")
+        :last_place => post_character(game.cy, world, "Yew {caller}")
+        :name_chosen_and_added if not is_first => post_character(game.cy, game.busy, "yew")
+        :name_chosen_twice if not is_first => put_new_name(di, elm, "yew")
+        :name_chosen_and_added | :name_chosen_twice => put_new_name(game.ann, game.ash, "Yew")
+        :stand_in => post_keep(di, if is_first { elm } else { fir }, in_place_of: pine)
+      }
+    })
+
+    expect conflict_code(refusal) == refusal_for(reservable)
+    expect_kept_its_word(game.merger)
   })
 }
 

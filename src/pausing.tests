@@ -1,10 +1,10 @@
 // What players can do in a paused world.
 import keys { KeyChecks }
-import tasks
 import server/scenarios
 import ./scenes {
   Player, add_character, add_item, add_merger, add_player, add_world, admin, column, conflict_code,
-  everything, merge, post_apply, post_claim, post_restore, set_paused, test_keys, with_server,
+  created_id, everything, merge, post_apply, post_claim, post_merger, post_restore, race,
+  set_paused, test_keys, with_server,
 }
 
 with scenarios
@@ -95,18 +95,13 @@ test "a restore that races a pause is seen by the preview that follows, or else 
     (other, _) = (add_world(limit: 1), add_item(elm, "bow"))
     _ = add_character(ann, other, "Fir", day: 3)
     set_paused(other, true)
-    (merger, restored) = tasks.all(
-      () => {
-        _ = tasks.sleep(1s)
-        set_paused(world, true)
-        add_merger(world, other)
-      },
-      () => {
-        _ = tasks.sleep(1s + head_start)
-        post_restore(ann, ash, in_place_of: elm)
-      },
-    )
+    replies = race(head_start, caller => {
+      if caller == 1 { return post_restore(ann, ash, in_place_of: elm) }
+      set_paused(world, true)
+      post_merger(world, other)
+    })
 
+    (merger, restored) = (created_id(replies[0]), replies[1])
     expect restored.status() == 204 or conflict_code(restored) == "world_paused"
     expect post_apply(merger).status() == 200
   })

@@ -7,7 +7,7 @@ import sql
 import tasks
 import time
 import server/db { Schema }
-import server/scenarios { Reply, TestClient, as_user }
+import server/scenarios { Reply, TestClient, as_user, kill, start }
 import server/test_db
 import ./changes { Change }
 import ./database
@@ -37,12 +37,28 @@ pub fn created_id(reply: Reply) -> Int {
   reply.int_at("id")
 }
 
-// Caller 0 has the head start, which may be negative.
-pub fn race(head_start: Duration, send: fn(Int) -> Reply) -> List<Reply> {
-  tasks.map_index(2, caller => {
-    _ = tasks.sleep(1s + head_start * caller)
+// Caller 0 has the head start over the others, which may be negative.
+pub fn race(head_start: Duration, callers: Size = 2, send: fn(Int) -> Reply) -> List<Reply> {
+  tasks.map_index(callers, caller => {
+    _ = tasks.sleep(if caller == 0 { 1s } else { 1s + head_start })
     send(caller)
   })
+}
+
+// Two callers ask for what only one can have. Returns the loser's reply, which has to be the one
+// that they'd get if they came later. A new server's first requests take other steps, so a restart
+// makes them interleave differently.
+pub fn race_for_one(head_start: Duration, restarts: Bool, send: fn(Int) -> Reply) -> Reply {
+  if restarts {
+    kill()
+    start([])
+  }
+
+  replies = race(head_start, send)
+  loser = if replies[0].status() == 409 { 0 } else { 1 }
+  expect replies[loser].status() == 409 and replies[1 - loser].status() is 201 | 204
+  expect replies[loser].body == send(loser).body
+  replies[loser]
 }
 
 pub data Player { id: Int, client: TestClient }

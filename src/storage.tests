@@ -4,7 +4,7 @@ import server/scenarios { kill, start }
 import ./clash { Clash, add_clash }
 import ./scenes {
   add_character, add_merger, add_player, add_world, column, conflict_code, everything, merge,
-  post_apply, post_claim, post_item, post_restore, respawn_point, test_keys, with_server,
+  post_apply, post_claim, post_item, post_restore, race, respawn_point, test_keys, with_server,
 }
 
 with scenarios
@@ -101,12 +101,11 @@ test "a claim during a merger that shelves its recipient is refused, or else sto
     next = add_world(limit: 1)
     _ = add_character(game.ann, next, "Fir", day: 28)
     merger = add_merger(game.busy, next)
-    statuses = tasks.map_index(2, i => {
-      _ = tasks.sleep(if i == 0 { 1s } else { 1s + head_start })
-      if i == 0 { return post_apply(merger).status() }
-      post_claim(game.ann, game.bow, game.ann_ash).status()
+    replies = race(head_start, caller => {
+      if caller == 0 { post_apply(merger) } else { post_claim(game.ann, game.bow, game.ann_ash) }
     })
 
+    statuses = replies.map(reply => reply.status())
     if statuses[0] == 200 {
       expect statuses[1] == 409
       expect column(game.ann.client, "/storage?world_id={next}", "kind") == `"axe" "bow"`
