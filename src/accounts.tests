@@ -1,7 +1,8 @@
-import json
 import keys
 import server/scenarios { TestClient, anonymous, start }
-import ./scenes { add_player, admin, column, created_id, test_keys, with_server, with_token }
+import ./scenes {
+  add_account, add_player, admin, column, issue_token, test_keys, with_server, with_token,
+}
 
 with scenarios
 with Keys, keys.KeyChecks = test_keys()
@@ -31,20 +32,13 @@ test "the health check needs no token" {
   with_server(() => { expect anonymous().get("/healthz").status() == 200 })
 }
 
-fn add_operator(name: Str) -> Int {
-  body = json.object().put("name", name).put("role", "operator").finish()
-  created_id(admin().post("/accounts", body))
-}
-
-fn issue_token(operator: TestClient, account: Int) -> TestClient {
-  with_token("account {account}", operator.post("/accounts/{account}/token", "").text_at("token"))
-}
+fn add_spy() -> TestClient { issue_token(admin(), add_account("spy", "operator"), "spy") }
 
 test "only operators list the accounts, and each has just its id, name and role" {
   with_server(() => {
     ann = add_player("ann")
-    spy = issue_token(admin(), add_operator("spy"))
-    _ = issue_token(admin(), 1)
+    spy = add_spy()
+    _ = issue_token(admin(), 1, "account 1")
     expect spy.get("/accounts").json_at("items")
       == `[{"id":1,"name":"admin","role":"operator"},{"id":2,"name":"ann","role":"player"},`
         + `{"id":3,"name":"spy","role":"operator"}]`
@@ -63,7 +57,7 @@ test "only operators list the accounts, and each has just its id, name and role"
 test "README.md's steps after a leak end every operator's token, and no player's" {
   with_server(() => {
     ann = add_player("ann")
-    leaked = [admin(), issue_token(admin(), 1), issue_token(admin(), add_operator("spy"))]
+    leaked = [admin(), issue_token(admin(), 1, "account 1"), add_spy()]
 
     new_token = "the admin's token after the leak"
     Keys.put("ADMIN_TOKEN", new_token.bytes)
@@ -71,7 +65,7 @@ test "README.md's steps after a leak end every operator's token, and no player's
     owner = with_token("owner", new_token)
     operators = owner.get("/accounts?role=operator")
     for i in 0..operators.int_at("items.size") {
-      _ = issue_token(owner, operators.int_at("items.{i}.id"))
+      _ = issue_token(owner, operators.int_at("items.{i}.id"), "operator {i}")
     }
 
     for intruder in leaked { expect intruder.get("/worlds").status() == 401 }

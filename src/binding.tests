@@ -1,14 +1,16 @@
 // Making, announcing, cancelling and applying a binding merger.
 import json
 import keys { KeyChecks }
+import tasks
 import server/scenarios { wait }
 import ./changes { Affected, Change, StoredItem }
 import ./clash { add_clash }
 import ./pending_merger { add_pending_merger }
 import ./scenes {
   add_base, add_character, announce, post_announce, post_cancel, add_binding, add_item, add_merger,
-  add_world, admin, changes_of, column, conflict_code, everything, kinds_told, merge, plot_of,
-  post_apply, post_binding, put_activity, square, test_keys, with_server,
+  add_world, admin, binding_body, changes_of, column, conflict_code, created_id, everything,
+  kinds_told, merge, plot_of, post_apply, post_binding, put_activity, square, test_keys,
+  with_server,
 }
 
 with scenarios
@@ -136,5 +138,15 @@ test "only a pending merger can be announced or cancelled, and a cancelled one c
 
     expect conflict_code(post_apply(cancelled)) == "not_pending"
     expect post_announce(99).status() == 404 and post_cancel(99).status() == 404
+  })
+}
+
+test "a merger that's repeated under one key is made once" {
+  with_server(() => {
+    game = add_clash()
+    operator = admin().with_header("idempotency-key", "tonight")
+    body = binding_body(game.quiet, game.busy)
+    expect tasks.map_index(3, _ => created_id(operator.post("/mergers", body))) == [1, 1, 1]
+    expect operator.post("/mergers/1/apply", "").text_at("code") == "key_reused"
   })
 }

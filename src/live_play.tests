@@ -1,10 +1,11 @@
 // Mergers that take a long time, while people play. A slow database stands in for large worlds.
-import json
 import keys { KeyChecks }
 import tasks
 import server/scenarios { Reply, TestClient, set_peer }
 import ./clash { Clash, add_clash }
-import ./scenes { created_id, add_character, add_merger, add_world, admin, test_keys, with_server }
+import ./scenes {
+  add_character, add_merger, add_world, admin, binding_body, created_id, test_keys, with_server,
+}
 
 with scenarios
 with Keys, KeyChecks = test_keys()
@@ -70,19 +71,6 @@ test "a merger that takes under a minute finishes during play, and none of that 
   })
 }
 
-test "play can't keep a binding merger from being made or applied, even if that takes minutes" {
-  set_time_limit(5m)
-  (duration, play) = (each(5s, 50s, 90s, 3m), each(Play.all))
-  with_server(() => {
-    game = add_clash()
-    abroad = add_character(game.bob, add_world(), "Yew")
-    set_peer("sql", :slow(duration / round_trips))
-    body = json.object().put("source_world_id", game.quiet).put("target_world_id", game.busy)
-    made = send_during(play, game, abroad, "/mergers", body.put("is_binding", true).finish())
-    expect send_during(play, game, abroad, "/mergers/{created_id(made)}/apply").status() == 200
-  })
-}
-
 // Returns how long it took to make a binding merger of new worlds and apply it, during play there.
 fn time_merger(duration: Duration, play: Play) -> Duration {
   set_peer("sql", :ok)
@@ -90,10 +78,15 @@ fn time_merger(duration: Duration, play: Play) -> Duration {
   abroad = add_character(game.bob, add_world(), "Yew")
   set_peer("sql", :slow(duration / round_trips))
   began = Clock.monotonic()
-  body = json.object().put("source_world_id", game.quiet).put("target_world_id", game.busy)
-  made = send_during(play, game, abroad, "/mergers", body.put("is_binding", true).finish())
+  made = send_during(play, game, abroad, "/mergers", binding_body(game.quiet, game.busy))
   expect send_during(play, game, abroad, "/mergers/{created_id(made)}/apply").status() == 200
   Clock.monotonic() - began
+}
+
+test "play can't keep a binding merger from being made or applied, even if that takes minutes" {
+  set_time_limit(5m)
+  (duration, play) = (each(5s, 50s, 90s, 3m), each(Play.all))
+  with_server(() => { _ = time_merger(duration, play) })
 }
 
 test "a small merger takes about as long just after a large one" {
@@ -114,18 +107,6 @@ test "no merger is slowed by those before it, whatever their sizes and the play"
       taken = time_merger(duration, play)
       expect duration != later or taken < 2 * usual
     }
-  })
-}
-
-test "a merger that's repeated under one key is made once" {
-  with_server(() => {
-    game = add_clash()
-    body = json.object().put("source_world_id", game.quiet).put("target_world_id", game.busy)
-    (operator, binding) =
-      (admin().with_header("idempotency-key", "tonight"), body.put("is_binding", true).finish())
-    ids = tasks.map_index(3, _ => created_id(operator.post("/mergers", binding)))
-    expect ids == [1, 1, 1]
-    expect operator.post("/mergers/1/apply", "").text_at("code") == "key_reused"
   })
 }
 

@@ -63,10 +63,18 @@ pub fn race_for_one(head_start: Duration, restarts: Bool, send: fn(Int) -> Reply
 
 pub data Player { id: Int, client: TestClient }
 
+pub fn add_account(name: Str, role: Str) -> Int {
+  created_id(admin().post("/accounts", json.object().put("name", name).put("role", role).finish()))
+}
+
+// Returns a client who has the account's new token.
+pub fn issue_token(operator: TestClient, account: Int, name: Str) -> TestClient {
+  with_token(name, operator.post("/accounts/{account}/token", "").text_at("token"))
+}
+
 pub fn add_player(name: Str) -> Player {
-  body = json.object().put("name", name).put("role", "player").finish()
-  id = created_id(admin().post("/accounts", body))
-  Player { id, client: with_token(name, admin().post("/accounts/{id}/token", "").text_at("token")) }
+  id = add_account(name, "player")
+  Player { id, client: issue_token(admin(), id, name) }
 }
 
 pub fn post_world(name: Str, width: Int, height: Int, limit: Int) -> Reply {
@@ -197,9 +205,13 @@ pub fn post_merger(source: Int, target: Int) -> Reply {
 
 pub fn add_merger(source: Int, target: Int) -> Int { created_id(post_merger(source, target)) }
 
-pub fn post_binding(source: Int, target: Int) -> Reply {
+pub fn binding_body(source: Int, target: Int) -> Text {
   body = json.object().put("source_world_id", source).put("target_world_id", target)
-  admin().post("/mergers", body.put("is_binding", true).finish())
+  body.put("is_binding", true).finish()
+}
+
+pub fn post_binding(source: Int, target: Int) -> Reply {
+  admin().post("/mergers", binding_body(source, target))
 }
 
 pub fn add_binding(source: Int, target: Int) -> Int { created_id(post_binding(source, target)) }
