@@ -1,7 +1,6 @@
 import keys { KeyChecks }
 import server/scenarios
 import ./grid
-import ./play { Game }
 import ./scenes {
   Player, add_base, add_bed, add_character, add_chest, add_clan, add_item, add_player, add_world,
   admin, column, merge, plot_of, post_restore, respawn_point, sleep_in, square, test_keys,
@@ -127,37 +126,6 @@ test "a resident loses a name to a more recently active newcomer, and keeps it i
     expected = if newcomer_day > 2 { `"Ash" "Ash#2"` } else { `"Ash#1" "Ash"` }
     expect column(admin(), "/characters", "name") == expected
     expect column(admin(), "/clans", "name") == expected
-  })
-}
-
-test "mergers, previews, notices and the play between them agree with a plain model" (seed: u64) {
-  set_time_limit(10m)
-  with_server(() => {
-    var game = Game(seed)
-    for _ in 0..3 { game.add_populated_world() }
-    game.play(10)
-    for _ in 0..2 {
-      game.merge_two_worlds()
-      game.play(30)
-    }
-  })
-}
-
-test "binding mergers, and the play and choices while they're pending, agree with that model" (
-  seed: u64,
-  cancels_first: Bool,
-) {
-  set_time_limit(10m)
-  with_server(() => {
-    var game = Game(seed)
-    for _ in 0..3 { game.add_populated_world() }
-    for round in 0..2 {
-      game.bind_two_worlds()
-      game.play_while_pending(12)
-      game.announce()
-      for _ in 0..2 { game.play_while_pending(30) }
-      if round == 0 and cancels_first { game.cancel() } else { game.apply_pending() }
-    }
   })
 }
 

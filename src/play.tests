@@ -1,6 +1,7 @@
 // Plays at random, on the real server and on the model at once, and compares them. Maps are small
 // and there are few names, days and players, so that most mergers have clashes and ties.
 import json { Json }
+import keys { KeyChecks }
 import random
 import server/scenarios { Reply, TestClient }
 import ./bases { Base }
@@ -10,9 +11,45 @@ import ./clans { Clan }
 import ./grid { Cell, Plot }
 import ./items { Item }
 import ./model { Model, Pending, Report, differences, place_among_decisions }
-import ./scenes { Player, admin }
+import ./scenes { Player, admin, test_keys, with_server }
 import ./small_maps { cells, fits }
 import ./worlds { World }
+
+with scenarios
+with Keys, KeyChecks = test_keys()
+
+test "mergers, previews, notices and the play between them agree with a plain model" (seed: u64) {
+  set_time_limit(10m)
+  with_server(() => {
+    var game = Game(seed)
+    for _ in 0..3 { game.add_populated_world() }
+    game.play(10)
+    for _ in 0..2 {
+      game.merge_two_worlds()
+      game.play(30)
+    }
+  })
+}
+
+test "binding mergers, and the play and choices while they're pending, agree with that model" (
+  seed: u64,
+  cancels_first: Bool,
+) {
+  set_time_limit(10m)
+  with_server(() => {
+    var game = Game(seed)
+    for _ in 0..3 { game.add_populated_world() }
+    for round in 0..2 {
+      game.bind_two_worlds()
+      game.play_while_pending(12)
+      game.announce()
+      for _ in 0..2 { game.play_while_pending(30) }
+      if round == 0 and cancels_first { game.cancel() } else { game.apply_pending() }
+    }
+  })
+}
+
+// ## The game
 
 data Notice is Json { merger_id: Int, world_id: Int, change: Change }
 data Upcoming is Json { merger_id: Int, change: Change }
@@ -20,7 +57,7 @@ data Upcoming is Json { merger_id: Int, change: Change }
 // If it says where a clan's base went, it's only shown to that clan.
 data Sent { notice: Notice, located_clan: Int? }
 
-pub type Game {
+type Game {
   rng: random.Rng,
   players: Map<Int, Player>,
   model: Model = Model {},
@@ -30,7 +67,7 @@ pub type Game {
 
 const name_pool: List<Text> = ["Ash", "ASH", "Elm", "elm", "Oak", "Fir", "Yew", "ash#2"]
 
-pub fn Game.new(seed: u64) -> Game {
+fn Game.new(seed: u64) -> Game {
   players = ["ann", "bob", "cy"].map(name => scenes.add_player(name))
   Game { rng: random.new(seed), players: Map.of(players, player => (player.id, player)) }
 }
@@ -46,7 +83,7 @@ fn Game.between(edit self, low: Int, high: Int) -> Int { low + @rng.below(high -
 // Each step does nothing if what it drew isn't allowed in that world. If it's only a pending merger
 // that rules it out, it's sent, and has to be refused.
 
-pub fn Game.add_populated_world(edit self) {
+fn Game.add_populated_world(edit self) {
   (width, height, character_limit) = (@between(6, 12), @between(4, 8), @between(1, 3))
   id = scenes.add_world(width, height, character_limit)
   world = World {
@@ -210,7 +247,7 @@ fn Game.add_item(edit self, owner: Character, chest_id: Int?) {
 
 // ## Play between mergers
 
-pub fn Game.play(edit self, turns: Int) {
+fn Game.play(edit self, turns: Int) {
   for _ in 0..turns {
     character = @pick(@model.characters.values()) else return
     match @rng.below(14) {
@@ -336,7 +373,7 @@ fn ids_at(reply: Reply, field: Str) -> List<Int> {
 
 // ## Binding mergers
 
-pub fn Game.bind_two_worlds(edit self) {
+fn Game.bind_two_worlds(edit self) {
   (source, target) = @pick_two_worlds()
   decisions = differences(@model, @model.merged(source, target))
     .map(report => report.change)
@@ -349,7 +386,7 @@ pub fn Game.bind_two_worlds(edit self) {
   @expect_agreement()
 }
 
-pub fn Game.announce(edit self) {
+fn Game.announce(edit self) {
   edit pending = @pending else panic("a merger is pending")
   scenes.announce(pending.merger_id)
   pending.is_announced = true
@@ -357,7 +394,7 @@ pub fn Game.announce(edit self) {
 }
 
 // Players add to the open worlds and make choices, as well as playing as usual.
-pub fn Game.play_while_pending(edit self, turns: Int) {
+fn Game.play_while_pending(edit self, turns: Int) {
   for _ in 0..turns {
     world = @pick(@model.worlds.values().filter(each => each.merged_into is none)) else return
     match @rng.below(11) {
@@ -437,14 +474,14 @@ fn Game.replace_decision(edit self, was: Change, now: Change) {
   pending.decisions[pending.decisions.find(was) else panic("it was decided")] = now
 }
 
-pub fn Game.cancel(edit self) {
+fn Game.cancel(edit self) {
   pending = @pending.take() else panic("a merger is pending")
   expect scenes.post_cancel(pending.merger_id).status() == 200
   @model.worlds[pending.source].merging_into = none
   @expect_agreement()
 }
 
-pub fn Game.apply_pending(edit self) {
+fn Game.apply_pending(edit self) {
   pending = @pending.take() else panic("a merger is pending")
   @apply(pending.merger_id, pending.target, @model.afterward(pending))
   @expect_agreement()
@@ -458,7 +495,7 @@ fn Game.pick_two_worlds(edit self) -> (Int, Int) {
   (open[0], open[1])
 }
 
-pub fn Game.merge_two_worlds(edit self) {
+fn Game.merge_two_worlds(edit self) {
   (source, target) = @pick_two_worlds()
   is_routine = @rng.below(2) == 0
   if is_routine {
