@@ -1,7 +1,7 @@
 // A map's free ground, and the search for the nearest place that a base fits. The cost goes with
 // the number of bases, and not with their size or the map's.
 import ./grid { MapSize, Plot }
-import ./rooms { Room }
+import ./rectangles { Rectangle }
 import ./distance { is_as_near }
 import ./search { Region }
 import ./tiles { Lot, Tile }
@@ -14,7 +14,9 @@ spec fn is_free(plot: Plot, map: MapSize, taken: Taken) -> Bool {
     and every base: Int { not (taken.get(base) is some(held) and held.overlaps(plot)) }
 }
 
-fn whole(map: MapSize) -> Room { Room { x: 0, y: 0, end_x: map.width, end_y: map.height } }
+fn whole(map: MapSize) -> Rectangle {
+  Rectangle { x: 0, y: 0, end_x: map.width, end_y: map.height }
+}
 
 spec fn lists_bases(tile: Tile, taken: Taken) -> Bool {
   (every lot: Lot {
@@ -111,10 +113,10 @@ pub fn Ground.clear(edit self, plot: Plot) -> List<Int> {
   bases
 }
 
-fn span_of(lots: [Lot]) -> Room {
+fn span_of(lots: [Lot]) -> Rectangle {
   claim every lot in lots { result.holds(lot.plot) }
 
-  rooms.enclosing(lots.map(lot => rooms.of(lot.plot)))
+  rectangles.enclosing(lots.map(lot => rectangles.of(lot.plot)))
 }
 
 // Returns the free plot of the same size that's nearest to `home` in a straight line, or none if

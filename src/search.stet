@@ -2,7 +2,7 @@
 // each part of the map, so that a crowd isn't searched again for those or any larger.
 import ./distance { is_as_near, is_nearer }
 import ./grid { BaseSide, Plot, max_base_side }
-import ./rooms { Room }
+import ./rectangles { Rectangle }
 import ./tiles { Tile }
 
 data Shape { width: BaseSide, height: BaseSide }
@@ -12,7 +12,7 @@ fn Shape.fits_in(self, other: Shape) -> Bool { @width <= other.width and @height
 
 // What's known of the plots whose north-west cell is in `area`.
 pub type Region {
-  pub readonly area: Room,
+  pub readonly area: Rectangle,
   misfits: List<Shape> = [],  // No plot of these shapes is free.
   halves: List<Region> = [],
   times_bettered: Int = 0,  // How often a misfit has been replaced by a smaller one.
@@ -25,31 +25,31 @@ pub spec fn Region.rules_out(self, plot: Plot) -> Bool {
     and (@misfits.has(shape_of(plot)) or any half in @halves { half.rules_out(plot) })
 }
 
-pub spec fn Region.is_true_of(self, map: Tile) -> Bool {
-  every plot: Plot { not (@rules_out(plot) and map.is_free(plot)) }
+pub spec fn Region.is_true_of(self, root: Tile) -> Bool {
+  every plot: Plot { not (@rules_out(plot) and root.is_free(plot)) }
 }
 
-spec fn is_misfit(shape: Shape, area: Room, map: Tile) -> Bool {
+spec fn is_misfit(shape: Shape, area: Rectangle, root: Tile) -> Bool {
   every plot: Plot {
-    not (area.has_corner_of(plot) and shape.fits_in(shape_of(plot)) and map.is_free(plot))
+    not (area.has_corner_of(plot) and shape.fits_in(shape_of(plot)) and root.is_free(plot))
   }
 }
 
-proof fn larger_plots_are_no_freer(shape: Shape, area: Room, map: Tile) {
+proof fn larger_plots_are_no_freer(shape: Shape, area: Rectangle, root: Tile) {
   require every plot: Plot {
-    not (area.has_corner_of(plot) and shape_of(plot) == shape and map.is_free(plot))
+    not (area.has_corner_of(plot) and shape_of(plot) == shape and root.is_free(plot))
   }
 
-  claim is_misfit(shape, area, map)
+  claim is_misfit(shape, area, root)
 
   prove every plot: Plot {
-    if shape.fits_in(shape_of(plot)) and map.is_free(plot) {
-      map.is_free(Plot { ..plot, width: shape.width, height: shape.height })
+    if shape.fits_in(shape_of(plot)) and root.is_free(plot) {
+      root.is_free(Plot { ..plot, width: shape.width, height: shape.height })
     }
   }
 }
 
-pub fn Region.new(area: Room) -> Region {
+pub fn Region.new(area: Rectangle) -> Region {
   claim result.area == area and every plot: Plot { not result.rules_out(plot) }
 
   Region { area }
@@ -58,33 +58,33 @@ pub fn Region.new(area: Room) -> Region {
 // Returns the region's nearest free plot, or `best` if it has none that's nearer. `tile` is the
 // smallest of the map's that covers it, and only decides how finely that's searched.
 // allow(may-not-terminate): each call has half the area, and one of a single cell isn't cut.
-pub fn Region.nearest_free(edit self, tile: Tile, map: Tile, home: Plot, best: Plot?) -> Plot? {
-  proved require @is_true_of(map)
-  claim @area == old @area and @is_true_of(map)
-  claim result == best or (result is some(plot) and map.is_free(plot) and plot.has_size_of(home))
+pub fn Region.nearest_free(edit self, tile: Tile, root: Tile, home: Plot, best: Plot?) -> Plot? {
+  proved require @is_true_of(root)
+  claim @area == old @area and @is_true_of(root)
+  claim result == best or (result is some(plot) and root.is_free(plot) and plot.has_size_of(home))
   claim every other: Plot {
-    is_here = @area.has_corner_of(other) and map.is_free(other) and other.has_size_of(home)
+    is_here = @area.has_corner_of(other) and root.is_free(other) and other.has_size_of(home)
     if is_as_near(best, other, home) or is_here { is_as_near(result, other, home) }
   }
 
-  reach = @area.reach(home.width, home.height, map.area)
+  reach = @area.reach(home.width, home.height, root.area)
   if best is not none and not reach.can_beat(best, home) { return best }
-  if @misfit_within(shape_of(home), map) is not none { return best }
+  if @misfit_within(shape_of(home), root) is not none { return best }
 
   if is_searched_whole(@area, tile, home) {
-    if nearest_from(@area, map, home) is some(plot) {
+    if nearest_from(@area, root, home) is some(plot) {
       return if is_nearer(plot, best, home) { plot } else { best }
     }
 
-    @learn(shape_of(home), map)
+    @learn(shape_of(home), root)
     return best
   }
 
   @split()
   near = @area.half_toward(home.x, home.y)
-  nearer = @halves[near].nearest_free(tile.halves.get(near) else tile, map, home, best)
-  nearest = @halves[1 - near].nearest_free(tile.halves.get(1 - near) else tile, map, home, nearer)
-  @learn_from_halves(shape_of(home), map)
+  nearer = @halves[near].nearest_free(tile.halves.get(near) else tile, root, home, best)
+  nearest = @halves[1 - near].nearest_free(tile.halves.get(1 - near) else tile, root, home, nearer)
+  @learn_from_halves(shape_of(home), root)
   nearest
 }
 
@@ -92,23 +92,23 @@ pub fn Region.nearest_free(edit self, tile: Tile, map: Tile, home: Plot, best: P
 const max_searched_side = 1024
 
 // An area is quick to search if it has few bases, or is smaller than the one that's to be placed.
-fn is_searched_whole(area: Room, tile: Tile, home: Plot) -> Bool {
+fn is_searched_whole(area: Rectangle, tile: Tile, home: Plot) -> Bool {
   area.width() * area.height() <= home.width * home.height
     or (tile.halves.is_empty() and max(area.width(), area.height()) <= max_searched_side)
 }
 
 // The nearest free plot whose north-west cell is in the area.
-fn nearest_from(area: Room, map: Tile, home: Plot) -> Plot? {
-  claim if result is some(plot) { map.is_free(plot) and plot.has_size_of(home) }
-  claim if result is none { is_misfit(shape_of(home), area, map) }
+fn nearest_from(area: Rectangle, root: Tile, home: Plot) -> Plot? {
+  claim if result is some(plot) { root.is_free(plot) and plot.has_size_of(home) }
+  claim if result is none { is_misfit(shape_of(home), area, root) }
   claim every other: Plot {
-    if area.has_corner_of(other) and map.is_free(other) and other.has_size_of(home) {
+    if area.has_corner_of(other) and root.is_free(other) and other.has_size_of(home) {
       is_as_near(result, other, home)
     }
   }
 
-  found = map.nearest_free(area.reach(home.width, home.height, map.area), home, none)
-  proof if found is none { larger_plots_are_no_freer(shape_of(home), area, map) }
+  found = root.nearest_free(area.reach(home.width, home.height, root.area), home, none)
+  proof if found is none { larger_plots_are_no_freer(shape_of(home), area, root) }
   found
 }
 
@@ -121,21 +121,21 @@ fn Region.split(edit self) {
   @halves = [Region(first), Region(second)]
 }
 
-fn Region.misfit_within(self, shape: Shape, map: Tile) -> Shape? {
-  proved require @is_true_of(map)
-  claim if result is some(misfit) { misfit.fits_in(shape) and is_misfit(misfit, @area, map) }
+fn Region.misfit_within(self, shape: Shape, root: Tile) -> Shape? {
+  proved require @is_true_of(root)
+  claim if result is some(misfit) { misfit.fits_in(shape) and is_misfit(misfit, @area, root) }
 
   misfit = try @misfits.first_where(each => each.fits_in(shape))
-  proof larger_plots_are_no_freer(misfit, @area, map)
+  proof larger_plots_are_no_freer(misfit, @area, root)
   misfit
 }
 
-fn Region.learn_from_halves(edit self, shape: Shape, map: Tile) {
-  proved require @is_true_of(map) and @halves.size == 2
-  claim @area == old @area and @is_true_of(map)
+fn Region.learn_from_halves(edit self, shape: Shape, root: Tile) {
+  proved require @is_true_of(root) and @halves.size == 2
+  claim @area == old @area and @is_true_of(root)
 
-  first = @halves[0].misfit_within(shape, map) else return
-  second = @halves[1].misfit_within(shape, map) else return
+  first = @halves[0].misfit_within(shape, root) else return
+  second = @halves[1].misfit_within(shape, root) else return
   @note(Shape { width: max(first.width, second.width), height: max(first.height, second.height) })
 }
 
@@ -143,25 +143,25 @@ fn Region.learn_from_halves(edit self, shape: Shape, map: Tile) {
 // smallest takes several searches, so that's only done once this many have been bettered.
 const patience = 4
 
-fn Region.learn(edit self, misfit: Shape, map: Tile) {
-  proved require @is_true_of(map) and is_misfit(misfit, @area, map)
-  claim @area == old @area and @is_true_of(map)
+fn Region.learn(edit self, misfit: Shape, root: Tile) {
+  proved require @is_true_of(root) and is_misfit(misfit, @area, root)
+  claim @area == old @area and @is_true_of(root)
 
   if @times_bettered < patience { return @note(misfit) }
-  narrowest = shrink(misfit, Shape { ..misfit, width: 1 }, @area, map)
-  @note(shrink(narrowest, Shape { ..narrowest, height: 1 }, @area, map))
+  narrowest = shrink(misfit, Shape { ..misfit, width: 1 }, @area, root)
+  @note(shrink(narrowest, Shape { ..narrowest, height: 1 }, @area, root))
   @times_bettered = 0
 }
 
 // Finds the smallest misfit from `least` up, by halving.
-fn shrink(misfit: Shape, least: Shape, area: Room, map: Tile) -> Shape {
-  proved require is_misfit(misfit, area, map)
-  claim is_misfit(result, area, map)
+fn shrink(misfit: Shape, least: Shape, area: Rectangle, root: Tile) -> Shape {
+  proved require is_misfit(misfit, area, root)
+  claim is_misfit(result, area, root)
 
   var low = least, high = misfit
   while low != high {
     (width, height) = ((low.width + high.width) / 2, (low.height + high.height) / 2)
-    if nearest_from(area, map, Plot { x: area.x, y: area.y, width, height }) is none {
+    if nearest_from(area, root, Plot { x: area.x, y: area.y, width, height }) is none {
       high = Shape { width, height }
     } else {
       low = Shape { width: min(width + 1, high.width), height: min(height + 1, high.height) }
@@ -185,7 +185,7 @@ fn Region.note(edit self, misfit: Shape) {
 }
 
 // Drops whatever may not hold once the bases in `freed` have gone.
-pub fn Region.forget(edit self, freed: Room) {
+pub fn Region.forget(edit self, freed: Rectangle) {
   claim @area == old @area and every plot: Plot {
     if @rules_out(plot) { (old self).rules_out(plot) and freed.is_clear_of(plot) }
   }

@@ -2,7 +2,7 @@
 // a plot's way, however they're laid out.
 import ./distance { is_as_near, is_nearer }
 import ./grid { Plot }
-import ./rooms { Room }
+import ./rectangles { Rectangle }
 
 // A base's number, and the ground that it stands on.
 pub data Lot { base: Int, plot: Plot }
@@ -10,7 +10,7 @@ pub data Lot { base: Int, plot: Plot }
 const max_lots = 16
 
 pub type Tile {
-  pub readonly area: Room,
+  pub readonly area: Rectangle,
   lots: List<Lot> = [],  // These go to its halves when it's cut.
   pub readonly halves: List<Tile> = [],
   all_lots: ProofOnly<List<Lot>> = proof_only([]),
@@ -35,13 +35,13 @@ pub spec fn Tile.is_free(self, plot: Plot) -> Bool {
   @area.holds(plot) and every lot: Lot { not (@has(lot) and lot.plot.overlaps(plot)) }
 }
 
-pub fn Tile.new(area: Room) -> Tile {
+pub fn Tile.new(area: Rectangle) -> Tile {
   claim result.area == area and every lot: Lot { not result.has(lot) }
 
   Tile { area }
 }
 
-fn Tile.of_lots(area: Room, lots: [Lot]) -> Tile {
+fn Tile.of_lots(area: Rectangle, lots: [Lot]) -> Tile {
   claim result.area == area
   claim every lot: Lot {
     result.has(lot) == (lots.has(lot) and not area.is_clear_of(lot.plot))
@@ -72,7 +72,7 @@ pub fn Tile.occupy(edit self, lot: Lot) {
 }
 
 // Takes away each base that stands on some of the plot. They all lie within `span`.
-pub fn Tile.clear(edit self, plot: Plot, span: Room) {
+pub fn Tile.clear(edit self, plot: Plot, span: Rectangle) {
   proved require every lot: Lot {
     if @has(lot) and lot.plot.overlaps(plot) { span.holds(lot.plot) }
   }
@@ -112,35 +112,36 @@ pub fn Tile.obstacle(self, plot: Plot, x: Int, y: Int) -> Lot? {
 
   if @area.is_clear_of(plot) { return none }
   if @halves.is_empty() {
-    return @lots.first_where(lot => not rooms.of(plot).is_clear_of(lot.plot))
+    return @lots.first_where(lot => not rectangles.of(plot).is_clear_of(lot.plot))
   }
 
   near = @area.half_toward(x, y)
   @halves[near].obstacle(plot, x, y) else @halves[1 - near].obstacle(plot, x, y)
 }
 
-// Returns the room's nearest free plot, or `best` if it has none that's nearer. It tries the room's
+// Returns the nearest free plot within `bounds`, or `best` if none there is nearer. It tries the
 // nearest plot, and then each side of whatever is in the way.
-// allow(may-not-terminate): each call has a smaller tile, or a room without the last obstacle.
-pub fn Tile.nearest_free(self, room: Room, home: Plot, best: Plot?) -> Plot? {
-  proved require room.is_within(@area)
+// allow(may-not-terminate): each call has a smaller tile, or bounds without the last obstacle.
+pub fn Tile.nearest_free(self, bounds: Rectangle, home: Plot, best: Plot?) -> Plot? {
+  proved require bounds.is_within(@area)
   claim result == best
-    or (result is some(plot) and room.holds(plot) and @is_free(plot) and plot.has_size_of(home))
+    or (result is some(plot) and bounds.holds(plot) and @is_free(plot) and plot.has_size_of(home))
   claim every other: Plot {
-    is_here = room.holds(other) and @is_free(other) and other.has_size_of(home)
+    is_here = bounds.holds(other) and @is_free(other) and other.has_size_of(home)
     if is_as_near(best, other, home) or is_here { is_as_near(result, other, home) }
   }
 
   for half in @halves {
-    if room.is_within(half.area) { return half.nearest_free(room, home, best) }
+    if bounds.is_within(half.area) { return half.nearest_free(bounds, home, best) }
   }
 
-  plot = room.nearest_plot(home) else return best
+  plot = bounds.nearest_plot(home) else return best
   if not is_nearer(plot, best, home) { return best }
 
   // An obstacle near the middle rules out the most.
-  lot = @obstacle(plot, (room.x + room.end_x) / 2, (room.y + room.end_y) / 2) else return plot
-  pieces = room.pieces_beside(lot.plot, home)
+  lot = @obstacle(plot, (bounds.x + bounds.end_x) / 2, (bounds.y + bounds.end_y) / 2)
+    else return plot
+  pieces = bounds.pieces_beside(lot.plot, home)
   var nearest = best
   for at, piece in pieces {
     invariant every other: Plot {

@@ -1,144 +1,0 @@
-// Rectangles of any size, called rooms, and the plots that fit in them.
-import ./distance { is_as_near, is_nearer }
-import ./grid { BaseSide, Plot, max_map_side }
-
-type Edge = Int where 0 <= it <= max_map_side
-
-// The cells from (x, y) up to, but not including, column `end_x` and row `end_y`.
-pub data Room { x: Edge, y: Edge, end_x: Edge, end_y: Edge }
-
-pub fn Room.holds(self, plot: Plot) -> Bool {
-  @x <= plot.x and plot.end_x() <= @end_x and @y <= plot.y and plot.end_y() <= @end_y
-}
-
-pub fn Room.is_within(self, other: Room) -> Bool {
-  other.x <= @x and @end_x <= other.end_x and other.y <= @y and @end_y <= other.end_y
-}
-
-// This runs for every base near a search, so it has no branch to mispredict.
-pub fn Room.is_clear_of(self, plot: Plot) -> Bool {
-  gap_x = max(@x - plot.end_x(), plot.x - @end_x)
-  gap_y = max(@y - plot.end_y(), plot.y - @end_y)
-  max(gap_x, gap_y) >= 0
-}
-
-// Whether the plot's north-west cell is in the room.
-pub spec fn Room.has_corner_of(self, plot: Plot) -> Bool {
-  @x <= plot.x < @end_x and @y <= plot.y < @end_y
-}
-
-pub fn Room.width(self) -> Int { @end_x - @x }
-pub fn Room.height(self) -> Int { @end_y - @y }
-
-pub fn Room.has_size_for(self, plot: Plot) -> Bool {
-  min(@width() - plot.width, @height() - plot.height) >= 0
-}
-
-pub fn Room.meets(self, other: Room) -> Bool {
-  max(@x - other.end_x, other.x - @end_x) < 0 and max(@y - other.end_y, other.y - @end_y) < 0
-}
-
-pub fn of(plot: Plot) -> Room {
-  Room { x: plot.x, y: plot.y, end_x: plot.end_x(), end_y: plot.end_y() }
-}
-
-pub fn enclosing(rooms: [Room]) -> Room {
-  claim every room in rooms { room.is_within(result) }
-
-  Room {
-    x: rooms.map(room => room.x).min() else 0,
-    y: rooms.map(room => room.y).min() else 0,
-    end_x: rooms.map(room => room.end_x).max() else 0,
-    end_y: rooms.map(room => room.end_y).max() else 0,
-  }
-}
-
-// Returns the plot in this room that's the size of `home` and nearest to it, if there's one.
-pub fn Room.nearest_plot(self, home: Plot) -> Plot? {
-  claim if result is some(plot) { @holds(plot) and plot.has_size_of(home) }
-  claim every other: Plot {
-    if @holds(other) and other.has_size_of(home) { is_as_near(result, other, home) }
-  }
-
-  (last_x, last_y) = (@end_x - home.width, @end_y - home.height)
-  if last_x < @x or last_y < @y { return none }
-  plot = Plot { ..home, x: home.x.clamp(@x, last_x), y: home.y.clamp(@y, last_y) }
-
-  plot
-}
-
-// Whether this room has a plot that's nearer to `home` than `best` is.
-pub fn Room.can_beat(self, best: Plot?, home: Plot) -> Bool {
-  claim every other: Plot {
-    if not result and @holds(other) and other.has_size_of(home) { is_as_near(best, other, home) }
-  }
-
-  @nearest_plot(home) is some(plot) and is_nearer(plot, best, home)
-}
-
-// Cuts the room across its longer side. The west or the north half comes first.
-pub fn Room.halves(self) -> (Room, Room) {
-  if @width() >= @height() {
-    middle = (@x + @end_x) / 2
-    (Room { ..self, end_x: middle }, Room { ..self, x: middle })
-  } else {
-    middle = (@y + @end_y) / 2
-    (Room { ..self, end_y: middle }, Room { ..self, y: middle })
-  }
-}
-
-// Which of its halves is nearer to a cell, as 0 or 1.
-pub fn Room.half_toward(self, x: Int, y: Int) -> Int {
-  is_past_middle = if @width() >= @height() {
-    x >= (@x + @end_x) / 2
-  } else {
-    y >= (@y + @end_y) / 2
-  }
-
-  if is_past_middle { 1 } else { 0 }
-}
-
-// All of `map` that a plot of this size can cover, if its north-west cell is in this room.
-pub fn Room.reach(self, width: BaseSide, height: BaseSide, map: Room) -> Room {
-  Room {
-    x: max(@x, map.x),
-    y: max(@y, map.y),
-    end_x: min(@end_x + width - 1, map.end_x),
-    end_y: min(@end_y + height - 1, map.end_y),
-  }
-}
-
-// Whether a plot of this size can cover some of `other`, if its north-west cell is in this room.
-pub fn Room.reaches(self, width: BaseSide, height: BaseSide, other: Room) -> Bool {
-  other.x < @end_x + width - 1
-    and @x < other.end_x
-    and other.y < @end_y + height - 1
-    and @y < other.end_y
-}
-
-// What's left of the room on each side of an obstacle. No plot that's the size of `home` is in two
-// of the pieces, or a search would try it twice.
-pub fn Room.pieces_beside(self, obstacle: Plot, home: Plot) -> [Room; 4] {
-  claim every piece in result { piece.is_within(self) }
-  claim every other: Plot {
-    if @holds(other) and other.has_size_of(home) and not other.overlaps(obstacle) {
-      any piece in result { piece.holds(other) }
-    }
-  }
-
-  west = Room { ..self, end_x: min(@end_x, obstacle.x) }
-  east = Room { ..self, x: max(@x, obstacle.end_x()) }
-  north = Room { ..self, end_y: min(@end_y, obstacle.y) }
-  south = Room { ..self, y: max(@y, obstacle.end_y()) }
-
-  // Cutting along the longer side of what the obstacle rules out leaves fewer slivers.
-  if home.height + obstacle.height >= home.width + obstacle.width {
-    x = max(@x, obstacle.x - (home.width - 1))
-    end_x = min(@end_x, obstacle.end_x() + home.width - 1)
-    [Room { ..north, x, end_x }, Room { ..south, x, end_x }, west, east]
-  } else {
-    y = max(@y, obstacle.y - (home.height - 1))
-    end_y = min(@end_y, obstacle.end_y() + home.height - 1)
-    [Room { ..west, y, end_y }, Room { ..east, y, end_y }, north, south]
-  }
-}
