@@ -1,5 +1,20 @@
 // A map's free ground, and the search for the nearest place that a base fits. The cost goes with
 // the number of bases, and not with their size or the map's.
+//
+// Ground keeps two trees, each of which cuts the map in half again and again:
+// - Tiles (src/tiles) say which bases stand where. One is cut when many bases stand on it.
+// - Regions (src/search) remember which shapes found no room. One is cut when a search comes to it
+//   and it's too crowded or too wide to search whole.
+//
+// They can't be one tree, because they're cut for different reasons and divide different things. A
+// base is in every tile that it covers. A plot is only in the region that has its north-west cell,
+// and may be blocked by a base in the next one.
+//
+// So a search has three layers:
+// 1. `Ground.nearest_free` is what callers use.
+// 2. `Region.search` goes through the regions, with the nearer half first. It skips any that are
+//    too far away to beat what it has found, or are known to have no room.
+// 3. `Tile.search_around_bases` searches each of the others, by stepping around the bases there.
 import ./grid { MapSize, Plot }
 import ./rectangles { Rectangle }
 import ./distance { is_as_near }
@@ -128,5 +143,5 @@ pub fn Ground.nearest_free(edit self, home: Plot) -> Plot? {
     if @could_hold(home, other) { is_as_near(result, other, home) }
   }
 
-  @region.nearest_free(@tile, @tile, home, none)
+  @region.search(@tile, home)
 }

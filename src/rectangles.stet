@@ -1,6 +1,6 @@
 // Rectangles of any size, whether or not anything stands on them, and the plots that fit in them.
 import ./distance { is_as_near, is_nearer }
-import ./grid { BaseSide, Plot, max_map_side }
+import ./grid { Plot, max_map_side }
 
 type Edge = Int where 0 <= it <= max_map_side
 
@@ -96,25 +96,6 @@ pub fn Rectangle.half_toward(self, x: Int, y: Int) -> Int {
   }
 
   if is_past_middle { 1 } else { 0 }
-}
-
-// All of `bounds` that a plot of this size can cover, if its north-west cell is in this rectangle.
-pub fn Rectangle.reach(self, width: BaseSide, height: BaseSide, bounds: Rectangle) -> Rectangle {
-  Rectangle {
-    x: max(@x, bounds.x),
-    y: max(@y, bounds.y),
-    end_x: min(@end_x + width - 1, bounds.end_x),
-    end_y: min(@end_y + height - 1, bounds.end_y),
-  }
-}
-
-// Whether a plot of this size can cover some of `other`, if its north-west cell is in this
-// rectangle.
-pub fn Rectangle.reaches(self, width: BaseSide, height: BaseSide, other: Rectangle) -> Bool {
-  other.x < @end_x + width - 1
-    and @x < other.end_x
-    and other.y < @end_y + height - 1
-    and @y < other.end_y
 }
 
 // What's left of the rectangle on each side of an obstacle. No plot that's the size of `home` is in

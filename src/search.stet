@@ -1,11 +1,14 @@
 // The search of a whole map for the nearest free plot. It remembers which shapes found no room in
-// each part of the map, so that a crowd isn't searched again for those or any larger.
+// each part of the map, so that a crowd isn't searched again for those or any larger. `root` is
+// always the whole map's tile. src/ground says how regions and tiles fit together.
 import ./distance { is_as_near, is_nearer }
 import ./grid { BaseSide, Plot, max_base_side }
 import ./rectangles { Rectangle }
 import ./tiles { Tile }
 
 data Shape { width: BaseSide, height: BaseSide }
+
+const largest_shape = Shape { width: max_base_side, height: max_base_side }
 
 fn shape_of(plot: Plot) -> Shape { Shape { width: plot.width, height: plot.height } }
 fn Shape.fits_in(self, other: Shape) -> Bool { @width <= other.width and @height <= other.height }
@@ -55,10 +58,24 @@ pub fn Region.new(area: Rectangle) -> Region {
   Region { area }
 }
 
-// Returns the region's nearest free plot, or `best` if it has none that's nearer. `tile` is the
-// smallest of the map's that covers it, and only decides how finely that's searched.
+// Returns the nearest free plot in the whole map's region.
+pub fn Region.search(edit self, root: Tile, home: Plot) -> Plot? {
+  proved require @is_true_of(root)
+  claim @area == old @area and @is_true_of(root)
+  claim if result is some(plot) { root.is_free(plot) and plot.has_size_of(home) }
+  claim every other: Plot {
+    if @area.has_corner_of(other) and root.is_free(other) and other.has_size_of(home) {
+      is_as_near(result, other, home)
+    }
+  }
+
+  @improve_on(none, home, root, local: root)
+}
+
+// Returns the region's nearest free plot, or `best` if it has none that's nearer. `local` is the
+// smallest tile that covers the region, and only decides how finely that's searched.
 // allow(may-not-terminate): each call has half the area, and one of a single cell isn't cut.
-pub fn Region.nearest_free(edit self, tile: Tile, root: Tile, home: Plot, best: Plot?) -> Plot? {
+fn Region.improve_on(edit self, best: Plot?, home: Plot, root: Tile, local: Tile) -> Plot? {
   proved require @is_true_of(root)
   claim @area == old @area and @is_true_of(root)
   claim result == best or (result is some(plot) and root.is_free(plot) and plot.has_size_of(home))
@@ -67,11 +84,11 @@ pub fn Region.nearest_free(edit self, tile: Tile, root: Tile, home: Plot, best: 
     if is_as_near(best, other, home) or is_here { is_as_near(result, other, home) }
   }
 
-  reach = @area.reach(home.width, home.height, root.area)
-  if best is not none and not reach.can_beat(best, home) { return best }
+  bounds = search_bounds(@area, shape_of(home), root)
+  if best is not none and not bounds.can_beat(best, home) { return best }
   if @misfit_within(shape_of(home), root) is not none { return best }
 
-  if is_searched_whole(@area, tile, home) {
+  if is_searched_whole(@area, local, home) {
     if nearest_from(@area, root, home) is some(plot) {
       return if is_nearer(plot, best, home) { plot } else { best }
     }
@@ -82,8 +99,8 @@ pub fn Region.nearest_free(edit self, tile: Tile, root: Tile, home: Plot, best: 
 
   @split()
   near = @area.half_toward(home.x, home.y)
-  nearer = @halves[near].nearest_free(tile.halves.get(near) else tile, root, home, best)
-  nearest = @halves[1 - near].nearest_free(tile.halves.get(1 - near) else tile, root, home, nearer)
+  nearer = @halves[near].improve_on(best, home, root, local.halves.get(near) else local)
+  nearest = @halves[1 - near].improve_on(nearer, home, root, local.halves.get(1 - near) else local)
   @learn_from_halves(shape_of(home), root)
   nearest
 }
@@ -92,9 +109,9 @@ pub fn Region.nearest_free(edit self, tile: Tile, root: Tile, home: Plot, best: 
 const max_searched_side = 1024
 
 // An area is quick to search if it has few bases, or is smaller than the one that's to be placed.
-fn is_searched_whole(area: Rectangle, tile: Tile, home: Plot) -> Bool {
+fn is_searched_whole(area: Rectangle, local: Tile, home: Plot) -> Bool {
   area.width() * area.height() <= home.width * home.height
-    or (tile.halves.is_empty() and max(area.width(), area.height()) <= max_searched_side)
+    or (local.halves.is_empty() and max(area.width(), area.height()) <= max_searched_side)
 }
 
 // The nearest free plot whose north-west cell is in the area.
@@ -107,9 +124,19 @@ fn nearest_from(area: Rectangle, root: Tile, home: Plot) -> Plot? {
     }
   }
 
-  found = root.nearest_free(area.reach(home.width, home.height, root.area), home, none)
+  found = root.search_around_bases(search_bounds(area, shape_of(home), root), home, none)
   proof if found is none { larger_plots_are_no_freer(shape_of(home), area, root) }
   found
+}
+
+// All of the map that a plot of this shape can cover, if its north-west cell is in the area.
+fn search_bounds(area: Rectangle, shape: Shape, root: Tile) -> Rectangle {
+  Rectangle {
+    x: max(area.x, root.area.x),
+    y: max(area.y, root.area.y),
+    end_x: min(area.end_x + shape.width - 1, root.area.end_x),
+    end_y: min(area.end_y + shape.height - 1, root.area.end_y),
+  }
 }
 
 fn Region.split(edit self) {
@@ -191,10 +218,18 @@ pub fn Region.forget(edit self, freed: Rectangle) {
   }
 
   area = @area
-  if not area.reaches(max_base_side, max_base_side, freed) { return }
-  @misfits.retain(shape => not area.reaches(shape.width, shape.height, freed))
+  if not may_gain_room(area, largest_shape, freed) { return }
+  @misfits.retain(shape => not may_gain_room(area, shape, freed))
   if not @halves.is_empty() {
     @halves[0].forget(freed)
     @halves[1].forget(freed)
   }
+}
+
+// Whether a plot of this shape can cover some of `freed`, if its north-west cell is in the area.
+fn may_gain_room(area: Rectangle, shape: Shape, freed: Rectangle) -> Bool {
+  freed.x < area.end_x + shape.width - 1
+    and area.x < freed.end_x
+    and freed.y < area.end_y + shape.height - 1
+    and area.y < freed.end_y
 }

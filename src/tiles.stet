@@ -122,7 +122,7 @@ pub fn Tile.obstacle(self, plot: Plot, x: Int, y: Int) -> Lot? {
 // Returns the nearest free plot within `bounds`, or `best` if none there is nearer. It tries the
 // nearest plot, and then each side of whatever is in the way.
 // allow(may-not-terminate): each call has a smaller tile, or bounds without the last obstacle.
-pub fn Tile.nearest_free(self, bounds: Rectangle, home: Plot, best: Plot?) -> Plot? {
+pub fn Tile.search_around_bases(self, bounds: Rectangle, home: Plot, best: Plot?) -> Plot? {
   proved require bounds.is_within(@area)
   claim result == best
     or (result is some(plot) and bounds.holds(plot) and @is_free(plot) and plot.has_size_of(home))
@@ -132,7 +132,7 @@ pub fn Tile.nearest_free(self, bounds: Rectangle, home: Plot, best: Plot?) -> Pl
   }
 
   for half in @halves {
-    if bounds.is_within(half.area) { return half.nearest_free(bounds, home, best) }
+    if bounds.is_within(half.area) { return half.search_around_bases(bounds, home, best) }
   }
 
   plot = bounds.nearest_plot(home) else return best
@@ -152,7 +152,7 @@ pub fn Tile.nearest_free(self, bounds: Rectangle, home: Plot, best: Plot?) -> Pl
       }
     }
 
-    if piece.has_size_for(home) { nearest = @nearest_free(piece, home, nearest) }
+    if piece.has_size_for(home) { nearest = @search_around_bases(piece, home, nearest) }
   }
 
   nearest
