@@ -9,8 +9,8 @@ import server/auth
 import server/db { Tx }
 import server/http { MaybeStaff, SignedIn, Staff }
 import server/tables
-import ./decisions { Decision }
 import ./notices { Notice }
+import ./saved_decisions { Decision }
 
 // ## Callers
 

@@ -9,7 +9,7 @@ import ./access { Belongings }
 import ./api { Name }
 import ./changes { Affected, CharacterRename }
 import ./characters { Character }
-import ./decisions { Decision, Kind }
+import ./saved_decisions { Decision, Kind }
 import ./turns
 import ./worlds
 

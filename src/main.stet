@@ -18,11 +18,11 @@ import ./characters
 import ./choices
 import ./clans
 import ./database
-import ./decisions
 import ./items
 import ./mergers
 import ./notices
 import ./respawns
+import ./saved_decisions
 import ./storage
 import ./time_limits
 import ./worlds
@@ -41,7 +41,7 @@ fn add_routes(edit router: http.Router<Text>, opened: db.Database) {
   respawns.add_routes(edit router)
   items.add_routes(edit router)
   mergers.add_routes(edit router, opened)
-  decisions.add_routes(edit router)
+  saved_decisions.add_routes(edit router)
   choices.add_routes(edit router)
   notices.add_routes(edit router)
   storage.add_routes(edit router)

@@ -13,9 +13,10 @@ import ./api { Paging }
 import ./applying
 import ./changes { Change, Plan }
 import ./deciding { Pair }
-import ./decisions
 import ./notices
 import ./planning
+import ./saved_changes
+import ./saved_decisions
 import ./time_limits { max_merger_time, max_planning_time }
 import ./turns
 import ./worlds
@@ -68,8 +69,6 @@ fn Merger.check_pending(self) {
   }
 }
 
-data SavedChange is Row { merger_id: Int, position: Int, change: json.AsText<Change> }
-
 fn list_mergers(operator: Operator, paging: Paging) -> Page<Merger> {
   db.page<Merger>(access.mergers(operator), "id", paging.page())
 }
@@ -81,12 +80,10 @@ fn find(operator: Operator, edit tx: Tx, id: Int) -> Merger {
 fn list_changes(operator: Operator, edit tx: Tx, id: Int, paging: Paging) -> Page<Change> {
   merger = find(operator, edit tx, id)
   if merger.is_binding and merger.applied_at is none {
-    return decisions.page(operator, edit tx, id, paging)
+    return saved_decisions.page(operator, edit tx, id, paging)
   }
 
-  rows = access.merger_changes(operator).where("merger_id = {merger.id}")
-  page = tx.page<SavedChange>(rows, "position", paging.page())
-  Page { items: page.items.map(saved => saved.change.value), next: page.next }
+  saved_changes.page(operator, edit tx, id, paging)
 }
 
 data NewMerger is Json { source_world_id: Int, target_world_id: Int, is_binding: Bool = false }
@@ -97,24 +94,24 @@ fn preview(operator: Operator, edit tx: Tx, new: NewMerger) -> Created<Merger> {
 
   planned = planning.plan(operator, edit tx, pair).changes()
   merger = add(operator, edit tx, pair, planned.size, is_binding: false)
-  save_changes(operator, edit tx, merger.id, planned)
+  saved_changes.save(operator, edit tx, merger.id, planned)
   Created(merger)
 }
 
 fn bind(operator: Operator, edit tx: Tx, pair: Pair) -> Merger {
   // It lists the decisions that an ordinary preview would, so those keep the same rules.
   claim if succeeds {
-    any decisions.save(_, _, merger_id, saved) returned _ {
-      merger_id == result.id and any planning.decide(_, _, planned_for) returned made {
+    any saved_decisions.save(_, _, merger_id, saved) returned _ {
+      merger_id == result.id and any planning.decisions_to_bind(_, _, planned_for) returned made {
         planned_for == pair and made == saved
       }
     }
   }
 
   check_no_pending_merger(pair)
-  decided = planning.decide(operator, edit tx, pair)
+  decided = planning.decisions_to_bind(operator, edit tx, pair)
   merger = add(operator, edit tx, pair, decided.size, is_binding: true)
-  decisions.save(operator, edit tx, merger.id, decided)
+  saved_decisions.save(operator, edit tx, merger.id, decided)
   tx.execute("""
     update {access.worlds(operator)} set pending_merger_id = {merger.id}
     where id = any({pair.ids()})
@@ -128,19 +125,6 @@ fn add(operator: Operator, edit tx: Tx, pair: Pair, change_count: Int, is_bindin
       (source_world_id, target_world_id, is_binding, change_count)
     values ({pair.source.id}, {pair.target.id}, {is_binding}, {change_count}) returning *
     """))
-}
-
-// A merger may list millions of changes, so only this many are held as rows at once.
-const batch_size = 10_000
-
-fn save_changes(operator: Operator, edit tx: Tx, merger_id: Int, listed: [Change]) {
-  for first in 0..listed.size by batch_size {
-    saved = List.filled_by(min(batch_size, listed.size - first), at => {
-      SavedChange { merger_id, position: first + at, change: json.AsText(listed[first + at]) }
-    })
-
-    _ = tx.insert_all(access.merger_changes(operator), saved)
-  }
 }
 
 fn announce(operator: Operator, edit tx: Tx, id: Int) -> Merger {
@@ -172,16 +156,17 @@ fn apply(operator: Operator, edit tx: Tx, id: Int) -> Merger {
     any find(_, _, found_id) returned found {
       found_id == id
         and if found.is_binding {
-          any decisions.read(_, _, merger_id) returned listed {
-            merger_id == id and any planning.follow(_, _, planned_for, given) returned made {
-              planned_for == merged and given == listed and made == applied
-            }
+          any saved_decisions.read(_, _, merger_id) returned listed {
+            merger_id == id
+              and any planning.plan_as_decided(_, _, planned_for, given) returned made {
+                planned_for == merged and given == listed and made == applied
+              }
           }
         } else {
           (any planning.plan(_, _, planned_for) returned made {
             planned_for == merged and made == applied
           })
-            and any previewed_changes(_, _, merger_id) returned shown {
+            and any saved_changes.read(_, _, merger_id) returned shown {
               merger_id == id and shown == applied.changes()
             }
         }
@@ -191,7 +176,7 @@ fn apply(operator: Operator, edit tx: Tx, id: Int) -> Merger {
   // What a binding merger lists afterward is that same plan.
   claim before applying.apply(_, _, _, applied) {
     (any find(_, _, found_id) returned found { found_id == id and not found.is_binding })
-      or any save_changes(_, _, merger_id, saved) returned _ {
+      or any saved_changes.save(_, _, merger_id, saved) returned _ {
         merger_id == id and saved == applied.changes()
       }
   }
@@ -211,7 +196,7 @@ fn apply(operator: Operator, edit tx: Tx, id: Int) -> Merger {
 
   pair = open_pair(edit tx, merger.source_world_id, merger.target_world_id)
   plan = if merger.is_binding {
-    planning.follow(operator, edit tx, pair, decisions.read(operator, edit tx, id))
+    planning.plan_as_decided(operator, edit tx, pair, saved_decisions.read(operator, edit tx, id))
   } else {
     plan_as_previewed(operator, edit tx, id, pair)
   }
@@ -219,8 +204,8 @@ fn apply(operator: Operator, edit tx: Tx, id: Int) -> Merger {
   planned = plan.changes()
   if merger.is_binding {
     release_worlds(operator, edit tx, id)
-    decisions.remove(operator, edit tx, id)
-    save_changes(operator, edit tx, id, planned)
+    saved_decisions.remove(operator, edit tx, id)
+    saved_changes.save(operator, edit tx, id, planned)
   }
 
   applying.apply(operator, edit tx, pair, plan)
@@ -236,7 +221,7 @@ fn apply(operator: Operator, edit tx: Tx, id: Int) -> Merger {
 fn plan_as_previewed(operator: Operator, edit tx: Tx, id: Int, pair: Pair) -> Plan {
   check_no_pending_merger(pair)
   plan = planning.plan(operator, edit tx, pair)
-  if plan.changes() != previewed_changes(operator, edit tx, id) {
+  if plan.changes() != saved_changes.read(operator, edit tx, id) {
     fail error.conflict("The worlds have changed. Preview the merger again.", code: "stale_preview")
   }
 
@@ -249,19 +234,6 @@ fn release_worlds(operator: Operator, edit tx: Tx, merger_id: Int) {
     update {access.worlds(operator)} set pending_merger_id = null, merging_into = null
     where pending_merger_id = {merger_id}
     """)
-}
-
-fn previewed_changes(operator: Operator, edit tx: Tx, id: Int) -> List<Change> {
-  var shown = List<Change>()
-  loop {
-    batch = tx.all<json.AsText<Change>>("""
-      select change from {access.merger_changes(operator)}
-      where merger_id = {id} and position >= {shown.size} and position < {shown.size + batch_size}
-      order by position
-      """)
-    shown.append(batch.map(change => change.value))
-    if batch.size < batch_size { return shown }
-  }
 }
 
 fn open_pair(edit tx: Tx, source_id: Int, target_id: Int) -> Pair {

@@ -1,4 +1,5 @@
-// Reads two worlds, and works out what merging them would change. It writes nothing.
+// Reads two worlds, has src/deciding work out what merging them would change, and looks up the
+// items that go to storage. It writes nothing.
 import server/db { Tx }
 import ./access { Operator }
 import ./bases { Base }
@@ -29,7 +30,7 @@ pub fn plan(operator: Operator, edit tx: Tx, pair: Pair) -> Plan {
 }
 
 // These are the decisions of that same plan. Its items aren't read.
-pub fn decide(operator: Operator, edit tx: Tx, pair: Pair) -> List<Change> {
+pub fn decisions_to_bind(operator: Operator, edit tx: Tx, pair: Pair) -> List<Change> {
   claim if succeeds {
     any deciding.decide(decided_for, _) returned decision {
       decided_for == pair and result == decision.decisions()
@@ -40,7 +41,7 @@ pub fn decide(operator: Operator, edit tx: Tx, pair: Pair) -> List<Change> {
 }
 
 // Plans all that follows from decisions that were made earlier, in the worlds as they are now.
-pub fn follow(operator: Operator, edit tx: Tx, pair: Pair, decided: [Change]) -> Plan {
+pub fn plan_as_decided(operator: Operator, edit tx: Tx, pair: Pair, decided: [Change]) -> Plan {
   // Whatever has happened in the worlds, no decision is added, dropped or altered.
   claim if succeeds { result.decides_just(decided) }
 
