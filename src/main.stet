@@ -19,7 +19,7 @@ import ./choices
 import ./clans
 import ./database
 import ./items
-import ./mergers
+import ./merger_routes
 import ./notices
 import ./respawns
 import ./saved_decisions
@@ -28,7 +28,7 @@ import ./time_limits
 import ./worlds
 
 // No other route carries out a plan, so none can skip the comparison with its preview.
-claim never uses applying.apply except [mergers.apply]
+claim never uses applying.apply except [merger_routes.apply]
 
 fn add_routes(edit router: http.Router<Text>, opened: db.Database) {
   from opened
@@ -40,7 +40,7 @@ fn add_routes(edit router: http.Router<Text>, opened: db.Database) {
   bases.add_routes(edit router)
   respawns.add_routes(edit router)
   items.add_routes(edit router)
-  mergers.add_routes(edit router, opened)
+  merger_routes.add_routes(edit router, opened)
   saved_decisions.add_routes(edit router)
   choices.add_routes(edit router)
   notices.add_routes(edit router)
