@@ -10,7 +10,7 @@ import server/db { Tx }
 import server/http { MaybeStaff, SignedIn, Staff }
 import server/tables
 import ./notices { Notice }
-import ./saved_decisions { Decision }
+import ./saved_decisions { Decision, Kind }
 
 // ## Callers
 
@@ -159,22 +159,39 @@ pub fn worlds_in(merger_id: Int) -> sql.Rows<Worlds> {
   visible_worlds().where("pending_merger_id = {merger_id}")
 }
 
-data NameHolder is Row { id: Int }
+// Characters and clans don't compete for names.
+pub table Named | renaming: Kind {
+  character     | :character_renamed
+  clan          | :clan_renamed
+}
 
-// Whether any character will have this name after a pending merger. A name is only lost to somebody
-// who keeps it, so that includes every present name.
-pub fn is_character_name_reserved(edit tx: Tx, merger_id: Int, name_key: Str) -> Bool {
-  holders = Characters.whole().any_owner_read<NameHolder>(
-    "world_id in (select world.id from {worlds_in(merger_id)}) and name_key = {name_key}"
-  )
+// Whether any character, or any clan, will have this name after a pending merger. A name is only
+// lost to somebody who keeps it, so that includes every present name. This is here, and not in
+// src/reserving, so that a player's request learns only the answer and never gets others' rows.
+pub fn is_name_reserved(edit tx: Tx, merger_id: Int, named: Named, name_key: Str) -> Bool {
   tx.one<Int>("""
-    select id from {holders}
+    select id from {present_holders(merger_id, named, name_key)} holder
     union all
     select subject_id from {Decisions.rows()}
-    where merger_id = {merger_id} and kind = 'character_renamed' and name_key = {name_key}
+    where merger_id = {merger_id} and kind = {named.renaming} and name_key = {name_key}
     limit 1
     """)
     is not none
+}
+
+data NameHolder is Row { id: Int }
+
+fn present_holders(merger_id: Int, named: Named, name_key: Str) -> sql.Rows<NameHolder> {
+  worlds = worlds_in(merger_id)
+  match named {
+    :character => Characters.whole().any_owner_read<NameHolder>(
+      "world_id in (select world.id from {worlds}) and name_key = {name_key}"
+    )
+    :clan => """
+      select id from {visible_clans()}
+      where world_id in (select world.id from {worlds}) and name_key = {name_key}
+      """
+  }
 }
 
 pub fn visible_characters(viewer: Viewer) -> sql.Rows<Characters> {

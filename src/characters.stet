@@ -71,7 +71,7 @@ fn create_character(operator: Operator, edit tx: Tx, new: NewCharacter) -> Creat
     tx.one<Int>("select id from {access.accounts(operator)} where id = {new.account_id}")
   )
   check_clan(edit tx, new.clan_id, world.id)
-  reserving.check_character_name(edit tx, world, new.name)
+  reserving.check_name(edit tx, world.pending_merger_id, :character, new.name)
   reserving.check_place(operator, edit tx, world, account_id)
 
   added = tx.execute_one<Added>("""

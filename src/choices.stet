@@ -9,6 +9,7 @@ import ./access { Belongings }
 import ./api { Name }
 import ./changes { Affected, CharacterRename }
 import ./characters { Character }
+import ./reserving
 import ./saved_decisions { Decision, Kind }
 import ./turns
 import ./worlds
@@ -32,9 +33,8 @@ fn choose_name(player: SignedIn<Text>, edit tx: Tx, id: Int, chosen: NewName) {
 
   next =
     Decision(decision.merger_id, :character_renamed(CharacterRename { ..rename, to: chosen.name }))
-  key = unicode.name_key(chosen.name)
-  if key != decision.name_key and access.is_character_name_reserved(edit tx, next.merger_id, key) {
-    fail api.name_taken()
+  if next.name_key != decision.name_key {
+    reserving.check_name(edit tx, decision.merger_id, :character, chosen.name)
   }
 
   supersede(own, edit tx, decision, next)

@@ -29,7 +29,7 @@ data NewClan is Json { world_id: Int, name: Name }
 
 fn create_clan(operator: Operator, edit tx: Tx, new: NewClan) -> Created<Added> {
   world = worlds.find_open(edit tx, new.world_id)
-  reserving.check_clan_name(operator, edit tx, world, new.name)
+  reserving.check_name(edit tx, world.pending_merger_id, :clan, new.name)
   added = tx.execute_one<Added>("""
     insert into {access.clans(operator)} (world_id, name, name_key)
     values ({world.id}, {new.name}, {unicode.name_key(new.name)})

@@ -7,7 +7,7 @@ import error
 import unicode { name_key }
 import server/db { Tx }
 import server/row
-import ./access { Operator }
+import ./access { Named, Operator }
 import ./api
 import ./grid { Plot, max_base_side }
 import ./worlds { World }
@@ -63,24 +63,9 @@ fn leaving_among(operator: Operator, edit tx: Tx, merger_id: Int, base_ids: [Int
     """))
 }
 
-// A name is only lost to a clan that keeps it, so every present name is still in use afterward.
-pub fn check_clan_name(operator: Operator, edit tx: Tx, world: World, name: Str) {
-  merger_id = world.pending_merger_id else return
-  holder = tx.one<Int>("""
-    select id from {access.clans(operator)}
-    where world_id in (select world.id from {access.worlds_in(merger_id)})
-      and name_key = {name_key(name)}
-    union all
-    select subject_id from {access.decisions(operator)}
-    where merger_id = {merger_id} and kind = 'clan_renamed' and name_key = {name_key(name)}
-    limit 1
-    """)
-  if holder is not none { fail api.name_taken() }
-}
-
-pub fn check_character_name(edit tx: Tx, world: World, name: Str) {
-  merger_id = world.pending_merger_id else return
-  if access.is_character_name_reserved(edit tx, merger_id, name_key(name)) { fail api.name_taken() }
+pub fn check_name(edit tx: Tx, pending_merger_id: Int?, named: Named, name: Str) {
+  merger_id = pending_merger_id else return
+  if access.is_name_reserved(edit tx, merger_id, named, name_key(name)) { fail api.name_taken() }
 }
 
 // An account that has any characters to be shelved is left with exactly the limit, so those needn't
