@@ -59,12 +59,8 @@ fn create_base(operator: Operator, edit tx: Tx, new: NewBase) -> Created<Added> 
   }
 
   bases = access.bases(operator)
-  in_the_way = tx.one<Int>("""
-    select id from {bases} where world_id = {world.id}
-      and x < {plot.end_x()} and {plot.x} < x + width
-      and y < {plot.end_y()} and {plot.y} < y + height
-    limit 1
-    """)
+  on_plot = grid.overlapping(bases.read_only(), plot)
+  in_the_way = tx.one<Int>("select id from {on_plot} where world_id = {world.id} limit 1")
   if in_the_way is not none { fail ground_taken() }
   reserving.check_ground(operator, edit tx, world, plot)
 

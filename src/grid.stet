@@ -49,6 +49,13 @@ pub fn Plot.overlaps(self, other: Plot) -> Bool {
   is_shared
 }
 
+// The same test in SQL, for a table that has a plot's columns.
+pub fn overlapping<T: sql.Named>(rows: sql.Rows<T>, plot: Plot) -> sql.Rows<T> {
+  rows.where("""
+    x < {plot.end_x()} and {plot.x} < x + width and y < {plot.end_y()} and {plot.y} < y + height
+    """)
+}
+
 pub fn Plot.is_on(self, map: MapSize) -> Bool {
   claim result == every x: Int, y: Int {
     if @covers(x, y) { 0 <= x < map.width and 0 <= y < map.height }

@@ -24,10 +24,8 @@ pub fn check_ground(operator: Operator, edit tx: Tx, world: World, plot: Plot) {
 fn is_moved_to(operator: Operator, edit tx: Tx, merger_id: Int, plot: Plot) -> Bool {
   // The bound on x only narrows the search.
   tx.one<Int>("""
-    select subject_id from {access.decisions(operator)}
+    select subject_id from {grid.overlapping(access.decisions(operator).read_only(), plot)}
     where merger_id = {merger_id} and x > {plot.x - max_base_side}
-      and x < {plot.end_x()} and {plot.x} < x + width
-      and y < {plot.end_y()} and {plot.y} < y + height
     limit 1
     """)
     is not none
@@ -35,10 +33,8 @@ fn is_moved_to(operator: Operator, edit tx: Tx, merger_id: Int, plot: Plot) -> B
 
 fn is_stayed_on(operator: Operator, edit tx: Tx, merger_id: Int, plot: Plot) -> Bool {
   overlapped = tx.all<Int>("""
-    select id from {access.bases(operator)}
+    select id from {grid.overlapping(access.bases(operator).read_only(), plot)}
     where world_id in (select world.id from {access.worlds_in(merger_id)})
-      and x < {plot.end_x()} and {plot.x} < x + width
-      and y < {plot.end_y()} and {plot.y} < y + height
     """)
   not leaving_among(operator, edit tx, merger_id, overlapped).has_all(Set.of(overlapped))
 }
