@@ -50,6 +50,9 @@ For a binding merger, every rule counts activity as it stood when the merger was
   `IŞIK` and `Işık` don't, and nor does `Ash` with and without a zero-width space.
 - A new name that somebody already has gets the id again, as in `Ash#2#2`, and it may be longer than
   100 characters.
+- A player can't choose a name that has a character that Unicode calls default ignorable, such as a
+  zero-width space, a joiner or a variation selector. A Cyrillic А or an empty Braille pattern
+  passes, and a name that a game server sends may have any of these.
 
 ### Characters and items
 - A shelved character keeps their name and clan, and can win a clash for that name. They don't count
@@ -65,16 +68,18 @@ For a binding merger, every rule counts activity as it stood when the merger was
 ### Pauses
 - A claim, a restore or a choice gets `world_paused` if its item's storage or a character that it
   names is in a paused world. That comes before any other 409, and after the 404 for what isn't the
-  caller's. It goes for an operator's own characters too.
+  caller's. It goes for an operator's own characters too. A merger neither starts nor ends a pause.
 
 ### Binding mergers
 - A merger's reservations and refusals start when it's made, even if it's never announced.
 - Builders in the other world may take ground that a base is to leave, if none is to move there.
-- Removing a base alters no decision. So a base that was to move or be dismantled for its sake still
-  is, and builders may take the ground.
-- A player may choose the name that their character is already to get, or another spelling of it,
-  unless it has a default ignorable character. A character who's to be shelved can be given a new
-  name too, and keeping one doesn't alter a name.
+- A game server whose removal of a base is refused has to send it again once the merger is applied
+  or cancelled. Until then that base keeps its ground, and its chests keep their items.
+- A removal that's accepted alters no decision. So a base that was to move or be dismantled for the
+  removed one's sake still is, and builders may take the ground.
+- A player may choose the name that their character is already to get, or another spelling of it, if
+  it has nothing invisible. A character who's to be shelved can be given a new name too, and keeping
+  one doesn't alter a name.
 - A character who was added after the merger was made can be shelved in place of another.
 - A cancelled merger goes on listing its decisions as they last stood, and keeps its `announced_at`.
   Players get no notice of that, and their choices don't carry over to another merger.
