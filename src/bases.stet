@@ -64,8 +64,10 @@ fn create_base(operator: Operator, edit tx: Tx, new: NewBase) -> Created<Added> 
   if in_the_way is not none { fail ground_taken() }
   reserving.check_ground(operator, edit tx, world, plot)
 
-  // Only the database's constraint sees a base that's being built at the same moment.
-  wait_for_other_builders(edit tx, world.id)
+  // Only the database's constraint sees a base that's being built at the same moment. Two inserts
+  // that overlap would each wait for the other to commit, and Postgres takes a second to break
+  // every such deadlock. This doesn't lock the world's row, which a merger or a pause may need.
+  locks.wait_for_ground(edit tx, world.id)
   added = tx.execute_one<Added>("""
     insert into {bases} (world_id, clan_id, x, y, width, height)
     values ({world.id}, {clan_id}, {plot.x}, {plot.y}, {plot.width}, {plot.height}) returning id
@@ -74,12 +76,6 @@ fn create_base(operator: Operator, edit tx: Tx, new: NewBase) -> Created<Added> 
   }
 
   Created(row.required(added))
-}
-
-// Two inserts that overlap would each wait for the other to commit, and Postgres takes a second to
-// break every such deadlock. This doesn't lock the world's row, which a merger or a pause may need.
-fn wait_for_other_builders(edit tx: Tx, world_id: Int) {
-  locks.wait_for(edit tx, :ground(world_id))
 }
 
 fn ground_taken() -> error.Error {

@@ -1,35 +1,24 @@
 // The advisory locks that every copy of the server shares. Each is held until its transaction ends.
-import sql { Row }
+// A key is the hash of a name, which the copies have to agree on. It has the schema in it too,
+// since a lock belongs to the whole database.
+import sql
 import server/db { Tx }
 
-pub type Lock =
-  | turns        // Writes share this, and a merger holds it alone.
-  | ground(Int)  // For adding a base to the world with this id.
-  | notice_ids
+// Writes share this lock, and a merger holds it alone. Every write sends the key, and takes about a
+// tenth longer if that isn't a constant.
+pub const turns_key: Sql = "hashtextextended(current_schema() || 'turns', 0)"
 
-// Copies of the server only exclude each other if they agree on these names.
-fn Lock.label(self) -> Text {
-  match self {
-    :turns => "turns"
-    :ground(world_id) => "ground of world {world_id}"
-    :notice_ids => "notice ids"
-  }
+// Returns false at once if a merger holds the lock, or is waiting to.
+pub fn try_to_share_turn(edit tx: Tx) -> Bool {
+  tx.one<Bool>("select pg_try_advisory_xact_lock_shared({turns_key}) is true") == true
 }
 
-pub data Key is Row { key: Int }
-
-// This is one row, to select from. A lock belongs to the whole database, which another schema may
-// share.
-pub fn Lock.key(self) -> sql.Rows<Key> {
-  "select hashtextextended(current_schema() || {@label()}, 0) as key"
+pub fn wait_for_ground(edit tx: Tx, world_id: Int) {
+  wait_for(edit tx, "ground of world {world_id}")
 }
 
-pub fn wait_for(edit tx: Tx, lock: Lock) {
-  tx.execute("select pg_advisory_xact_lock(key) from {lock.key()} wanted")
-}
+pub fn wait_for_notice_ids(edit tx: Tx) { wait_for(edit tx, "notice ids") }
 
-// Returns false at once if another transaction holds it alone, or is waiting to.
-pub fn try_to_share(edit tx: Tx, lock: Lock) -> Bool {
-  tx.one<Bool>("select pg_try_advisory_xact_lock_shared(key) is true from {lock.key()} wanted")
-    == true
+fn wait_for(edit tx: Tx, name: Str) {
+  tx.execute("select pg_advisory_xact_lock(hashtextextended(current_schema() || {name}, 0))")
 }

@@ -66,7 +66,7 @@ fn count_told(change: Change, members: Map<Int, List<Int>>) -> Int {
 fn reserve_ids(edit tx: Tx, count: Int) -> Int {
   if count == 0 { return 0 }
 
-  locks.wait_for(edit tx, :notice_ids)
+  locks.wait_for_notice_ids(edit tx)
   last = row.required(
     tx.execute_one<Int>("select setval('notice_id_seq', nextval('notice_id_seq') + {count - 1})")
   )

@@ -16,7 +16,7 @@ import server/repeats
 import server/row_ids
 import server/slots
 import server/verbs { Caller, Outcome }
-import ./locks { Lock }
+import ./locks
 import ./time_limits { max_idle_time }
 
 // Like `router.change`, for a write that waits for a merger.
@@ -33,7 +33,7 @@ pub inline fn add_write<W: Caller<Text>, A: record of Input, R: row_ids.Searchab
     began = Clock.monotonic()
     loop {
       return verbs.change_once<http.Router<Text>, W, A, R>(call, sent_key, key, (caller, tx) => {
-        if not locks.try_to_share(edit tx, :turns) { fail MergerIsRunning {} }
+        if not locks.try_to_share_turn(edit tx) { fail MergerIsRunning {} }
         handler(caller, edit tx, ..call.inputs<A>())
       }) catch MergerIsRunning(_) {
         // It waits outside its transaction, so that reads have connections to use.
@@ -123,8 +123,7 @@ fn hold_lock() {
   db.long_snapshot(edit nothing, (tx, _) => {
     _ = tx.one<Text>("""
       select set_config('idle_in_transaction_session_timeout', {max_idle_time.ms()}::text, true)
-        || pg_advisory_xact_lock(key)::text
-      from {Lock.turns.key()} wanted
+        || pg_advisory_xact_lock({locks.turns_key})::text
       """)
     give_go_ahead()
     while tasks.sleep(max_idle_time / 4) is :woke { _ = tx.one<Int>("select 1") }
